@@ -1,0 +1,63 @@
+// Reads a CSV file a line at a time, so that one faulty line doesn't spoil the others.
+import csv
+import unicode
+
+// `cells` are trimmed, and are in the order in which their columns were asked for.
+pub data Row { line: Size, cells: List<Text> }
+
+pub data Fault { line: Size, reason: Text }
+
+pub data Sheet { rows: List<Row> = [], faults: List<Fault> = [] }
+
+pub fn Fault.describe(self) -> Text { "line {@line}: {@reason}" }
+
+// Finds the columns by the names in the first row, and fails only if that row is unusable.
+pub fn read(bytes: [u8], columns: [Str]) -> Sheet {
+  var reader = csv.line_reader(','), sheet = Sheet {}
+  var header = List<Text>(), positions = List<Size>()
+  for index, text in bytes.split('\n').list() {
+    line = index + 1
+    cells = read_cells(edit reader, text) catch reason {
+      fault = Fault { line, reason: "{reason.message()}" }
+      if header.is_empty() { fail fault }
+      sheet.faults.push(fault)
+      continue
+    }
+
+    // Joining files end to end repeats their header.
+    if cells.all(cell => cell.is_empty()) or cells == header { continue }
+
+    if header.is_empty() {
+      positions = columns.map(column => find_column(cells, column, line))
+      header = cells
+    } else if cells.size == header.size {
+      sheet.rows.push(Row { line, cells: positions.map(position => cells[position]) })
+    } else {
+      reason = "it has {cells.size.with_noun("cell", "cells")}, and the header has {header.size}"
+      sheet.faults.push(Fault { line, reason })
+    }
+  }
+
+  sheet
+}
+
+// A row ends with its line, or else one stray quote would swallow all the lines after it.
+fn read_cells(edit reader: csv.LineReader, line: [u8]) -> List<Text> {
+  match reader.add_line(line.trim_end()) {
+    :row => return reader.row.map(cell => Text(unicode.trim(cell)))
+    :invalid(reason) => fail reason
+    :need_input => if reader.end() is :invalid(reason) { fail reason }
+  }
+
+  []
+}
+
+fn find_column(header: [Text], column: Str, line: Size) -> Size {
+  names = header.map(name => unicode.name_key(name))
+  if names.count(name => name == column) > 1 {
+    fail Fault { line, reason: "the header has two columns called {column}" }
+  }
+
+  names.find_where(name => name == column)
+    else fail Fault { line, reason: "the header has no column called {column}" }
+}

@@ -1,0 +1,35 @@
+fn cells(text: Str) -> List<List<Text>> { read(text, ["item", "price"]).rows.map(row => row.cells) }
+
+test "columns are found by name, in any order and case" {
+  expect cells("Price,note, ITEM \n2,cheap,Rice\n") == [["Rice", "2"]]
+}
+
+test "a spreadsheet's export is read" {
+  expect cells("\u{feff}item,price\r\n\"Rice, white\", 2 \r\n,\r\n\r\n") == [["Rice, white", "2"]]
+}
+
+test "a repeated header is skipped" {
+  expect cells("item,price\nRice,2\nitem,price\nFish,3") == [["Rice", "2"], ["Fish", "3"]]
+}
+
+test "a faulty line is reported, and the next is still read" {
+  faulty: List<u8> = each(concat(["\"Rice,2"]), concat(["Rice"]), concat(["Rice,2,40"]), [0xff])
+  sheet = read(concat(["item,price\n", faulty, "\nFish,3\n"]), ["item", "price"])
+  expect sheet.faults.map(fault => fault.line) == [2]
+  expect sheet.rows == [Row { line: 3, cells: ["Fish", "3"] }]
+}
+
+test "the header must have each column once" {
+  expect cells("item,cost\n") fails Fault {
+    line: 1,
+    reason: "the header has no column called price",
+  }
+
+  expect cells("\nitem,price,Price\n") fails Fault { line: 2, .. }
+  expect cells("\"item,price\nRice,2\n") fails Fault { line: 1, .. }
+}
+
+test "any bytes after a header can be read" (bytes: List<u8>) {
+  sheet = read(concat(["item,price\n", bytes]), ["item", "price"])
+  expect sheet.rows.all(row => row.cells.size == 2)
+}
