@@ -9,6 +9,8 @@ pub data Fault { line: Size, reason: Text }
 
 pub data Sheet { rows: List<Row> = [], faults: List<Fault> = [] }
 
+pub fn Row.fault(self, reason: Str) -> Fault { Fault { line: @line, reason } }
+
 pub fn Fault.describe(self) -> Text { "line {@line}: {@reason}" }
 
 // Finds the columns by the names in the first row, and fails only if that row is unusable.

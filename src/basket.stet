@@ -1,0 +1,115 @@
+// Last month's basket: what's priced, in which shops, and how much people spend on it.
+import unicode
+import ./price { Number, Price }
+import ./sheet { Fault, Row }
+
+// The tree is walked recursively, so its depth needs a limit. Real ones have about five levels.
+const max_levels = 50
+
+// Spending, in millionths of whatever the file counts it in.
+pub type Weight = Int where it > 0
+
+// One item in one shop, which should get one price a month.
+pub data Entry { item: Text, shop: Text, weight: Weight, last_month: Price }
+
+// A group is the whole basket, a category, or an item with its shops.
+pub type Node = shop(name: Text, entry: Size, weight: Weight) | group(name: Text, parts: Parts)
+
+pub type Parts = List<Node> where it.size > 0
+
+// Identifies an entry, however its names were capitalized.
+pub data EntryKey { item: Text, shop: Text }
+
+pub type Basket {
+  pub readonly entries: List<Entry>,
+  pub readonly tree: Node,
+  positions: Map<EntryKey, Size>,
+}
+
+// One of the groups that an entry is in. An item may have the same name as a category.
+data Level { name: Text, key: Text, is_item: Bool }
+
+pub fn EntryKey.new(item: Str, shop: Str) -> EntryKey {
+  EntryKey { item: unicode.name_key(item), shop: unicode.name_key(shop) }
+}
+
+pub fn Entry.label(self) -> Text { "{@item}, {@shop}" }
+
+pub fn Basket.find(self, item: Str, shop: Str) -> Size? { @positions.get(EntryKey(item, shop)) }
+
+// Fails at any faulty line, since leaving one out would change every other weight.
+pub fn Basket.read(bytes: [u8]) -> Basket {
+  file = sheet.read(bytes, ["category", "item", "shop", "weight", "price", "size", "unit"])
+  if file.faults.first() is some(fault) { fail fault }
+  if file.rows.is_empty() {
+    fail Fault { line: 1, reason: "there are no items below the header" }
+  }
+
+  var entries = List<Entry>(), paths = List<List<Level>>(), positions = Map<EntryKey, Size>()
+  var item_paths = Map<Text, List<Text>>(), total_weight = 0
+  for row in file.rows {
+    (entry, path) = read_entry(row)
+    key = EntryKey(entry.item, entry.shop)
+    if positions.has(key) { fail row.fault("{entry.label()} is listed twice") }
+
+    path_keys = path.map(level => level.key)
+    if item_paths.get_or_insert(key.item, path_keys) != path_keys {
+      fail row.fault("{entry.item} is already in another category")
+    }
+
+    total_weight = total_weight.checked_add(entry.weight)
+      else fail row.fault("the weights add up to more than {Number.units(Int.max_value())}")
+    positions[key] = entries.size
+    entries.push(entry)
+    paths.push(path)
+  }
+
+  everything = List.filled_by(entries.size, position => Size(position))
+  tree = build_group("All items", everything, 0, entries, paths)
+  Basket { entries, tree, positions }
+}
+
+fn read_entry(row: Row) -> (Entry, List<Level>) {
+  [category, item, shop, spending, cost, size, unit] =
+    row.cells else panic("a row has the cells that were asked for")
+
+  var path = category.split('>').map(name => Level(unicode.trim(name), is_item: false))
+  if path.size > max_levels { fail row.fault("the category has over {max_levels} levels") }
+  path.push(Level(item, is_item: true))
+  if shop.is_empty() or path.any(level => level.name.is_empty()) {
+    fail row.fault("the category, the item and the shop each need a name")
+  }
+
+  weight = price.read_amount(spending)
+    else fail row.fault("the weight must be a number above 0, with at most 6 decimals")
+  last_month = Price.read(cost, size, unit) catch e { fail row.fault(price.describe(e)) }
+  (Entry { item, shop, weight: weight.units, last_month }, path)
+}
+
+fn Level.new(name: Str, is_item: Bool) -> Level {
+  Level { name, key: unicode.name_key(name), is_item }
+}
+
+// `members` are the entries whose paths start with the same `depth` levels. They keep their order.
+fn build_group(
+  name: Str,
+  members: [Size],
+  depth: Size,
+  entries: [Entry],
+  paths: [List<Level>],
+) -> Node {
+  var parts = List<Node>(), subgroups = Map<(Text, Bool), List<Size>>()
+  for member in members {
+    if paths[member].get(depth) is some(level) {
+      subgroups.get_or_insert((level.key, level.is_item), []).push(member)
+    } else {
+      parts.push(:shop(entries[member].shop, member, entries[member].weight))
+    }
+  }
+
+  for _, subgroup in subgroups {
+    parts.push(build_group(paths[subgroup[0]][depth].name, subgroup, depth + 1, entries, paths))
+  }
+
+  :group(name, parts)
+}
