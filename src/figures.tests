@@ -1,0 +1,53 @@
+import ./estimate { Collected }
+import ./fixtures { bus_fare, diesel, flour, rice_bay, rice_hill, small_basket, tuna }
+import ./price { Change }
+
+fn figures(changes: [(Size, Percent)]) -> Figures {
+  collected: Collected = Map.of(changes, ((entry, by)) => (entry, Change(by.units * last_digit)))
+  Figures(Estimate(small_basket().tree, collected))
+}
+
+fn contributions(figure: Figure) -> List<Percent> { figure.parts.map(part => part.contribution) }
+
+test "a category's contribution is its change times its weight" {
+  shown = figures([(rice_bay, 5), (diesel, -2)])
+  expect shown.headline() == 2.2 and contributions(shown.root) == [3, -0.8]
+
+  food = shown.root.parts[0]
+  expect food.weight == 60 and food.collected == 50 and food.change == 5
+  expect shown.from_collected == 1 and shown.from_filled == 1.2
+}
+
+test "contributions add up where rounding each one wouldn't" {
+  // Food and Transport each contribute exactly 0.006, and the headline is 0.012.
+  shown = figures([
+    (rice_bay, 0.02),
+    (rice_hill, 0),
+    (flour, 0),
+    (tuna, 0),
+    (diesel, 0),
+    (bus_fare, 0.04),
+  ])
+  expect shown.headline() == 0.01 and contributions(shown.root) == [0.01, 0]
+}
+
+test "a headline that's halfway is rounded away from 0" {
+  sign = each(1, -1)
+  shown = figures([(rice_bay, 0), (diesel, Percent.units(2 * sign)), (bus_fare, 0)])
+  expect shown.headline().units == sign and shown.root.change == shown.headline()
+}
+
+test "a tiny gap keeps the collected share below 100%" {
+  tree = basket.Node.group("All", [:shop("Bay", 0, 999_999), :shop("Hill", 1, 1)])
+  expect Figures(Estimate(tree, Map.of_pairs([(0, 0)]))).root.collected == 99.99
+}
+
+test "the largest weight and rise fit" {
+  tree = basket.Node.group("All", [:shop("Bay", 0, Int.max_value() - 1), :shop("Hill", 1, 1)])
+  shown = Figures(Estimate(tree, Map.of_pairs([(0, price.largest_rise)])))
+  expect shown.headline() == 100_000_000
+}
+
+test "a sign is shown, except on 0" {
+  expect signed(0.25) == "+0.25" and signed(-0.05) == "-0.05" and signed(0) == "0.00"
+}
