@@ -21,3 +21,5 @@ pub const bus_fare = 5
 pub fn small_basket() -> Basket {
   Basket.read(basket_file) catch _ { panic("it's valid") }
 }
+
+pub const prices_header = "item,shop,price,size,unit\n"
