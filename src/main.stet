@@ -1,4 +1,4 @@
-// price-index
+// price-index BASKET PRICES
 //
 // Shows a running estimate of the month's inflation.
 import cli
@@ -6,18 +6,30 @@ import io
 import screen_io { ScreenIo }
 import terminal
 import extra/term_ui as ui
+import ./app { App, Files }
+import ./review { Threshold }
 import ./view
 
 // Shows a running estimate of the month's inflation.
-data Options is cli.Cli {}
+data Options {
+  basket: cli.File,           // last month's CSV: category, item, shop, weight, price, size, unit
+  prices: cli.File,           // this month's CSV, as it grows: item, shop, price, size, unit
+  threshold: Threshold = 20,  // hold a price that rises or falls by more than this
+}
+
+Options is cli.Cli {
+  basket as "BASKET", prices as "PRICES", threshold as "--threshold PERCENT"
+}
 
 // How long the program has to finish after a signal such as SIGTERM.
 const time_to_stop = 5s
 
 // Takes over the terminal, runs the view until it ends, and then puts the terminal back.
-fn run_on_screen() -> ui.Ending {
+fn run_on_screen(edit app: App) -> ui.Ending {
   (ending, received) = terminal.full_screen(time_to_stop, screen => with ScreenIo = screen.io() {
-    ui.run_without_undo((edit provider) => with ui.View = edit provider { view.show() })
+    ui.run(edit app, (edit draft, edit provider) => with ui.View = edit provider {
+      view.show(edit draft)
+    })
   })
 
   // If a signal stopped the program, it exits by that signal once main has returned.
@@ -26,8 +38,13 @@ fn run_on_screen() -> ui.Ending {
 }
 
 fn main() -> u8 {
-  _ = cli.read<Options>("price-index") catch e { return cli.report(e) }
-  ending = run_on_screen() catch e {
+  options = cli.read<Options>("price-index") catch e { return cli.report(e) }
+  files = Files { basket: options.basket.path(), prices: options.prices.path() }
+  var app = App.open(files, options.threshold) catch e {
+    return io.report(1, "price-index: {e.message}")
+  }
+
+  ending = run_on_screen(edit app) catch e {
     return io.report(1, "price-index: can't use the terminal: {e}")
   }
 

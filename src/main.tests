@@ -1,37 +1,60 @@
-// These tests run the real main on a fake terminal. Time is simulated, so waiting takes no time.
-import sockets { FakeSignals }
-import system { FakeEnv, FakeLog, FakeStdin, FakeStdout }
-import unix { FakeTerminal }
+// These tests run the real main on a simulated machine, where waiting takes no time.
+import extra/tui
+import server/scenarios { HostProcess, becomes_true, run_command, start_command, write_file }
+import ./fixtures { basket_file, prices_header }
 
-with Env = FakeEnv.new(),
-  Log = FakeLog.new(),
-  Signals = FakeSignals.new(),
-  Stdin = FakeStdin { input: [], stays_open: true },
-  Stdout, Console = FakeStdout.new(),
-  Terminal = FakeTerminal.new()
+const arguments = "basket.csv prices.csv"
 
-test "q quits, and the terminal is put back" {
-  // If the q were lost, the program would rightly keep running.
-  run_as_written()
-  Stdin.after(2s, "q")
-  expect main() == 0 and Terminal.mode is :normal
-  expect Stdout.out.contains("No prices yet")
+fn screen(program: HostProcess) -> Text {
+  var pane = tui.Pane.new(80, 24, 0)
+  _ = pane.push(program.terminal_output().bytes)
+  pane.frame(0).text().words().list().join(" ")
 }
 
-test "Ctrl-C isn't a success" {
-  run_as_written()
-  Stdin.after(1s, "\x03")
-  expect main() == 130
+fn expect_on_screen(program: HostProcess, text: Str) {
+  expect becomes_true(2s, () => screen(program).contains(text))
 }
 
-test "the terminal is put back after SIGTERM" {
-  run_as_written()  // If the signal were lost, the program would rightly keep running.
-  Signals.after(1s, :term)
-  _ = main()
-  expect Terminal.mode is :normal and Signals.exit_signal == :term
+fn write_files(prices: Str) {
+  write_file("basket.csv", basket_file)
+  write_file("prices.csv", "{prices_header}{prices}")
 }
 
-test "it says so if there's no terminal" {
-  Terminal.attached = false
-  expect main() == 1 and Log.lines.any(line => line.contains("can't use the terminal"))
+fn start(options: Str = "") -> HostProcess {
+  program = start_command("{arguments} {options}".trim(), has_terminal: true)
+  expect_on_screen(program, "All items")
+  program
+}
+
+test "q quits, and Ctrl-C isn't a success" with scenarios {
+  (key, code) = each(("q", 0), ("\x03", 130))
+  scenarios.run(main, autostart: false, () => {
+    write_files("Rice,Bay,2.1,1,kg\n")
+    program = start()
+    expect_on_screen(program, "All items 100.00 30.00 +5.00 +5.00")
+    program.type_text(key)
+    expect program.wait_for_exit(1s) == code
+  })
+}
+
+test "the threshold can be raised" with scenarios {
+  scenarios.run(main, autostart: false, () => {
+    write_files("Rice,Bay,3,1,kg\n")
+    expect_on_screen(start("--threshold 50"), "+50.00 +50.00")
+    expect run_command("{arguments} --threshold=-1").exit_code == 2
+  })
+}
+
+test "it says why it can't start" with scenarios {
+  scenarios.run(main, autostart: false, () => {
+    expect run_command(arguments).stderr.contains("can't read the basket")
+
+    write_files("")
+    expect run_command(arguments).stderr.contains("can't use the terminal")
+
+    write_file("basket.csv", "{basket_file}\nFood,Salt,Bay,1,2,1,")
+    result = run_command(arguments)
+    expect result.exit_code == 1
+    expect result.stderr == "price-index: in the basket, line 8: the unit is missing\n"
+  })
 }

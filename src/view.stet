@@ -1,8 +1,69 @@
 // What the screen shows, and what each key does.
 import extra/term_ui as ui
+import extra/tui { Style }
+import ./app { App }
+import ./figures { Figure, signed }
 
-pub fn show() {
-  ui.panel("Monthly inflation", height: :fill, () => ui.label("No prices yet"))
+// The tree leaves out the weights if it has fewer columns than this.
+const room_for_weights = 64
+
+table TreeColumn | title: Str | width: Size {
+  label          | "Category" | 0
+  weight         | "Weight %" | 8
+  collected      | "Real %"   | 6
+  change         | "Change %" | 8
+  points         | "Points"   | 8
+}
+
+pub fn show(edit app: App) {
+  tree_panel(edit app)
   if ui.is_pressed(:char('q'), help: "quit") { ui.quit() }
   ui.key_help()
+}
+
+fn tree_panel(edit app: App) {
+  ui.panel("Contributions", width: :fill, () => {
+    ui.with_size((width, _) => {
+      shown = TreeColumn.all.filter(column => column is not :weight or width >= room_for_weights)
+      columns = shown.map(column => if column is :label {
+        ui.TableColumn { title: column.title }
+      } else {
+        ui.TableColumn { title: column.title, width: :fixed(column.width), align: :right }
+      })
+
+      app.outline.selected = ui.table_list(
+        "tree",
+        columns,
+        app.outline.size(),
+        app.outline.selected,
+        (row, column) => { tree_cell(app, row, shown[column]) },
+      )
+    })
+
+    if ui.is_pressed(:right, help: "open") { app.outline.open(app.index.figures.root) }
+    if ui.is_pressed(:left, help: "close") { app.outline.close() }
+  })
+}
+
+fn tree_cell(app: App, row: Size, column: TreeColumn) {
+  figures = app.index.figures
+  figure = app.outline.figure(figures.root, row)
+  is_filled = figure.filled_from is not none
+  text = match column {
+    :label => tree_label(figure, app.outline.depth(row), app.outline.is_open(row))
+    :weight => "{figure.weight}"
+    :collected => "{figure.collected}"
+    :change | :points if not figures.has_prices => "-"
+    :change => "{if is_filled { "~" } else { "" }}{signed(figure.change)}"
+    :points => signed(figure.contribution)
+  }
+
+  style = Style { bold: row == 0, color: if is_filled { :yellow } else { :usual } }
+  ui.label(text, style: style, align: if column is :label { :left } else { :right })
+}
+
+fn tree_label(figure: Figure, depth: Size, is_open: Bool) -> Text {
+  if depth == 0 { return figure.name }
+  marker = if figure.parts.is_empty() { " " } else if is_open { "▾" } else { "▸" }
+  "{"  ".repeat(depth - 1)}{marker} {figure.name}"
 }

@@ -1,0 +1,55 @@
+// A Session runs the view with no terminal, on a fake disk.
+import system { FakeDisk }
+import ./fixtures { basket_file, prices_header }
+
+with Fs, Disk, FileInfo, FileControl = FakeDisk.new()
+
+const up = "\x1b[A"
+const down = "\x1b[B"
+const right = "\x1b[C"
+const left = "\x1b[D"
+
+type Screen { state: App, session: ui.Session, text: Text = "" }
+
+fn Screen.new(prices: Str, size: (Int, Int) = (110, 30)) -> Screen {
+  Fs.files["basket.csv"] = copy basket_file.bytes
+  Fs.files["prices.csv"] = concat([prices_header, prices])
+  files = app.Files { basket: "basket.csv", prices: "prices.csv" }
+  var screen = Screen { state: App.open(files, 20), session: ui.Session.new(size) }
+  screen.press("")
+  screen
+}
+
+// Keeps the screen's text with single spaces, so that tests don't depend on the columns' widths.
+fn Screen.press(edit self, keys: Str) {
+  @session.send_keys(keys)
+  frame = @session.render((edit provider) => with ui.View = edit provider { show(edit @state) })
+  @text = frame.text().words().list().join(" ")
+}
+
+test "the tree shows each category's weight, coverage, change and contribution" {
+  screen = Screen("Rice,Bay,2.1,1,kg\nDiesel,Depot,1.568,1,l\n")
+  expect screen.text.contains("All items 100.00 55.00 +2.20 +2.20")
+  expect screen.text.contains("▸ Food 60.00 50.00 +5.00 +3.00")
+  expect screen.text.contains("▸ Transport 40.00 62.50 -2.00 -0.80")
+}
+
+test "with no prices, it doesn't claim that nothing has changed" {
+  expect Screen("").text.contains("All items 100.00 0.00 - -")
+}
+
+test "the tree opens down to the shops, and marks what's filled in" {
+  var screen = Screen("Rice,Bay,2.1,1,kg\n")
+  screen.press("{down}{right}{down}{right}{down}{right}{right}{down}{right}")
+  expect screen.text.contains("Bay 30.00 100.00 +5.00 +1.50")
+  expect screen.text.contains("Hill 10.00 0.00 ~+5.00 +0.50")
+
+  screen.press("{left}{up}{up}{left}")
+  expect screen.text.contains("▸ Food") and screen.state.outline.size() == 3
+  screen.press("{left}{left}")
+  expect screen.state.outline.selected == 0 and screen.state.outline.size() == 3
+}
+
+test "a narrow screen leaves out the weights" {
+  expect Screen("Rice,Bay,2.1,1,kg\n", (60, 24)).text.contains("▸ Food 50.00 +5.00 +3.00")
+}
