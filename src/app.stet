@@ -6,6 +6,7 @@ import ./index { Index }
 import ./outline { Outline }
 import ./review { Decisions, Threshold }
 import ./survey { Survey }
+import ./watched { Watched }
 import ./sheet
 
 pub data Files { basket: Path, prices: Path }
@@ -18,7 +19,9 @@ pub type App {
   pub readonly threshold: Threshold,
   pub readonly survey: Frozen<Survey>,
   pub readonly index: Frozen<Index>,
+  pub readonly prices_file: Watched,
   pub outline: Outline,
+  pub shows_rejected: Bool = false,
 }
 
 pub fn App.open(files: Files, threshold: Threshold) -> App {
@@ -31,16 +34,36 @@ pub fn App.open(files: Files, threshold: Threshold) -> App {
     }
   }
 
-  survey = Survey.read(io.read(files.prices), basket) catch _ {
-    fail CantStart { message: "can't read the prices" }
-  }
-
-  index = Index(basket, survey, Decisions(), threshold)
-  App {
+  index = Index(basket, Survey {}, Decisions(), threshold)
+  var app = App {
     outline: Outline(index.figures.root),
     basket: Frozen.of(basket),
     threshold,
-    survey: Frozen.of(survey),
+    survey: Frozen.of(Survey {}),
     index: Frozen.of(index),
+    prices_file: Watched(files.prices),
   }
+
+  app.refresh()
+  app
+}
+
+// If a file can't be used, the figures stay as they were, and the screen says so.
+pub fn App.refresh(edit self) {
+  if @reload_prices() { @recompute() }
+}
+
+fn App.reload_prices(edit self) -> Bool {
+  bytes = @prices_file.read_if_changed() else return false
+  survey = Survey.read(bytes, @basket.value) catch fault {
+    @prices_file.problem = fault.describe()
+    return false
+  }
+
+  @survey = Frozen.of(survey)
+  true
+}
+
+fn App.recompute(edit self) {
+  @index = Frozen.of(Index(@basket.value, @survey.value, Decisions(), @threshold))
 }

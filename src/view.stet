@@ -4,6 +4,10 @@ import extra/tui { Style }
 import ./app { App }
 import ./figures { Figure, signed }
 
+const refresh_interval = 500ms
+
+const warning = Style { color: :red, bold: true }
+
 // The tree leaves out the weights if it has fewer columns than this.
 const room_for_weights = 64
 
@@ -16,9 +20,45 @@ table TreeColumn | title: Str | width: Size {
 }
 
 pub fn show(edit app: App) {
+  if ui.every("refresh", refresh_interval) { app.refresh() }
+
   tree_panel(edit app)
+  status_line(edit app)
   if ui.is_pressed(:char('q'), help: "quit") { ui.quit() }
   ui.key_help()
+  if app.shows_rejected { rejected_dialog(edit app) }
+}
+
+fn status_line(edit app: App) {
+  if app.prices_file.problem is some(problem) {
+    return ui.label("The price file isn't being followed: {problem}", style: warning)
+  }
+
+  ui.row(gap: 2, () => {
+    ui.label("{app.survey.quotes.size} of {app.basket.entries.size} prices received")
+    rejected = app.survey.rejected.size
+    if rejected > 0 {
+      ui.label("{rejected.with_noun("line", "lines")} rejected", style: warning)
+      if ui.is_pressed(:char('r'), help: "rejected") { app.shows_rejected = true }
+    }
+
+    if app.survey.has_unfinished_line {
+      ui.label("The last line has no line break yet", style: Style { color: :yellow })
+    }
+  })
+}
+
+fn rejected_dialog(edit app: App) {
+  ui.dialog("rejected", "Rejected lines", width: :percent(90), height: :percent(70), () => {
+    faults = app.survey.rejected
+    ui.scroll_list("faults", faults.size, i => ui.text(faults[i].describe()))
+    if ui.is_pressed(:escape, help: "close") or ui.is_pressed(:char('r')) {
+      app.shows_rejected = false
+    }
+
+    if ui.is_pressed(:char('q'), help: "quit") { ui.quit() }
+    ui.key_help()
+  })
 }
 
 fn tree_panel(edit app: App) {

@@ -27,6 +27,17 @@ fn Screen.press(edit self, keys: Str) {
   @text = frame.text().words().list().join(" ")
 }
 
+fn Screen.wait(edit self, time: Duration) {
+  @session.advance(time)
+  @press("")
+}
+
+// Adds to the price file, and waits until the screen has looked at it.
+fn Screen.receive(edit self, text: Str) {
+  Fs.files["prices.csv"] = concat([Fs.files.get("prices.csv") else [], text])
+  @wait(refresh_interval)
+}
+
 test "the tree shows each category's weight, coverage, change and contribution" {
   screen = Screen("Rice,Bay,2.1,1,kg\nDiesel,Depot,1.568,1,l\n")
   expect screen.text.contains("All items 100.00 55.00 +2.20 +2.20")
@@ -52,4 +63,44 @@ test "the tree opens down to the shops, and marks what's filled in" {
 
 test "a narrow screen leaves out the weights" {
   expect Screen("Rice,Bay,2.1,1,kg\n", (60, 24)).text.contains("▸ Food 50.00 +5.00 +3.00")
+}
+
+test "a price counts as soon as its line is finished" {
+  var screen = Screen("Rice,Bay,2.1,1,kg\n")
+  screen.receive("Diesel,Depot,1.568,1,")
+  expect screen.text.contains("+5.00 +5.00") and screen.text.contains("no line break yet")
+  screen.receive("l\n")
+  expect screen.text.contains("+2.20 +2.20") and not screen.text.contains("no line break yet")
+  expect screen.text.contains("2 of 6 prices received")
+}
+
+test "a file that's edited in place is read again" {
+  var screen = Screen("Rice,Bay,2.1,1,kg\n")
+  Fs.files["prices.csv"] = concat([prices_header, "Rice,Bay,2.2,1,kg\n"])
+  screen.wait(refresh_interval)
+  expect screen.text.contains("+10.00 +10.00")
+}
+
+test "while the file is unusable, the figures stay and the screen says why" {
+  var screen = Screen("Rice,Bay,2.1,1,kg\n")
+  _ = Fs.files.swap_remove("prices.csv")
+  screen.wait(refresh_interval)
+  expect screen.text.contains("+5.00 +5.00") and screen.text.contains("followed: no such file")
+
+  screen.receive("item,cost\n")
+  screen.wait(refresh_interval)
+  expect screen.text.contains("+5.00 +5.00") and screen.text.contains("no column called shop")
+
+  Fs.files["prices.csv"] = concat([prices_header, "Rice,Bay,2.1,1,kg\n"])
+  screen.wait(refresh_interval)
+  expect screen.text.contains("1 of 6 prices received")
+}
+
+test "r lists the rejected lines" {
+  var screen = Screen("Rise,Bay,2.1,1,kg\n")
+  expect screen.text.contains("1 line rejected")
+  screen.press("r")
+  expect screen.text.contains("line 2: Rise, Bay isn't in the basket")
+  screen.press("r")
+  expect not screen.text.contains("line 2")
 }

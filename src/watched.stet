@@ -1,0 +1,24 @@
+// A file that other people change while the screen is open.
+import io
+
+// `problem` says why the file's latest contents aren't in use.
+pub type Watched {
+  pub readonly path: Path,
+  seen: Frozen<List<u8>>? = none,
+  pub problem: Text? = none,
+}
+
+pub fn Watched.new(path: Path) -> Watched { Watched { path } }
+
+// Returns the whole file if it differs from last time. Comparing the bytes is cheap, and unlike
+// reading on from the old end, it notices a file that was edited or replaced.
+pub fn Watched.read_if_changed(edit self) -> List<u8>? {
+  bytes = io.read(@path) catch e {
+    (@seen, @problem) = (none, "{e.reason}")
+    return none
+  }
+
+  if @seen is some(seen) and seen.value == bytes { return none }
+  (@seen, @problem) = (Frozen.of(bytes), none)
+  bytes
+}
