@@ -2,12 +2,16 @@
 import io
 import system
 import ./basket { Basket }
+import ./figures { Percent }
 import ./index { Index }
 import ./outline { Outline }
 import ./review { Decisions, Threshold }
 import ./survey { Survey }
 import ./watched { Watched }
 import ./sheet
+
+// As many as the chart has columns for.
+const history_size = 26
 
 pub data Files { basket: Path, prices: Path }
 
@@ -19,6 +23,8 @@ pub type App {
   pub readonly threshold: Threshold,
   pub readonly survey: Frozen<Survey>,
   pub readonly index: Frozen<Index>,
+  // The headline's latest values. No two in a row are the same.
+  pub readonly history: List<Percent> = [],
   pub readonly prices_file: Watched,
   pub outline: Outline,
   pub shows_rejected: Bool = false,
@@ -66,4 +72,8 @@ fn App.reload_prices(edit self) -> Bool {
 
 fn App.recompute(edit self) {
   @index = Frozen.of(Index(@basket.value, @survey.value, Decisions(), @threshold))
+  if @index.figures.has_prices and @history.last() != @index.figures.headline() {
+    @history.push(@index.figures.headline())
+    if @history.size > history_size { _ = @history.remove(0) }
+  }
 }

@@ -31,7 +31,7 @@ test "q quits, and Ctrl-C isn't a success" with scenarios {
   scenarios.run(main, autostart: false, () => {
     write_files("Rice,Bay,2.1,1,kg\n")
     program = start()
-    expect_on_screen(program, "All items 100.00 30.00 +5.00 +5.00")
+    expect_on_screen(program, "All items 30.00 +5.00 +5.00")
     program.type_text(key)
     expect program.wait_for_exit(1s) == code
   })

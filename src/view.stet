@@ -3,6 +3,7 @@ import extra/term_ui as ui
 import extra/tui { Style }
 import ./app { App }
 import ./figures { Figure, signed }
+import ./headline
 
 const refresh_interval = 500ms
 
@@ -22,7 +23,11 @@ table TreeColumn | title: Str | width: Size {
 pub fn show(edit app: App) {
   if ui.every("refresh", refresh_interval) { app.refresh() }
 
-  tree_panel(edit app)
+  ui.row(() => {
+    headline.show(app.index.figures, app.history)
+    tree_panel(edit app)
+  })
+
   status_line(edit app)
   if ui.is_pressed(:char('q'), help: "quit") { ui.quit() }
   ui.key_help()

@@ -47,6 +47,7 @@ test "the tree shows each category's weight, coverage, change and contribution" 
 
 test "with no prices, it doesn't claim that nothing has changed" {
   expect Screen("").text.contains("All items 100.00 0.00 - -")
+  expect Screen("").text.contains("There's no estimate")
 }
 
 test "the tree opens down to the shops, and marks what's filled in" {
@@ -62,7 +63,7 @@ test "the tree opens down to the shops, and marks what's filled in" {
 }
 
 test "a narrow screen leaves out the weights" {
-  expect Screen("Rice,Bay,2.1,1,kg\n", (60, 24)).text.contains("▸ Food 50.00 +5.00 +3.00")
+  expect Screen("Rice,Bay,2.1,1,kg\n", (80, 24)).text.contains("▸ Food 50.00 +5.00 +3.00")
 }
 
 test "a price counts as soon as its line is finished" {
@@ -103,4 +104,24 @@ test "r lists the rejected lines" {
   expect screen.text.contains("line 2: Rise, Bay isn't in the basket")
   screen.press("r")
   expect not screen.text.contains("line 2")
+}
+
+test "the headline is in large digits, above what it rests on" {
+  screen = Screen("Rice,Bay,2.1,1,kg\nDiesel,Depot,1.568,1,l\n")
+  for row in ["╻ ╺━┓ ╺━┓┏━┓", "╺╋╸┏━┛ ┏━┛┃ ┃", "╹ ┗━╸•┗━╸┗━┛ %"] {
+    expect screen.text.contains(row)
+  }
+
+  expect screen.text.contains("Collected 55.00% +1.00")
+  expect screen.text.contains("Filled in 45.00% +1.20")
+}
+
+test "the headline says which way it last moved" {
+  var screen = Screen("Rice,Bay,2.1,1,kg\n")
+  screen.receive("Diesel,Depot,1.568,1,l\n")
+  screen.receive("Flour,Bay,1.05,1,kg\n")
+  expect screen.text.contains("▼ from +5.00%") and screen.state.history == [5, 2.2]
+
+  for cents in 10..40 { screen.receive("Rice,Bay,2.{cents},1,kg\n") }
+  expect screen.text.contains("▲ from") and screen.state.history.size == 26
 }

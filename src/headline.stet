@@ -1,0 +1,76 @@
+// The panel with the headline figure, how it has moved, and what it rests on.
+import extra/term_ui as ui
+import extra/tui { Style }
+import ./figures { Figures, Percent, signed }
+
+// The columns inside the panel.
+pub const width = 26
+
+pub const collected_style = Style { color: :green }
+pub const filled_style = Style { color: :yellow }
+
+table large(char: Char) -> [Str; 3] {
+  '0'  => ["┏━┓", "┃ ┃", "┗━┛"]
+  '1'  => ["╺┓ ", " ┃ ", "╺┻╸"]
+  '2'  => ["╺━┓", "┏━┛", "┗━╸"]
+  '3'  => ["╺━┓", " ━┫", "╺━┛"]
+  '4'  => ["╻ ╻", "┗━┫", "  ╹"]
+  '5'  => ["┏━╸", "┗━┓", "╺━┛"]
+  '6'  => ["┏━╸", "┣━┓", "┗━┛"]
+  '7'  => ["╺━┓", "  ┃", "  ╹"]
+  '8'  => ["┏━┓", "┣━┫", "┗━┛"]
+  '9'  => ["┏━┓", "┗━┫", "╺━┛"]
+  '+'  => [" ╻ ", "╺╋╸", " ╹ "]
+  '-'  => ["   ", "╺━╸", "   "]
+  '.'  => [" ", " ", "•"]
+  else => ["  ", "  ", " %"]
+}
+
+// `history` has the headline's latest values, the oldest first.
+pub fn show(shown: Figures, history: [Percent]) {
+  ui.panel("Inflation this month", width: :fixed(width + 4), height: :fill, padding: (1, 0), () => {
+    if not shown.has_prices {
+      return ui.text("There's no estimate until the first price counts.")
+    }
+
+    large_text("{signed(shown.headline())}%")
+    movement(history)
+    ui.spacer()
+    coverage(shown)
+  })
+}
+
+fn large_text(text: Str) {
+  rows = [0, 1, 2].map(row => text.chars.map(char => large(char)[row]).join(""))
+  style = Style { bold: true, color: :cyan }
+  if rows[0].char_count() > width { return ui.label(text, style: style, align: :center) }
+  for row in rows { ui.label(row, style: style, align: :center) }
+}
+
+fn movement(history: [Percent]) {
+  [before, now] = history.last_items(2) else return
+  arrow = if now > before { "▲" } else { "▼" }
+  ui.label("{arrow} from {signed(before)}%", align: :center)
+
+  // The chart starts a little below the lowest value, so that every value has a bar.
+  lowest = (history.min() else now).units
+  margin = ((history.max() else now).units - lowest).ceil_div(7)
+  bars = history.map(value => Size(value.units - lowest + margin))
+  ui.sparkline(bars, style: Style { color: :cyan }, height: :fixed(2))
+}
+
+fn coverage(shown: Figures) {
+  collected = shown.root.collected
+  solid = collected.units * width / 10_000
+  ui.styled_text([
+    tui.Run { text: "█".repeat(solid), style: collected_style },
+    tui.Run { text: "░".repeat(width - solid), style: filled_style },
+  ])
+  source_line("Rests on", "Weight", "Points", Style { dim: true })
+  source_line("Collected", "{collected}%", signed(shown.from_collected), collected_style)
+  source_line("Filled in", "{100 - collected}%", signed(shown.from_filled), filled_style)
+}
+
+fn source_line(name: Str, weight: Str, points: Str, style: Style) {
+  ui.label("{name.pad_end(9)}{weight.pad_start(8)} {points.pad_start(8)}", style: style)
+}
