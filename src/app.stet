@@ -13,7 +13,7 @@ import ./sheet
 // As many as the chart has columns for.
 const history_size = 26
 
-pub data Files { basket: Path, prices: Path }
+pub data Files { basket: Path, prices: Path, decisions: Path }
 
 pub data CantStart { message: LogLine }
 
@@ -22,10 +22,12 @@ pub type App {
   pub readonly basket: Frozen<Basket>,
   pub readonly threshold: Threshold,
   pub readonly survey: Frozen<Survey>,
+  decisions: Frozen<Decisions>,
   pub readonly index: Frozen<Index>,
   // The headline's latest values. No two in a row are the same.
   pub readonly history: List<Percent> = [],
   pub readonly prices_file: Watched,
+  pub readonly decisions_file: Watched,
   pub outline: Outline,
   pub shows_rejected: Bool = false,
 }
@@ -47,16 +49,24 @@ pub fn App.open(files: Files, threshold: Threshold) -> App {
     threshold,
     survey: Frozen.of(Survey {}),
     index: Frozen.of(index),
+    decisions: Frozen.of(Decisions()),
     prices_file: Watched(files.prices),
+    decisions_file: Watched(files.decisions, missing_is_empty: true),
   }
 
   app.refresh()
+  if app.decisions_file.problem is some(problem) {
+    fail CantStart { message: "can't read the decisions: {system.unquoted_line(problem)}" }
+  }
+
   app
 }
 
 // If a file can't be used, the figures stay as they were, and the screen says so.
 pub fn App.refresh(edit self) {
-  if @reload_prices() { @recompute() }
+  has_new_prices = @reload_prices()
+  has_new_decisions = @reload_decisions()
+  if has_new_prices or has_new_decisions { @recompute() }
 }
 
 fn App.reload_prices(edit self) -> Bool {
@@ -70,8 +80,19 @@ fn App.reload_prices(edit self) -> Bool {
   true
 }
 
+fn App.reload_decisions(edit self) -> Bool {
+  bytes = @decisions_file.read_if_changed() else return false
+  decisions = Decisions.decode(bytes) catch e {
+    @decisions_file.problem = "{e}"
+    return false
+  }
+
+  @decisions = Frozen.of(decisions)
+  true
+}
+
 fn App.recompute(edit self) {
-  @index = Frozen.of(Index(@basket.value, @survey.value, Decisions(), @threshold))
+  @index = Frozen.of(Index(@basket.value, @survey.value, @decisions.value, @threshold))
   if @index.figures.has_prices and @history.last() != @index.figures.headline() {
     @history.push(@index.figures.headline())
     if @history.size > history_size { _ = @history.remove(0) }

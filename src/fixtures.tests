@@ -23,3 +23,14 @@ pub fn small_basket() -> Basket {
 }
 
 pub const prices_header = "item,shop,price,size,unit\n"
+
+pub const dear_rice_accepted = """
+  \{"decisions": [\{
+    "case": \{
+      "entry": \{"item": "rice", "shop": "bay"},
+      "last_month": \{"cost": 2, "size": 1, "unit": "kg"},
+      "this_month": \{"cost": 3, "size": 1, "unit": "kg"}
+    },
+    "verdict": "accepted"
+  }]}
+  """

@@ -1,4 +1,4 @@
-// price-index BASKET PRICES
+// price-index BASKET PRICES DECISIONS
 //
 // Shows a running estimate of the month's inflation.
 import cli
@@ -14,11 +14,15 @@ import ./view
 data Options {
   basket: cli.File,           // last month's CSV: category, item, shop, weight, price, size, unit
   prices: cli.File,           // this month's CSV, as it grows: item, shop, price, size, unit
+  decisions: cli.File,        // where accepted and excluded jumps are saved
   threshold: Threshold = 20,  // hold a price that rises or falls by more than this
 }
 
 Options is cli.Cli {
-  basket as "BASKET", prices as "PRICES", threshold as "--threshold PERCENT"
+  basket as "BASKET",
+  prices as "PRICES",
+  decisions as "DECISIONS",
+  threshold as "--threshold PERCENT"
 }
 
 // How long the program has to finish after a signal such as SIGTERM.
@@ -39,7 +43,12 @@ fn run_on_screen(edit app: App) -> ui.Ending {
 
 fn main() -> u8 {
   options = cli.read<Options>("price-index") catch e { return cli.report(e) }
-  files = Files { basket: options.basket.path(), prices: options.prices.path() }
+  files = Files {
+    basket: options.basket.path(),
+    prices: options.prices.path(),
+    decisions: options.decisions.path(),
+  }
+
   var app = App.open(files, options.threshold) catch e {
     return io.report(1, "price-index: {e.message}")
   }

@@ -3,7 +3,7 @@ import extra/tui
 import server/scenarios { HostProcess, becomes_true, run_command, start_command, write_file }
 import ./fixtures { basket_file, prices_header }
 
-const arguments = "basket.csv prices.csv"
+const arguments = "basket.csv prices.csv decisions.json"
 
 fn screen(program: HostProcess) -> Text {
   var pane = tui.Pane.new(80, 24, 0)
@@ -56,5 +56,14 @@ test "it says why it can't start" with scenarios {
     result = run_command(arguments)
     expect result.exit_code == 1
     expect result.stderr == "price-index: in the basket, line 8: the unit is missing\n"
+  })
+}
+
+test "it won't start without the decisions that were saved" with scenarios {
+  scenarios.run(main, autostart: false, () => {
+    write_files("")
+    write_file("decisions.json", "shopping list")
+    result = run_command(arguments)
+    expect result.exit_code == 1 and result.stderr.contains("can't read the decisions")
   })
 }

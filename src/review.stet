@@ -1,4 +1,5 @@
 // Which prices may count: those with an ordinary change, and the jumps that an economist accepted.
+import json { Json }
 import ./basket { Entry, EntryKey }
 import ./figures { Percent }
 import ./price { Change, Price }
@@ -14,20 +15,29 @@ pub data Case { entry: EntryKey, last_month: Price, this_month: Price }
 
 pub type Decisions { pub readonly verdicts: Map<Case, Verdict> = Map() }
 
+data Decision { case: Case, verdict: Verdict }
+data DecisionFile { decisions: List<Decision> }
+
+DecisionFile is Json { is_saved = true }
+
 pub fn Case.new(entry: Entry, this_month: Price) -> Case {
   Case { entry: EntryKey(entry.item, entry.shop), last_month: entry.last_month, this_month }
 }
 
 pub fn Decisions.new() -> Decisions { Decisions {} }
 
-// A verdict of none takes the decision back.
-pub fn Decisions.set(edit self, case: Case, verdict: Verdict?) {
-  claim @verdicts.get(case) == verdict
-  claim every other: Case {
-    if other != case { @verdicts.get(other) == (old @verdicts).get(other) }
-  }
+pub fn Decisions.set(edit self, case: Case, verdict: Verdict) { @verdicts[case] = verdict }
 
-  if verdict is some(given) { @verdicts[case] = given } else { _ = @verdicts.swap_remove(case) }
+// An empty file has no decisions.
+pub fn Decisions.decode(bytes: [u8]) -> Decisions {
+  if bytes.is_empty() { return Decisions() }
+  file = json.decode<DecisionFile>(bytes)
+  Decisions { verdicts: Map.of(file.decisions, decision => (decision.case, decision.verdict)) }
+}
+
+pub fn Decisions.encode(self) -> Text {
+  decisions = @verdicts.map((case, verdict) => Decision { case, verdict })
+  "{json.pretty(json.encode(DecisionFile { decisions }))}\n"
 }
 
 // A verdict comes before the threshold, so raising that can't bring an excluded price back.

@@ -39,6 +39,10 @@ fn status_line(edit app: App) {
     return ui.label("The price file isn't being followed: {problem}", style: warning)
   }
 
+  if app.decisions_file.problem is some(problem) {
+    return ui.label("The decisions file can't be read: {problem}", style: warning)
+  }
+
   ui.row(gap: 2, () => {
     ui.label("{app.survey.quotes.size} of {app.basket.entries.size} prices received")
     rejected = app.survey.rejected.size

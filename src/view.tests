@@ -14,7 +14,7 @@ type Screen { state: App, session: ui.Session, text: Text = "" }
 fn Screen.new(prices: Str, size: (Int, Int) = (110, 30)) -> Screen {
   Fs.files["basket.csv"] = copy basket_file.bytes
   Fs.files["prices.csv"] = concat([prices_header, prices])
-  files = app.Files { basket: "basket.csv", prices: "prices.csv" }
+  files = app.Files { basket: "basket.csv", prices: "prices.csv", decisions: "decisions.json" }
   var screen = Screen { state: App.open(files, 20), session: ui.Session.new(size) }
   screen.press("")
   screen
@@ -124,4 +124,15 @@ test "the headline says which way it last moved" {
 
   for cents in 10..40 { screen.receive("Rice,Bay,2.{cents},1,kg\n") }
   expect screen.text.contains("▲ from") and screen.state.history.size == 26
+}
+
+test "the verdicts in the decisions file are applied" {
+  var screen = Screen("Rice,Bay,3,1,kg\n")
+  Fs.files["decisions.json"] = concat([fixtures.dear_rice_accepted])
+  screen.wait(refresh_interval)
+  expect screen.text.contains("+50.00 +50.00")
+
+  Fs.files["decisions.json"] = concat(["oops"])
+  screen.wait(refresh_interval)
+  expect screen.text.contains("+50.00 +50.00") and screen.text.contains("file can't be read")
 }

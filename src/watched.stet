@@ -4,18 +4,25 @@ import io
 // `problem` says why the file's latest contents aren't in use.
 pub type Watched {
   pub readonly path: Path,
+  missing_is_empty: Bool,
   seen: Frozen<List<u8>>? = none,
   pub problem: Text? = none,
 }
 
-pub fn Watched.new(path: Path) -> Watched { Watched { path } }
+pub fn Watched.new(path: Path, missing_is_empty: Bool = false) -> Watched {
+  Watched { path, missing_is_empty }
+}
 
 // Returns the whole file if it differs from last time. Comparing the bytes is cheap, and unlike
 // reading on from the old end, it notices a file that was edited or replaced.
 pub fn Watched.read_if_changed(edit self) -> List<u8>? {
   bytes = io.read(@path) catch e {
-    (@seen, @problem) = (none, "{e.reason}")
-    return none
+    if not (@missing_is_empty and e.reason is :missing) {
+      (@seen, @problem) = (none, "{e.reason}")
+      return none
+    }
+
+    []
   }
 
   if @seen is some(seen) and seen.value == bytes { return none }

@@ -28,8 +28,8 @@ fn main() {
 
   io.save("basket.csv", "category,item,shop,weight,price,size,unit\nFood,Rice,Bay,1,2.00,1,kg\n")
   io.save("prices.csv", "item,shop,price,size,unit\nRice,Bay,2.10,1,kg\n")
-  :started(child) =
-    exec.start("{program} basket.csv prices.csv", options) else panic("it didn't start")
+  :started(child) = exec.start("{program} basket.csv prices.csv decisions.json", options)
+    else panic("it didn't start")
   terminal = Exec.stream(child, :input) else panic("it has no terminal")
   var screen = tui.Pane.new(80, 24, 0)
   wait_for(terminal, edit screen, "+5.00")
