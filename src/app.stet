@@ -3,7 +3,7 @@ import io
 import system
 import ./basket { Basket }
 import ./figures { Percent }
-import ./index { Index }
+import ./index { Index, Jump }
 import ./outline { Outline }
 import ./review { Decisions, Threshold }
 import ./survey { Survey }
@@ -29,6 +29,10 @@ pub type App {
   pub readonly prices_file: Watched,
   pub readonly decisions_file: Watched,
   pub outline: Outline,
+  pub readonly selected_jump: Size = 0,
+  // What the headline would be if the selected jump were decided the other way.
+  pub readonly headline_otherwise: Percent? = none,
+  pub selected_gap: Size = 0,
   pub shows_rejected: Bool = false,
 }
 
@@ -92,9 +96,29 @@ fn App.reload_decisions(edit self) -> Bool {
 }
 
 fn App.recompute(edit self) {
+  (selected, was_waiting) = (@jump(), @index.waiting_count() > 0)
   @index = Frozen.of(Index(@basket.value, @survey.value, @decisions.value, @threshold))
   if @index.figures.has_prices and @history.last() != @index.figures.headline() {
     @history.push(@index.figures.headline())
     if @history.size > history_size { _ = @history.remove(0) }
+  }
+
+  // The selection stays with its price as the list changes, unless a jump ends a quiet spell.
+  same = @index.jumps.find_where(jump => jump.entry == selected?.entry)
+  @set_jump(if not was_waiting and @index.waiting_count() > 0 { 0 } else { same else 0 })
+}
+
+pub fn App.jump(self) -> Jump? { @index.jumps.get(@selected_jump) }
+
+pub fn App.select_jump(edit self, position: Size) {
+  if position != @selected_jump { @set_jump(position) }
+}
+
+fn App.set_jump(edit self, position: Size) {
+  @selected_jump = position
+  @headline_otherwise = if @jump() is some(jump) {
+    @index.headline_otherwise(@basket.value, jump)
+  } else {
+    none
   }
 }

@@ -1,7 +1,7 @@
 // The state of the index, worked out afresh from the basket, the prices and the decisions.
 import ./basket { Basket }
 import ./estimate { Collected, Estimate }
-import ./figures { Figure, Figures }
+import ./figures { Figure, Figures, Percent }
 import ./review { Case, Decisions, Standing, Threshold, Verdict }
 import ./survey { Quote, Survey }
 
@@ -17,7 +17,7 @@ pub type Index {
   pub readonly jumps: List<Jump>,
   // The largest weight comes first.
   pub readonly gaps: List<Gap>,
-  pub readonly collected: Collected,
+  collected: Collected,
 }
 
 spec fn may_count(change: Int, verdict: Verdict?, threshold: Threshold) -> Bool {
@@ -58,6 +58,19 @@ pub fn Index.new(
   gaps.sort_by(gap => (-basket.entries[gap.entry].weight, gap.entry))
 
   Index { figures: shown, jumps, gaps, collected }
+}
+
+pub fn Index.waiting_count(self) -> Size {
+  @jumps.partition_point(jump => jump.standing is :waiting)
+}
+
+// Returns the headline with a jump let in, or left out if it counts now, or none if that leaves no
+// prices. The jump's own weight isn't enough to go by, since gaps are filled from it too.
+pub fn Index.headline_otherwise(self, basket: Basket, jump: Jump) -> Percent? {
+  var collected = copy @collected
+  if collected.swap_remove(jump.entry) is none { collected[jump.entry] = jump.quote.change }
+  if collected.is_empty() { return none }
+  Figures(Estimate(basket.tree, collected)).headline()
 }
 
 fn prices_that_count(

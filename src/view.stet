@@ -4,6 +4,7 @@ import extra/tui { Style }
 import ./app { App }
 import ./figures { Figure, signed }
 import ./headline
+import ./lists
 
 const refresh_interval = 500ms
 
@@ -23,14 +24,26 @@ table TreeColumn | title: Str | width: Size {
 pub fn show(edit app: App) {
   if ui.every("refresh", refresh_interval) { app.refresh() }
 
-  ui.row(() => {
+  ui.row(height: :weighted(3), () => {
     headline.show(app.index.figures, app.history)
     tree_panel(edit app)
   })
 
+  ui.row(height: :weighted(2), () => {
+    lists.jumps_panel(edit app)
+    lists.gaps_panel(edit app)
+  })
+
   status_line(edit app)
   if ui.is_pressed(:char('q'), help: "quit") { ui.quit() }
-  ui.key_help()
+  ui.row(gap: 2, () => {
+    ui.styled_text(
+      [tui.Run { text: "tab" }, tui.Run { text: " panel", style: Style { dim: true } }],
+      width: :fit,
+    )
+    ui.key_help()
+  })
+
   if app.shows_rejected { rejected_dialog(edit app) }
 }
 

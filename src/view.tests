@@ -136,3 +136,30 @@ test "the verdicts in the decisions file are applied" {
   screen.wait(refresh_interval)
   expect screen.text.contains("+50.00 +50.00") and screen.text.contains("file can't be read")
 }
+
+test "a jump shows both prices, and what accepting it would do" {
+  var screen = Screen("Rice,Bay,2,800,g\nFlour,Bay,0.5,1,kg\nDiesel,Depot,1.6,1,l\n")
+  expect screen.text.contains("Suspicious jumps: 2 waiting")
+    and screen.text.contains("? Rice, Bay +25.00%")
+  expect screen.text.contains("2.00 for 1 kg → 2.00 for 800 g")
+  expect screen.text.contains("If accepted: headline +15.00%")
+
+  screen.press("\t{down}")
+  expect screen.text.contains("If accepted: headline -30.00%")
+}
+
+test "the selection stays with its jump when a larger one arrives" {
+  var screen = Screen("Flour,Bay,0.5,1,kg\n")
+  screen.receive("Rice,Bay,20,1,kg\n")
+  expect screen.state.selected_jump == 1 and screen.text.contains("→ 0.50 for 1 kg")
+}
+
+test "a missing price is listed with its estimate until it comes" {
+  var screen = Screen("Rice,Hill,2.55,1,kg\n")
+  expect screen.text.contains("Missing prices: 5") and screen.text.contains("Rice, Bay 30.00")
+  expect screen.text.contains("Filled as +2.00% from Rice")
+
+  screen.receive("Rice,Bay,2.04,1,kg\n")
+  expect screen.text.contains("Missing prices: 4") and not screen.text.contains("Rice, Bay")
+  expect screen.text.contains("Filled as +2.00% from All items")
+}
