@@ -5,7 +5,7 @@ import ./basket { Basket }
 import ./figures { Percent }
 import ./index { Index, Jump }
 import ./outline { Outline }
-import ./review { Decisions, Threshold }
+import ./review { Case, Decisions, Threshold, Verdict }
 import ./survey { Survey }
 import ./watched { Watched }
 import ./sheet
@@ -13,7 +13,15 @@ import ./sheet
 // As many as the chart has columns for.
 const history_size = 26
 
+// A key that's pressed this soon after the selected jump changed was meant for the one before.
+const time_to_notice = 1s
+
+// Another screen may be saving a decision of its own.
+const time_to_wait_for_turn = 2s
+
 pub data Files { basket: Path, prices: Path, decisions: Path }
+
+pub data Notice { text: Text, is_warning: Bool }
 
 pub data CantStart { message: LogLine }
 
@@ -32,11 +40,23 @@ pub type App {
   pub readonly selected_jump: Size = 0,
   // What the headline would be if the selected jump were decided the other way.
   pub readonly headline_otherwise: Percent? = none,
+  // When a file last changed the selected jump.
+  jump_changed_at: Duration? = none,
+  pub notice: Notice? = none,
   pub selected_gap: Size = 0,
   pub shows_rejected: Bool = false,
 }
 
 pub fn App.open(files: Files, threshold: Threshold) -> App {
+  // Any other mix-up fails below, since only an empty file could pass for both.
+  is_shared = io.is_same_file(files.decisions, files.prices) catch e {
+    fail CantStart { message: "can't look at a file: {e}" }
+  }
+
+  if is_shared {
+    fail CantStart { message: "the decisions need a file of their own" }
+  }
+
   basket = Basket.read(io.read(files.basket)) catch e {
     fail match e {
       io.Error(problem) => CantStart { message: "can't read the basket: {problem}" }
@@ -58,7 +78,7 @@ pub fn App.open(files: Files, threshold: Threshold) -> App {
     decisions_file: Watched(files.decisions, missing_is_empty: true),
   }
 
-  app.refresh()
+  app.reload()
   if app.decisions_file.problem is some(problem) {
     fail CantStart { message: "can't read the decisions: {system.unquoted_line(problem)}" }
   }
@@ -66,8 +86,49 @@ pub fn App.open(files: Files, threshold: Threshold) -> App {
   app
 }
 
+// `now` is how long the screen has been open.
+pub fn App.refresh(edit self, now: Duration) {
+  selected = @jump()
+  @reload()
+  if @jump() != selected { @jump_changed_at = now }
+}
+
+// The figures only follow the decisions file, so a verdict that shows has been saved.
+pub fn App.decide(edit self, verdict: Verdict, now: Duration) {
+  jump = @jump() else return
+  if @jump_changed_at is some(changed) and now - changed < time_to_notice {
+    @notice = Notice {
+      text: "The selected jump has just changed. Check it, and press again.",
+      is_warning: true,
+    }
+
+    return
+  }
+
+  entry = @basket.entries[jump.entry]
+  save_verdict(@decisions_file.path, Case(entry, jump.quote.price), verdict) catch e {
+    @notice = Notice { text: "Couldn't save the decision: {e}", is_warning: true }
+    return
+  }
+
+  @notice = Notice { text: "{entry.label()}: {verdict.name}", is_warning: false }
+
+  // The prices aren't reloaded, so the next jump is one that was already on the screen.
+  if @reload_decisions() { @recompute() }
+  if @index.waiting_count() > 0 { @select_jump(0) }
+}
+
+// This adds to what the file holds now, so it keeps what another screen has just decided.
+fn save_verdict(path: Path, case: Case, verdict: Verdict) {
+  io.update(path, wait: time_to_wait_for_turn, saved => {
+    var decisions = Decisions.decode(saved else [])
+    decisions.set(case, verdict)
+    decisions.encode().into_bytes()
+  })
+}
+
 // If a file can't be used, the figures stay as they were, and the screen says so.
-pub fn App.refresh(edit self) {
+fn App.reload(edit self) {
   has_new_prices = @reload_prices()
   has_new_decisions = @reload_decisions()
   if has_new_prices or has_new_decisions { @recompute() }

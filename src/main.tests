@@ -67,3 +67,40 @@ test "it won't start without the decisions that were saved" with scenarios {
     expect result.exit_code == 1 and result.stderr.contains("can't read the decisions")
   })
 }
+
+const two_jumps = "Rice,Bay,3,1,kg\nFlour,Bay,0.5,1,kg\n"
+
+test "a decision that has been shown survives a power cut" with scenarios {
+  scenarios.run(main, autostart: false, () => {
+    write_files(two_jumps)
+    program = start()
+    program.type_text("ax")
+    expect_on_screen(program, "0 waiting")
+    scenarios.power_loss()
+
+    restarted = start()
+    expect screen(restarted).contains("✓ Rice, Bay") and screen(restarted).contains("✗ Flour, Bay")
+  })
+}
+
+test "two screens that decide at once keep both decisions" with scenarios {
+  scenarios.run(main, autostart: false, () => {
+    write_files(two_jumps)
+    (first, second) = (start(), start())
+    first.type_text("a")
+    second.type_text("\t\x1b[Bx")
+    for program in [first, second] {
+      expect_on_screen(program, "✓ Rice, Bay")
+      expect_on_screen(program, "✗ Flour, Bay")
+    }
+  })
+}
+
+test "the decisions can't be saved over the price file" with scenarios {
+  scenarios.run(main, autostart: false, () => {
+    write_file("basket.csv", basket_file)
+    write_file("prices.csv", "")
+    result = run_command("basket.csv prices.csv ./prices.csv")
+    expect result.exit_code == 1 and result.stderr.contains("a file of their own")
+  })
+}

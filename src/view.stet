@@ -7,6 +7,7 @@ import ./headline
 import ./lists
 
 const refresh_interval = 500ms
+const notice_time = 4s
 
 const warning = Style { color: :red, bold: true }
 
@@ -22,7 +23,7 @@ table TreeColumn | title: Str | width: Size {
 }
 
 pub fn show(edit app: App) {
-  if ui.every("refresh", refresh_interval) { app.refresh() }
+  if ui.every("refresh", refresh_interval) { app.refresh(ui.elapsed()) }
 
   ui.row(height: :weighted(3), () => {
     headline.show(app.index.figures, app.history)
@@ -34,7 +35,16 @@ pub fn show(edit app: App) {
     lists.gaps_panel(edit app)
   })
 
+  if app.jump() is not none {
+    if ui.is_pressed(:char('a'), help: "accept") { app.decide(:accepted, ui.elapsed()) }
+    if ui.is_pressed(:char('x'), help: "exclude") { app.decide(:excluded, ui.elapsed()) }
+  }
+
   status_line(edit app)
+  if not app.survey.rejected.is_empty() and ui.is_pressed(:char('r'), help: "rejected") {
+    app.shows_rejected = true
+  }
+
   if ui.is_pressed(:char('q'), help: "quit") { ui.quit() }
   ui.row(gap: 2, () => {
     ui.styled_text(
@@ -48,6 +58,14 @@ pub fn show(edit app: App) {
 }
 
 fn status_line(edit app: App) {
+  if app.notice is some(notice) {
+    ui.label(notice.text, style: if notice.is_warning { warning } else { Style { bold: true } })
+
+    // The timer is named after the notice, so a new one gets its full time.
+    if ui.after(notice.text, notice_time) { app.notice = none }
+    return
+  }
+
   if app.prices_file.problem is some(problem) {
     return ui.label("The price file isn't being followed: {problem}", style: warning)
   }
@@ -61,7 +79,6 @@ fn status_line(edit app: App) {
     rejected = app.survey.rejected.size
     if rejected > 0 {
       ui.label("{rejected.with_noun("line", "lines")} rejected", style: warning)
-      if ui.is_pressed(:char('r'), help: "rejected") { app.shows_rejected = true }
     }
 
     if app.survey.has_unfinished_line {

@@ -163,3 +163,69 @@ test "a missing price is listed with its estimate until it comes" {
   expect screen.text.contains("Missing prices: 4") and not screen.text.contains("Rice, Bay")
   expect screen.text.contains("Filled as +2.00% from All items")
 }
+
+const two_jumps = "Rice,Bay,3,1,kg\nFlour,Bay,0.5,1,kg\nDiesel,Depot,1.6,1,l\n"
+
+test "a accepts and x excludes, and each moves on to the next jump" {
+  var screen = Screen(two_jumps)
+  screen.press("a")
+  expect screen.text.contains("✓ Rice, Bay") and screen.text.contains("Rice, Bay: accepted")
+  expect screen.text.contains("+30.00 +30.00") and screen.text.contains("1 waiting")
+
+  screen.press("x")
+  expect screen.text.contains("✗ Flour, Bay -50.00%") and screen.text.contains("0 waiting")
+  expect screen.text.contains("+30.00 +30.00")
+
+  screen.wait(notice_time)
+  expect screen.text.contains("3 of 6 prices received")
+}
+
+test "a verdict can be reversed" {
+  var screen = Screen(two_jumps)
+  screen.press("ax\t{up}")
+  expect screen.text.contains("If excluded: headline 0.00%")
+  screen.press("x")
+  expect screen.text.contains("✗ Rice, Bay +50.00%") and screen.state.index.figures.headline() == 0
+}
+
+test "a key doesn't decide a price that changed just before it" {
+  var screen = Screen(two_jumps)
+  screen.receive("Rice,Bay,{each("30", "2")},1,kg\n")
+  screen.press("a")
+  expect screen.text.contains("has just changed") and not Fs.files.has("decisions.json")
+
+  screen.wait(1s)
+  screen.press("a")
+  expect screen.text.contains(": accepted")
+}
+
+test "a key doesn't decide a correction that the screen hasn't shown" {
+  var screen = Screen("Rice,Bay,3,1,kg\n")
+  Fs.files["prices.csv"] = concat([prices_header, "Rice,Bay,30,1,kg\n"])
+  screen.press("a")
+  screen.wait(refresh_interval)
+  expect screen.text.contains("? Rice, Bay +1400.00%")
+}
+
+test "a new jump is selected if none was waiting" {
+  var screen = Screen("Rice,Bay,3,1,kg\n")
+  screen.press("x")
+  screen.receive("Flour,Bay,0.5,1,kg\n")
+  screen.wait(1s)
+  screen.press("a")
+  expect screen.text.contains("✓ Flour, Bay") and screen.text.contains("✗ Rice, Bay +50.00%")
+}
+
+test "a decision that can't be saved doesn't count" {
+  var screen = Screen(two_jumps)
+  Fs.free_bytes = 0
+  screen.press("a")
+  expect screen.text.contains("Couldn't save") and screen.text.contains("2 waiting")
+}
+
+test "a damaged decisions file isn't overwritten" {
+  var screen = Screen(two_jumps)
+  Fs.files["decisions.json"] = concat(["oops"])
+  screen.press("a")
+  expect screen.text.contains("Couldn't save") and Fs.files["decisions.json"] == "oops"
+}
