@@ -1,6 +1,7 @@
 // A Session runs the view with no terminal, on a fake disk.
 import system { FakeDisk }
 import ./fixtures { basket_file, prices_header }
+import ./price
 
 with Fs, Disk, FileInfo, FileControl = FakeDisk.new()
 
@@ -228,4 +229,46 @@ test "a damaged decisions file isn't overwritten" {
   Fs.files["decisions.json"] = concat(["oops"])
   screen.press("a")
   expect screen.text.contains("Couldn't save") and Fs.files["decisions.json"] == "oops"
+}
+
+type Cents = Int where 1 <= it <= 400
+type Step = report(entry: u8, cents: Cents) | key(u8) | pause
+
+fn Screen.take_step(edit self, step: Step) {
+  keys = [up, down, down, left, right, right, "\t", "a", "x"]
+  match step {
+    :report(number, cents) => {
+      entry = @state.basket.entries[number % 6]
+      cost = price.Number.units(entry.last_month.cost.units * (cents + 300) / 487)
+      @receive("{entry.item},{entry.shop},{cost},1,{entry.last_month.unit}\n")
+    }
+    :key(number) => @press(keys[number % keys.size])
+    :pause => @wait(1s)
+  }
+}
+
+// Reads the Points column from the line of the tree that has `label`.
+fn Screen.points(self, label: Str) -> figures.Percent? {
+  (_, some(rest)) = @text.cut_text("{label} ") else panic("{label} isn't on the screen")
+  figures.Percent.read(try rest.words().get(3))
+}
+
+test "the categories on the screen add up to the headline, whatever happens" (steps: List<Step>) {
+  var screen = Screen("", (110, 40))
+  for step in steps.first_items(25) {
+    screen.take_step(step)
+    total = screen.points("│All items") else continue
+    expect total == screen.state.index.figures.headline()
+    expect total
+      == (screen.points("Transport") else panic("it has points"))
+        + (screen.points("Food") else panic("it has points"))
+  }
+}
+
+test "a screen of any size can be used" {
+  var screen = Screen("{two_jumps}nonsense\n", (each(1, 12, 35, 200), each(1, 4, 9, 60)))
+  screen.receive("Tuna,Bay,8000000,1,kg\n")
+  screen.wait(1s)
+  screen.press("aaa{down}{right}rq")
+  expect screen.session.has_quit() and screen.state.index.waiting_count() == 0
 }
