@@ -1,6 +1,4 @@
 // Types into the built program, PROGRAM, on a terminal of its own, and checks what it draws.
-//
-// Keep this to starting, a key or two and quitting. Test whole screens with a ui.Session.
 import exec
 import io
 import net
@@ -27,12 +25,22 @@ fn main() {
   }
 
   io.save("basket.csv", "category,item,shop,weight,price,size,unit\nFood,Rice,Bay,1,2.00,1,kg\n")
-  io.save("prices.csv", "item,shop,price,size,unit\nRice,Bay,2.10,1,kg\n")
   :started(child) = exec.start("{program} basket.csv prices.csv decisions.json", options)
     else panic("it didn't start")
   terminal = Exec.stream(child, :input) else panic("it has no terminal")
   var screen = tui.Pane.new(80, 24, 0)
+  wait_for(terminal, edit screen, "no such file")
+
+  // The file appears, and is then replaced, as a program that syncs files would do it.
+  io.save("prices.csv", "item,shop,price,size,unit\nRice,Bay,2.10,1,kg\n")
   wait_for(terminal, edit screen, "+5.00")
+  io.save("prices.csv", "item,shop,price,size,unit\nRice,Bay,2.00,800,g\n")
+  wait_for(terminal, edit screen, "1 waiting")
+
+  // A jump that has only just appeared can't be decided.
+  _ = tasks.sleep(1500ms)
+  terminal.add("a".bytes)
+  wait_for(terminal, edit screen, "+25.00   +25.00")
   terminal.add("q".bytes)
 
   // Read to the end, since it can't end while the terminal's buffer is full.

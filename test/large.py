@@ -1,0 +1,60 @@
+#!/usr/bin/env python3
+"""Runs $PROGRAM on far more prices than any island collects, and checks its headline."""
+import fcntl
+import os
+import pty
+import random
+import re
+import select
+import struct
+import subprocess
+import termios
+import time
+
+ITEMS, SHOPS = 5_000, 20
+
+rng = random.Random(1)
+basket, prices = ["category,item,shop,weight,price,size,unit"], []
+spending = spending_now = 0
+for item in range(ITEMS):
+    for shop in range(SHOPS):
+        weight, before = rng.randint(1, 999), rng.randint(1000, 9999)
+        now = before + rng.randint(-50, 150)
+        basket.append(f"c{item % 12} > s{item % 60},i{item},s{shop},{weight},{before},1,kg")
+        prices.append(f"i{item},s{shop},{now},1000,g")
+        spending += weight
+        spending_now += weight * now / before
+headline = f"{100 * (spending_now / spending - 1):+.2f}"
+
+with open("basket.csv", "w") as file:
+    file.write("\n".join(basket))
+with open("prices.csv", "w") as file:
+    file.write("item,shop,price,size,unit\ni0,s0,999999,1,kg\n")
+
+keyboard, terminal = pty.openpty()
+fcntl.ioctl(terminal, termios.TIOCSWINSZ, struct.pack("4H", 24, 80, 0, 0))
+command = [os.environ["PROGRAM"], "basket.csv", "prices.csv", "decisions.json"]
+program = subprocess.Popen(command, stdin=terminal, stdout=terminal)
+
+
+def wait_for(text):
+    output, start = b"", time.monotonic()
+    while text.encode() not in re.sub(rb"\x1b\[[0-9;?]*[A-Za-z]", b"", output):
+        assert select.select([keyboard], [], [], 60)[0], f"it didn't show {text}: {output}"
+        output += os.read(keyboard, 65536)
+    print(f"{time.monotonic() - start:.2f} s until it showed {text}")
+
+
+try:
+    wait_for("1 waiting")
+    os.write(keyboard, b"x")
+    wait_for("0 waiting")
+
+    with open("prices.csv", "a") as file:
+        file.write("\n".join(prices) + "\n")
+    wait_for(f"100.00 {headline:>8} {headline:>8}")
+
+    os.write(keyboard, b"q")
+    assert program.wait(60) == 0
+finally:
+    program.kill()
