@@ -35,9 +35,11 @@ pub type Figures {
 }
   claim @from_collected.units + @from_filled.units == @root.contribution.units
 
-// No line is left out, and each contribution is its exact value, rounded down or up.
+// No line is left out, each contribution is its exact value, rounded down or up, and no line
+// overstates how much of it was collected.
 spec fn is_faithful(figure: Figure, estimate: Estimate, step: Int) -> Bool {
   is_near(figure.contribution.units, estimate.impact, step)
+    and figure.collected.units * estimate.weight <= estimate.collected_weight * 10_000
     and figure.parts.size == estimate.parts.size
     and every i in 0..figure.parts.size { is_faithful(figure.parts[i], estimate.parts[i], step) }
 }
