@@ -14,3 +14,25 @@ SPEC.md leaves these open. Each has the answer that the program uses today.
 5. A gap is filled from the most similar goods that have prices, and is never shown as collected.
 6. My decisions survive a restart, and each applies only to the prices that I saw.
 7. A half-written or faulty line never becomes a price, and the surveyors' file is never changed.
+
+## Other rules
+### Figures
+- There's no headline until one price counts.
+- An item or a category that has any price keeps its whole weight when it's averaged to fill a neighbor's gap, so filling a gap never moves the group that it's filled from.
+- The headline is rounded to the nearest 0.01, with ties going away from 0. Contributions are rounded by largest remainder, so two equal ones may differ by 0.01. The collected share is rounded down.
+- The chart has the headline's last 26 values since the screen was opened.
+
+### Files
+- Names and units match whatever their case, and spaces around them are ignored.
+- Numbers are above 0 and below about 9 trillion, and have at most 6 decimals. The weights' total has the same limit. A category has at most 50 levels.
+- The basket is read once, at the start. Any faulty line in it stops the program, as does an item that's in two categories, or twice in one shop.
+- The prices and the decisions are read again twice a second. If one can't be read, or the prices' header is wrong, the figures stay as they were and the status line says why. The program may be started before the price file exists.
+- A price line counts only once it ends in a line break, and a cell can't span lines. Blank lines and repeats of the header are skipped.
+- A price line is rejected if it's malformed, isn't in the basket, has a unit that can't be converted, or is over a million times last month's. An earlier price for that item and shop then stands.
+
+### Jumps and missing prices
+- A change of exactly the threshold isn't suspicious. A suspicious correction withdraws the earlier price while it waits.
+- A verdict is for one item and shop, with last month's and this month's price, size and unit. If any of those changes, the price is judged afresh. A verdict holds whatever the threshold is.
+- A verdict counts only once it's saved. Screens that share a decisions file see each other's verdicts, and the later of two on one jump wins. A damaged decisions file is never overwritten, and the program won't start with one.
+- For one second after a file changes the selected jump, `a` and `x` are refused, since they were probably meant for the one before.
+- Jumps that wait are listed first, by weight times change. Missing prices are listed by weight. They include the excluded ones, which need collecting again, but not those that wait.
