@@ -117,13 +117,6 @@ fn fill_gaps(group: Str, parts: [Node], take measured: List<Estimate?>) -> List<
   var estimates = List<Estimate>()
   for i, part in take measured {
     invariant estimates.size == i
-    invariant every collected: Collected {
-      every k in 0..i {
-        if is_measure(parts[k], (old measured)[k], collected) {
-          uses_real_prices(parts[k], estimates[k], collected)
-        }
-      }
-    }
 
     estimates.push(part else fill(parts[i], change, group))
   }

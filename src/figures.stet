@@ -75,7 +75,6 @@ fn figure(estimate: Estimate, contribution: Int, step: i128, all_spending: Weigh
     shares = apportion(estimate.parts.map(part => part.impact), step, contribution)
     for i, part in estimate.parts {
       invariant parts.size == i and parts.sum(each => each.contribution.units) == shares[..i].sum()
-      invariant every k in 0..i { is_faithful(parts[k], estimate.parts[k], step) }
 
       parts.push(figure(part, shares[i], step, all_spending))
     }

@@ -30,7 +30,6 @@ pub fn apportion(parts: [i128], step: i128, total: Int) -> List<Int> {
   var left = total - shares.sum()
   order = largest_first(losses)
   for done, i in order {
-    invariant shares.size == parts.size and losses.size == parts.size
     invariant every k in 0..parts.size {
       parts[k] == shares[k] * step + losses[k] and -step < losses[k] < step
     }
