@@ -26,6 +26,12 @@ test "a change of more than the threshold, up or down, waits" {
     == [(rice_bay, :waiting)]
 }
 
+test "a change that misses the threshold by less than a billionth is on the right side of it" {
+  expect index("Rice,Bay,{each("2399999.999999", "1600000.000001")},1000000,kg\n").jumps.is_empty()
+  expect index("Rice,Bay,{each("2400000.000001", "1599999.999999")},1000000,kg\n").standings()
+    == [(rice_bay, :waiting)]
+}
+
 test "a jump that waits moves neither the headline nor any estimate" {
   expect index(dear_rice).figures == index("Diesel,Depot,1.60,1,l\n").figures
 }

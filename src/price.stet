@@ -76,18 +76,32 @@ fn is_comparable(a: Price, b: Price) -> Bool {
 
 spec fn quantity(price: Price) -> Int { price.size.units * Unit.named(price.unit).scale }
 
+// Swapping the arguments gives the other price of the same quantity, so the two compare exactly.
+pub spec fn scaled_cost(price: Price, other: Price) -> Int { price.cost.units * quantity(other) }
+
+// Whether `rounded` is `exact / step`, rounded away from 0.
+spec fn is_rounded_away(rounded: Int, exact: Int, step: Int) -> Bool {
+  if exact >= 0 {
+    (rounded - 1) * step < exact <= rounded * step
+  } else {
+    rounded * step <= exact < (rounded + 1) * step
+  }
+}
+
+// Whether `change` is the change in the price of one unit, rounded away from 0.
+pub spec fn is_change(change: Int, before: Price, now: Price) -> Bool {
+  (was, became) = (scaled_cost(before, now), scaled_cost(now, before))
+  is_comparable(before, now) and is_rounded_away(change, (became - was) * whole, was)
+}
+
 // Returns the change in the price of one unit. It's rounded away from 0, so that a change never
 // vanishes, and comparing it with a threshold gives the same answer as the exact change would.
 pub fn change_per_unit(before: Price, now: Price) -> Change {
-  // These are the two prices of the same quantity.
-  spec was = before.cost.units * quantity(now)
-  spec became = now.cost.units * quantity(before)
+  spec was = scaled_cost(before, now)
+  spec became = scaled_cost(now, before)
 
   claim fails == (not is_comparable(before, now) or (became - was) * whole > largest_rise * was)
-  claim if succeeds {
-    (result - 1) * was < (became - was) * whole < (result + 1) * was
-  }
-
+  claim if succeeds { is_change(result, before, now) }
   claim if succeeds {
     (result > 0) == (became > was) and (result < 0) == (became < was)
   }
@@ -111,7 +125,7 @@ fn change_between(old_cost: big.Integer, new_cost: big.Integer) -> Change? {
   spec rise = new_cost.value() - was
 
   claim (result is none) == (rise * whole > largest_rise * was)
-  claim if result is some(change) { (change - 1) * was < rise * whole < (change + 1) * was }
+  claim if result is some(change) { is_rounded_away(change, rise * whole, was) }
   claim if result is some(change) { (change > 0) == (rise > 0) and (change < 0) == (rise < 0) }
 
   change = new_cost.sub(old_cost).mul_int(whole).div_rounded(old_cost, :up) else never

@@ -2,7 +2,7 @@
 import json { Json }
 import ./basket { Entry, EntryKey }
 import ./figures { Percent }
-import ./price { Change, Price }
+import ./price { Change, Price, is_change, scaled_cost }
 
 pub type Threshold = Percent where 0 <= it <= 100_000_000
 
@@ -50,3 +50,22 @@ pub fn standing(change: Change, verdict: Verdict?, threshold: Threshold) -> Stan
 }
 
 pub fn Standing.counts(self) -> Bool { self is :ordinary | :accepted }
+
+// Whether the price per unit has moved by more than the threshold, with no rounding at all.
+pub spec fn is_suspicious(before: Price, now: Price, threshold: Threshold) -> Bool {
+  (was, became) = (scaled_cost(before, now), scaled_cost(now, before))
+  (became - was).abs() * 10_000 > threshold.units * was
+}
+
+// Rounding a change never carries it across the threshold, in either direction.
+pub proof fn the_threshold_is_exact(
+  change: Change,
+  before: Price,
+  now: Price,
+  threshold: Threshold,
+) {
+  require is_change(change, before, now)
+
+  claim standing(change, none, threshold)
+    == if is_suspicious(before, now, threshold) { :waiting } else { :ordinary }
+}
