@@ -25,6 +25,28 @@ pub type Basket {
   pub readonly tree: Node,
   positions: Map<EntryKey, Size>,
 }
+  // The tree has each entry once, with its weight, and nothing else.
+  claim every entry in 0..@entries.size { times_listed(@tree, entry) == 1 }
+  claim lists_only(@tree, @entries)
+  // An entry's names lead to that entry, and no other names do.
+  claim every i in 0..@entries.size { @positions.get(@entries[i].key()) == i }
+  claim every key, i in @positions { i < @entries.size and @entries[i].key() == key }
+
+pub spec fn times_listed(node: Node, wanted: Int) -> Int {
+  match node {
+    :shop(_, entry, _) => if entry == wanted { 1 } else { 0 }
+    :group(_, parts) => parts.sum(part => times_listed(part, wanted))
+  }
+}
+
+// Whether each shop below the node is one of the entries, with that entry's name and weight.
+pub spec fn lists_only(node: Node, entries: [Entry]) -> Bool {
+  match node {
+    :shop(name, i, weight) =>
+      entries.get(i) is some(entry) and entry.shop == name and entry.weight == weight
+    :group(_, parts) => every part in parts { lists_only(part, entries) }
+  }
+}
 
 // One of the groups that an entry is in. An item may have the same name as a category.
 data Level { name: Text, key: Text, is_item: Bool }
@@ -35,7 +57,14 @@ pub fn EntryKey.new(item: Str, shop: Str) -> EntryKey {
 
 pub fn Entry.label(self) -> Text { "{@item}, {@shop}" }
 
-pub fn Basket.find(self, item: Str, shop: Str) -> Size? { @positions.get(EntryKey(item, shop)) }
+pub fn Entry.key(self) -> EntryKey { EntryKey(@item, @shop) }
+
+pub fn Basket.find(self, item: Str, shop: Str) -> Size? {
+  claim if result is some(i) { i < @entries.size }
+  claim every i in 0..@entries.size { (result == i) == (@entries[i].key() == EntryKey(item, shop)) }
+
+  @positions.get(EntryKey(item, shop))
+}
 
 // Fails at any faulty line, since leaving one out would change every other weight.
 pub fn Basket.read(bytes: [u8]) -> Basket {
@@ -49,7 +78,7 @@ pub fn Basket.read(bytes: [u8]) -> Basket {
   var item_paths = Map<Text, List<Text>>(), total_weight = 0
   for row in file.rows {
     (entry, path) = read_entry(row)
-    key = EntryKey(entry.item, entry.shop)
+    key = entry.key()
     if positions.has(key) { fail row.fault("{entry.label()} is listed twice") }
 
     path_keys = path.map(level => level.key)
@@ -98,8 +127,18 @@ fn build_group(
   entries: [Entry],
   paths: [List<Level>],
 ) -> Node {
+  claim every entry: Size { times_listed(result, entry) == members.count_of(entry) }
+  claim lists_only(result, entries)
+
   var parts = List<Node>(), subgroups = Map<(Text, Bool), List<Size>>()
-  for member in members {
+  for done, member in members {
+    invariant every part in parts { lists_only(part, entries) }
+    invariant every entry: Size {
+      parts.sum(part => times_listed(part, entry))
+          + subgroups.values().sum(subgroup => subgroup.count_of(entry))
+        == members[..done].count_of(entry)
+    }
+
     if paths[member].get(depth) is some(level) {
       subgroups.get_or_insert((level.key, level.is_item), []).push(member)
     } else {
@@ -107,7 +146,15 @@ fn build_group(
     }
   }
 
-  for _, subgroup in subgroups {
+  groups = subgroups.values()
+  for done, subgroup in groups {
+    invariant every part in parts { lists_only(part, entries) }
+    invariant every entry: Size {
+      parts.sum(part => times_listed(part, entry))
+          + groups[done..].sum(group => group.count_of(entry))
+        == members.count_of(entry)
+    }
+
     parts.push(build_group(paths[subgroup[0]][depth].name, subgroup, depth + 1, entries, paths))
   }
 

@@ -21,7 +21,7 @@ data DecisionFile { decisions: List<Decision> }
 DecisionFile is Json { is_saved = true }
 
 pub fn Case.new(entry: Entry, this_month: Price) -> Case {
-  Case { entry: EntryKey(entry.item, entry.shop), last_month: entry.last_month, this_month }
+  Case { entry: entry.key(), last_month: entry.last_month, this_month }
 }
 
 pub fn Decisions.new() -> Decisions { Decisions {} }
