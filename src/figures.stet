@@ -2,7 +2,7 @@
 import ./basket { Weight }
 import ./estimate { Estimate }
 import ./price
-import ./rounding { apportion, is_near }
+import ./rounding { apportion, is_near, is_nearest, is_rounded_down }
 
 // A percentage, or a number of percentage points.
 pub type Percent = Decimal(2)
@@ -35,23 +35,34 @@ pub type Figures {
 }
   claim @from_collected.units + @from_filled.units == @root.contribution.units
 
-// No line is left out, each contribution is its exact value, rounded down or up, and no line
-// overstates how much of it was collected.
-spec fn is_faithful(figure: Figure, estimate: Estimate, step: Int) -> Bool {
-  is_near(figure.contribution.units, estimate.impact, step)
-    and figure.collected.units * estimate.weight <= estimate.collected_weight * 10_000
+// No line is left out, and each has its own estimate's numbers. A contribution is rounded down or
+// up, and no line overstates how much of it was collected.
+spec fn is_faithful(figure: Figure, estimate: Estimate, all_spending: Int) -> Bool {
+  figure.name == estimate.name
+    and figure.entry == estimate.entry
+    and figure.filled_from == estimate.filled_from
+    and is_nearest(figure.weight.units, estimate.weight * 10_000, all_spending)
+    and is_rounded_down(figure.collected.units, estimate.collected_weight * 10_000, estimate.weight)
+    and is_nearest(figure.change.units, estimate.impact, estimate.weight * 100_000)
+    and is_near(figure.contribution.units, estimate.impact, all_spending * 100_000)
     and figure.parts.size == estimate.parts.size
-    and every i in 0..figure.parts.size { is_faithful(figure.parts[i], estimate.parts[i], step) }
+    and every i in 0..figure.parts.size {
+      is_faithful(figure.parts[i], estimate.parts[i], all_spending)
+    }
 }
 
 pub fn Figures.new(estimate: Estimate) -> Figures {
   spec exact_step = estimate.weight * 100_000
 
-  claim 2 * (result.headline().units * exact_step - estimate.impact).abs() <= exact_step
-  claim is_faithful(result.root, estimate, exact_step)
+  claim is_nearest(result.headline().units, estimate.impact, exact_step)
+  claim result.root.change == result.headline()
+  claim is_faithful(result.root, estimate, estimate.weight)
+  claim is_near(result.from_collected.units, estimate.collected_impact, exact_step)
+  claim is_near(result.from_filled.units, estimate.impact - estimate.collected_impact, exact_step)
+  claim result.has_prices == (estimate.collected_weight > 0)
 
   step = i128(estimate.weight) * last_digit
-  headline = Int(estimate.impact.div_round(step, :half_up) else never)
+  headline = percent_change(estimate.impact, estimate.weight).units
   filled_impact = estimate.impact - estimate.collected_impact
   sources = apportion([estimate.collected_impact, filled_impact], step, headline)
   Figures {
@@ -66,9 +77,10 @@ pub fn Figures.headline(self) -> Percent { @root.contribution }
 
 // Each line shares its rounded contribution among its parts, from the top down.
 fn figure(estimate: Estimate, contribution: Int, step: i128, all_spending: Weight) -> Figure {
-  proved require step > 0 and is_near(contribution, estimate.impact, step)
+  proved require step == all_spending * 100_000 and is_near(contribution, estimate.impact, step)
 
-  claim result.contribution.units == contribution and is_faithful(result, estimate, step)
+  claim result.contribution.units == contribution and is_faithful(result, estimate, all_spending)
+  claim result.change == percent_change(estimate.impact, estimate.weight)
 
   var parts = List<Figure>()
   if not estimate.parts.is_empty() {
@@ -94,7 +106,7 @@ fn figure(estimate: Estimate, contribution: Int, step: i128, all_spending: Weigh
 
 // This is rounded down, so it's never 100% while anything is filled in.
 fn collected_share(estimate: Estimate) -> Percent {
-  claim result.units * estimate.weight <= estimate.collected_weight * 10_000
+  claim is_rounded_down(result.units, estimate.collected_weight * 10_000, estimate.weight)
   claim (result == 100) == (estimate.collected_weight == estimate.weight)
 
   share(estimate.collected_weight, estimate.weight, :floor)

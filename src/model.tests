@@ -6,6 +6,8 @@ import ./price { Price }
 import ./review { Case, Decisions, Verdict }
 import ./survey { Survey }
 
+const slack = 0.000_001
+
 type Choice = Int where 0 <= it <= 2
 type Cents = Int where 80 <= it <= 130
 type Grams = Int where 800 <= it <= 1100
@@ -67,8 +69,12 @@ fn change(lines: [Line], path: [Text]) -> F64 {
     else if path.is_empty() { 0.0 } else { change(lines, path[..path.size - 1]) }
 }
 
+// How much of the headline these shops account for.
+fn points(shops: [Line], lines: [Line]) -> F64 {
+  100.0 * shops.sum(shop => shop.weight * change(lines, shop.path)) / weight(lines, [])
+}
+
 fn expect_like_model(figure: Figure, lines: [Line], path: [Text]) {
-  slack = 0.000_001
   share = weight(lines, path) / weight(lines, [])
   percent = 100.0 * change(lines, path)
   real = below(lines, path).filter(line => line.change is not none).sum(line => line.weight)
@@ -116,4 +122,10 @@ test "every line of the tree agrees with the model" (first: Good, others: List<G
   figures = real_index(goods).figures
   expect figures.headline() == figures.root.change
   expect_like_model(figures.root, lines, [])
+
+  real = lines.filter(line => line.change is not none)
+  missing = lines.filter(line => line.change is none)
+  expect figures.has_prices == not real.is_empty()
+  expect (F64(figures.from_collected) - points(real, lines)).abs() < 0.01 + slack
+  expect (F64(figures.from_filled) - points(missing, lines)).abs() < 0.01 + slack
 }

@@ -5,6 +5,15 @@ pub spec fn is_near(rounded: Int, exact: Int, step: Int) -> Bool {
   (rounded - 1) * step < exact < (rounded + 1) * step
 }
 
+// Whether `rounded` is `exact / step`, rounded to the nearest. A tie may go either way.
+pub spec fn is_nearest(rounded: Int, exact: Int, step: Int) -> Bool {
+  2 * (rounded * step - exact).abs() <= step
+}
+
+pub spec fn is_rounded_down(rounded: Int, exact: Int, step: Int) -> Bool {
+  rounded * step <= exact < (rounded + 1) * step
+}
+
 // Counts each part in steps. This is the largest remainder method: all are rounded down, and then
 // those that lost the most are rounded up instead, the earlier first in a tie. Unlike
 // `split_by_weights`, it allows parts of both signs.
