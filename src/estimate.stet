@@ -1,6 +1,7 @@
 // Combines the collected price changes by their weights, and fills the gaps from similar goods.
 import ./basket { Node, Weight }
 import ./price { Change }
+import ./rounding { is_nearest }
 
 // The change of each entry whose price counts, by its position in the basket.
 pub type Collected = Map<Size, Change>
@@ -31,7 +32,10 @@ pub type Estimate {
 // other counts as collected.
 spec fn uses_real_prices(node: Node, estimate: Estimate, collected: Collected) -> Bool {
   match node {
-    :shop(_, entry, weight) => estimate.weight == weight
+    :shop(name, entry, weight) => estimate.name == name
+      and estimate.entry == entry
+      and estimate.weight == weight
+      and estimate.parts.is_empty()
       and if collected.get(entry) is some(change) {
         estimate.impact == weight * change
           and estimate.collected_weight == weight
@@ -39,7 +43,9 @@ spec fn uses_real_prices(node: Node, estimate: Estimate, collected: Collected) -
       } else {
         estimate.collected_weight == 0 and estimate.collected_impact == 0
       }
-    :group(_, parts) => parts.size == estimate.parts.size
+    :group(name, parts) => estimate.name == name
+      and estimate.entry is none
+      and parts.size == estimate.parts.size
       and every i in 0..parts.size { uses_real_prices(parts[i], estimate.parts[i], collected) }
   }
 }
@@ -59,10 +65,34 @@ spec fn is_measure(node: Node, measured: Estimate?, collected: Collected) -> Boo
   }
 }
 
+// Whether the node, and all that's below it, has no price and takes `change` from `source`.
+spec fn is_filled(estimate: Estimate, change: Int, source: Str?) -> Bool {
+  estimate.collected_weight == 0
+    and estimate.impact == estimate.weight * change
+    and estimate.filled_from == source
+    and every part in estimate.parts { is_filled(part, change, source) }
+}
+
+// Whether a part of a group takes the average change of the parts that have prices.
+spec fn takes_average(gap: Estimate, group: Str, parts: [Estimate]) -> Bool {
+  change = gap.impact / gap.weight
+  impact = parts.sum(part => if part.collected_weight > 0 { part.impact } else { 0 })
+  weight = parts.sum(part => if part.collected_weight > 0 { part.weight } else { 0 })
+  is_filled(gap, change, group) and is_nearest(change, impact, weight)
+}
+
+// The node has a price, and each gap below it is filled from the nearest group that has one.
+spec fn fills_from_nearest(estimate: Estimate) -> Bool {
+  estimate.collected_weight > 0 and estimate.filled_from is none and every part in estimate.parts {
+    fills_from_nearest(part) or takes_average(part, estimate.name, estimate.parts)
+  }
+}
+
 // This always starts from the prices, so an earlier estimate can't linger. Until the first price
 // comes, there's nothing to fill from, and every impact is 0.
 pub fn Estimate.new(tree: Node, collected: Collected) -> Estimate {
   claim uses_real_prices(tree, result, collected)
+  claim fills_from_nearest(result) or is_filled(result, 0, none)
 
   measure(tree, collected) else fill(tree, 0, none)
 }
@@ -77,6 +107,7 @@ fn average(impact: i128, weight: Weight) -> Change {
 // Returns none if there's no price at or below the node.
 fn measure(node: Node, collected: Collected) -> Estimate? {
   claim is_measure(node, result, collected)
+  claim if result is some(estimate) { fills_from_nearest(estimate) }
 
   match node {
     :shop(name, entry, weight) => {
@@ -88,6 +119,9 @@ fn measure(node: Node, collected: Collected) -> Estimate? {
       for i, part in parts {
         invariant measured.size == i
           and every k in 0..i { is_measure(parts[k], measured[k], collected) }
+        invariant every each in measured {
+          if each is some(priced) { fills_from_nearest(priced) }
+        }
 
         measured.push(measure(part, collected))
       }
@@ -102,11 +136,24 @@ fn measure(node: Node, collected: Collected) -> Estimate? {
 // doesn't move the group.
 fn fill_gaps(group: Str, parts: [Node], take measured: List<Estimate?>) -> List<Estimate> {
   require measured.size == parts.size
+  proved require every part in measured {
+    if part is some(priced) { priced.collected_weight > 0 }
+  }
+
+  spec given = old measured
 
   claim result.size == parts.size
+  claim every i in 0..parts.size {
+    if given[i] is some(priced) {
+      identical(result[i], priced)
+    } else {
+      takes_average(result[i], group, result)
+    }
+  }
+
   claim every collected: Collected {
     every i in 0..parts.size {
-      if is_measure(parts[i], (old measured)[i], collected) {
+      if is_measure(parts[i], given[i], collected) {
         uses_real_prices(parts[i], result[i], collected)
       }
     }
@@ -117,6 +164,18 @@ fn fill_gaps(group: Str, parts: [Node], take measured: List<Estimate?>) -> List<
   var estimates = List<Estimate>()
   for i, part in take measured {
     invariant estimates.size == i
+    invariant every k in 0..i {
+      if given[k] is some(priced) {
+        identical(estimates[k], priced)
+      } else {
+        is_filled(estimates[k], change, group)
+      }
+    }
+
+    invariant estimates.sum(each => if each.collected_weight > 0 { each.impact } else { 0 })
+      == given[..i].sum(each => each?.impact else 0)
+    invariant estimates.sum(each => if each.collected_weight > 0 { each.weight } else { 0 })
+      == given[..i].sum(each => each?.weight else 0)
 
     estimates.push(part else fill(parts[i], change, group))
   }
@@ -125,6 +184,7 @@ fn fill_gaps(group: Str, parts: [Node], take measured: List<Estimate?>) -> List<
 }
 
 fn fill(node: Node, change: Change, source: Str?) -> Estimate {
+  claim is_filled(result, change, source)
   claim every collected: Collected {
     if not has_a_price(node, collected) { uses_real_prices(node, result, collected) }
   }
