@@ -3,8 +3,8 @@ import ./basket { Node, Weight }
 import ./price { Change }
 import ./rounding { is_nearest }
 
-// The change of each entry whose price counts, by its position in the basket.
-pub type Collected = Map<Size, Change>
+// Each entry's change, by its position in the basket, or none if it has no price that counts.
+pub type Collected = List<Change?>
 
 // One node of the basket's tree, with the gaps below it filled.
 //
@@ -36,7 +36,7 @@ spec fn uses_real_prices(node: Node, estimate: Estimate, collected: Collected) -
       and estimate.entry == entry
       and estimate.weight == weight
       and estimate.parts.is_empty()
-      and if collected.get(entry) is some(change) {
+      and if collected.get(entry) is some(some(change)) {
         estimate.impact == weight * change
           and estimate.collected_weight == weight
           and estimate.collected_impact == estimate.impact
@@ -52,7 +52,7 @@ spec fn uses_real_prices(node: Node, estimate: Estimate, collected: Collected) -
 
 spec fn has_a_price(node: Node, collected: Collected) -> Bool {
   match node {
-    :shop(_, entry, _) => collected.has(entry)
+    :shop(_, entry, _) => collected.get(entry) is some(some(_))
     :group(_, parts) => any part in parts { has_a_price(part, collected) }
   }
 }
@@ -111,7 +111,7 @@ fn measure(node: Node, collected: Collected) -> Estimate? {
 
   match node {
     :shop(name, entry, weight) => {
-      impact = i128(weight) * try collected.get(entry)
+      impact = i128(weight) * try collected[entry]
       Estimate { name, entry, weight, impact, collected_weight: weight, collected_impact: impact }
     }
     :group(name, parts) => {

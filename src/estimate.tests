@@ -3,7 +3,9 @@ import ./fixtures { bus_fare, diesel, flour, rice_bay, rice_hill, small_basket, 
 const percent = price.whole / 100
 
 fn estimate(percents: [(Size, Int)]) -> Estimate {
-  Estimate(small_basket().tree, Map.of(percents, ((entry, n)) => (entry, Change(n * percent))))
+  var collected: Collected = List.filled(6, none)
+  for (entry, n) in percents { collected[entry] = Change(n * percent) }
+  Estimate(small_basket().tree, collected)
 }
 
 fn Estimate.shops(self) -> List<Estimate> {
@@ -47,12 +49,9 @@ test "with no prices, nothing is collected or borrowed" {
 }
 
 test "no estimate is outside the range of the collected changes" (changes: [Change?; 6]) {
-  var collected = Collected()
-  for entry, change in changes {
-    if change is some(known) { collected[entry] = known }
-  }
-
-  low = collected.values().min() else return
-  high = collected.values().max() else return
-  expect Estimate(small_basket().tree, collected).shops().all(shop => low <= shop.change() <= high)
+  known = changes.filter_map(change => change)
+  low = known.min() else return
+  high = known.max() else return
+  shops = Estimate(small_basket().tree, copy changes[..]).shops()
+  expect shops.all(shop => low <= shop.change() <= high)
 }

@@ -3,7 +3,8 @@ import ./fixtures { bus_fare, diesel, flour, rice_bay, rice_hill, small_basket, 
 import ./price { Change }
 
 fn figures(changes: [(Size, Percent)]) -> Figures {
-  collected: Collected = Map.of(changes, ((entry, by)) => (entry, Change(by.units * last_digit)))
+  var collected: Collected = List.filled(6, none)
+  for (entry, by) in changes { collected[entry] = Change(by.units * last_digit) }
   Figures(Estimate(small_basket().tree, collected))
 }
 
@@ -39,12 +40,12 @@ test "a headline that's halfway is rounded away from 0" {
 
 test "a tiny gap keeps the collected share below 100%" {
   tree = basket.Node.group("All", [:shop("Bay", 0, 999_999), :shop("Hill", 1, 1)])
-  expect Figures(Estimate(tree, Map.of_pairs([(0, 0)]))).root.collected == 99.99
+  expect Figures(Estimate(tree, [0, none])).root.collected == 99.99
 }
 
 test "the largest weight and rise fit" {
   tree = basket.Node.group("All", [:shop("Bay", 0, Int.max_value() - 1), :shop("Hill", 1, 1)])
-  shown = Figures(Estimate(tree, Map.of_pairs([(0, price.largest_rise)])))
+  shown = Figures(Estimate(tree, [price.largest_rise, none]))
   expect shown.headline() == 100_000_000
 }
 

@@ -44,7 +44,7 @@ pub fn Index.new(
     (jump.standing is not :waiting, -effect, jump.entry)
   })
 
-  collected = prices_that_count(survey.quotes, verdicts, threshold)
+  collected = prices_that_count(basket.entries.size, survey.quotes, verdicts, threshold)
   shown = Figures(Estimate(basket.tree, collected))
 
   var gaps = List<Gap>()
@@ -68,33 +68,32 @@ pub fn Index.waiting_count(self) -> Size {
 // prices. The jump's own weight isn't enough to go by, since gaps are filled from it too.
 pub fn Index.headline_otherwise(self, basket: Basket, jump: Jump) -> Percent? {
   var collected = copy @collected
-  if collected.swap_remove(jump.entry) is none { collected[jump.entry] = jump.quote.change }
-  if collected.is_empty() { return none }
+  collected[jump.entry] = if collected[jump.entry] is none { jump.quote.change } else { none }
+  if collected.all(change => change is none) { return none }
   Figures(Estimate(basket.tree, collected)).headline()
 }
 
 fn prices_that_count(
+  entry_count: Size,
   quotes: Map<Size, Quote>,
   verdicts: Map<Size, Verdict>,
   threshold: Threshold,
 ) -> Collected {
-  claim every entry: Size {
+  claim result.size == entry_count
+  claim every entry in 0..entry_count {
     if quotes.get(entry) is some(quote)
         and may_count(quote.change, verdicts.get(entry), threshold) {
-      result.get(entry) == quote.change
+      result[entry] == quote.change
     } else {
-      not result.has(entry)
+      result[entry] is none
     }
   }
 
-  var collected = Collected()
-  for entry, quote in quotes {
-    if review.standing(quote.change, verdicts.get(entry), threshold).counts() {
-      collected[entry] = quote.change
-    }
-  }
-
-  collected
+  List.filled_by(entry_count, entry => {
+    quote = try quotes.get(entry)
+    if not review.standing(quote.change, verdicts.get(entry), threshold).counts() { return none }
+    quote.change
+  })
 }
 
 fn for_each_shop(figure: Figure, visit: fn(Size, Figure)) {
