@@ -46,6 +46,7 @@ pub type App {
   pub selected_gap: Size = 0,
   pub shows_rejected: Bool = false,
 }
+  claim @survey.is_against(@basket.value)
 
 pub fn App.open(files: Files, threshold: Threshold) -> App {
   // Any other mix-up fails below, since only an empty file could pass for both.

@@ -1,8 +1,9 @@
 // The state of the index, worked out afresh from the basket, the prices and the decisions.
-import ./basket { Basket }
+import ./basket { Basket, Entry }
 import ./estimate { Collected, Estimate }
 import ./figures { Figure, Figures, Percent }
-import ./review { Case, Decisions, Standing, Threshold, Verdict }
+import ./price { Price }
+import ./review { Case, Decisions, Standing, Threshold, Verdict, is_suspicious }
 import ./survey { Quote, Survey }
 
 // A price that waits for a verdict, or has had one.
@@ -25,38 +26,67 @@ spec fn may_count(change: Int, verdict: Verdict?, threshold: Threshold) -> Bool 
   verdict is some(:accepted) or (verdict is none and is_ordinary)
 }
 
+// Only a verdict on this item and shop, with both of these prices, applies.
+spec fn verdict_on(entry: Entry, now: Price, decisions: Decisions) -> Verdict? {
+  decisions.verdicts.get(Case { entry: entry.key(), last_month: entry.last_month, this_month: now })
+}
+
+// This goes by the prices themselves, and not by their rounded change.
+spec fn due_standing(entry: Entry, now: Price, decisions: Decisions, limit: Threshold) -> Standing {
+  match verdict_on(entry, now, decisions) {
+    some(:accepted) => :accepted
+    some(:excluded) => :excluded
+    none => if is_suspicious(entry.last_month, now, limit) { :waiting } else { :ordinary }
+  }
+}
+
 pub fn Index.new(
   basket: Basket,
   survey: Survey,
   decisions: Decisions,
   threshold: Threshold,
 ) -> Index {
-  var verdicts = Map<Size, Verdict>(), jumps = List<Jump>()
-  for entry, quote in survey.quotes {
-    verdict = decisions.verdicts.get(Case(basket.entries[entry], quote.price))
-    if verdict is some(given) { verdicts[entry] = given }
-    standing = review.standing(quote.change, verdict, threshold)
-    if standing is not :ordinary { jumps.push(Jump { entry, quote, standing }) }
+  proved require survey.is_against(basket)
+
+  spec entries = basket.entries
+
+  // The figures come from the accepted and the ordinary prices, and from nothing else.
+  claim identical(result.figures, Figures(Estimate(basket.tree, result.collected)))
+  claim result.collected.size == entries.size
+  claim every i in 0..entries.size {
+    if survey.quotes.get(i) is some(quote)
+        and due_standing(entries[i], quote.price, decisions, threshold) is :accepted | :ordinary {
+      result.collected[i] == quote.change
+    } else {
+      result.collected[i] is none
+    }
   }
 
-  jumps.sort_by(jump => {
-    effect = i128(basket.entries[jump.entry].weight) * jump.quote.change.abs()
-    (jump.standing is not :waiting, -effect, jump.entry)
-  })
+  // Each jump is listed with the latest price, and with where that stands.
+  claim every jump in result.jumps {
+    survey.quotes.get(jump.entry) == jump.quote
+      and jump.standing is not :ordinary
+      and jump.standing == due_standing(entries[jump.entry], jump.quote.price, decisions, threshold)
+  }
 
+  // No price is held back, or let in by a verdict, without being listed.
+  claim every i, quote in survey.quotes {
+    due_standing(entries[i], quote.price, decisions, threshold) is :ordinary
+      or any jump in result.jumps { jump.entry == i }
+  }
+
+  prove every i, quote in survey.quotes {
+    review.standing(quote.change, verdict_on(entries[i], quote.price, decisions), threshold)
+      == due_standing(entries[i], quote.price, decisions, threshold)
+  } by {
+    review.the_threshold_is_exact(quote.change, entries[i].last_month, quote.price, threshold)
+  }
+
+  verdicts = find_verdicts(basket.entries, survey.quotes, decisions)
   collected = prices_that_count(basket.entries.size, survey.quotes, verdicts, threshold)
   shown = Figures(Estimate(basket.tree, collected))
-
-  var gaps = List<Gap>()
-  for_each_shop(shown.root, (entry, figure) => {
-    was_excluded = verdicts.get(entry) is some(:excluded)
-    if was_excluded or not survey.quotes.has(entry) {
-      gaps.push(Gap { entry, figure, was_excluded })
-    }
-  })
-
-  gaps.sort_by(gap => (-basket.entries[gap.entry].weight, gap.entry))
-
+  jumps = list_jumps(basket.entries, survey.quotes, verdicts, threshold)
+  gaps = list_gaps(basket.entries, survey.quotes, verdicts, shown.root)
   Index { figures: shown, jumps, gaps, collected }
 }
 
@@ -71,6 +101,24 @@ pub fn Index.headline_otherwise(self, basket: Basket, jump: Jump) -> Percent? {
   collected[jump.entry] = if collected[jump.entry] is none { jump.quote.change } else { none }
   if collected.all(change => change is none) { return none }
   Figures(Estimate(basket.tree, collected)).headline()
+}
+
+fn find_verdicts(
+  entries: [Entry],
+  quotes: Map<Size, Quote>,
+  decisions: Decisions,
+) -> Map<Size, Verdict> {
+  claim every i, quote in quotes {
+    i < entries.size and result.get(i) == verdict_on(entries[i], quote.price, decisions)
+  }
+
+  var verdicts = Map<Size, Verdict>()
+  for entry, quote in quotes {
+    verdict = decisions.verdicts.get(Case(entries[entry], quote.price))
+    if verdict is some(given) { verdicts[entry] = given }
+  }
+
+  verdicts
 }
 
 fn prices_that_count(
@@ -94,6 +142,53 @@ fn prices_that_count(
     if not review.standing(quote.change, verdicts.get(entry), threshold).counts() { return none }
     quote.change
   })
+}
+
+fn list_jumps(
+  entries: [Entry],
+  quotes: Map<Size, Quote>,
+  verdicts: Map<Size, Verdict>,
+  threshold: Threshold,
+) -> List<Jump> {
+  claim every jump in result {
+    quotes.get(jump.entry) == jump.quote
+      and jump.standing is not :ordinary
+      and jump.standing == review.standing(jump.quote.change, verdicts.get(jump.entry), threshold)
+  }
+
+  claim every i, quote in quotes {
+    review.standing(quote.change, verdicts.get(i), threshold) is :ordinary
+      or any jump in result { jump.entry == i }
+  }
+
+  var jumps = List<Jump>()
+  for entry, quote in quotes {
+    standing = review.standing(quote.change, verdicts.get(entry), threshold)
+    if standing is not :ordinary { jumps.push(Jump { entry, quote, standing }) }
+  }
+
+  jumps.sort_by(jump => {
+    effect = i128(entries[jump.entry].weight) * jump.quote.change.abs()
+    (jump.standing is not :waiting, -effect, jump.entry)
+  })
+
+  jumps
+}
+
+fn list_gaps(
+  entries: [Entry],
+  quotes: Map<Size, Quote>,
+  verdicts: Map<Size, Verdict>,
+  root: Figure,
+) -> List<Gap> {
+  var gaps = List<Gap>()
+  for_each_shop(root, (entry, figure) => {
+    was_excluded = verdicts.get(entry) is some(:excluded)
+    if was_excluded or not quotes.has(entry) { gaps.push(Gap { entry, figure, was_excluded }) }
+  })
+
+  gaps.sort_by(gap => (-entries[gap.entry].weight, gap.entry))
+  gaps
 }
 
 fn for_each_shop(figure: Figure, visit: fn(Size, Figure)) {
