@@ -47,6 +47,9 @@ pub type App {
   pub shows_rejected: Bool = false,
 }
   claim @survey.is_against(@basket.value)
+  // What the screen draws is never out of date.
+  claim identical(@index.value, Index(@basket.value, @survey.value, @decisions.value, @threshold))
+  claim @headline_otherwise == otherwise(@index.value, @basket.value, @selected_jump)
 
 pub fn App.open(files: Files, threshold: Threshold) -> App {
   // Any other mix-up fails below, since only an empty file could pass for both.
@@ -115,7 +118,7 @@ pub fn App.decide(edit self, verdict: Verdict, now: Duration) {
   @notice = Notice { text: "{entry.label()}: {verdict.name}", is_warning: false }
 
   // The prices aren't reloaded, so the next jump is one that was already on the screen.
-  if @reload_decisions() { @recompute() }
+  if @read_decisions() is some(decisions) { @recompute(@survey, decisions) }
   if @index.waiting_count() > 0 { @select_jump(0) }
 }
 
@@ -130,57 +133,58 @@ fn save_verdict(path: Path, case: Case, verdict: Verdict) {
 
 // If a file can't be used, the figures stay as they were, and the screen says so.
 fn App.reload(edit self) {
-  has_new_prices = @reload_prices()
-  has_new_decisions = @reload_decisions()
-  if has_new_prices or has_new_decisions { @recompute() }
+  (survey, decisions) = (@read_prices(), @read_decisions())
+  if survey is none and decisions is none { return }
+  @recompute(survey else @survey, decisions else @decisions)
 }
 
-fn App.reload_prices(edit self) -> Bool {
-  bytes = @prices_file.read_if_changed() else return false
+// Returns none unless the file has changed and can be used.
+fn App.read_prices(edit self) -> Frozen<Survey>? {
+  bytes = try @prices_file.read_if_changed()
   survey = Survey.read(bytes, @basket.value) catch fault {
     @prices_file.problem = fault.describe()
-    return false
+    return none
   }
 
-  @survey = Frozen.of(survey)
-  true
+  Frozen.of(survey)
 }
 
-fn App.reload_decisions(edit self) -> Bool {
-  bytes = @decisions_file.read_if_changed() else return false
+// Returns none unless the file has changed and can be used.
+fn App.read_decisions(edit self) -> Frozen<Decisions>? {
+  bytes = try @decisions_file.read_if_changed()
   decisions = Decisions.decode(bytes) catch e {
     @decisions_file.problem = "{e}"
-    return false
+    return none
   }
 
-  @decisions = Frozen.of(decisions)
-  true
+  Frozen.of(decisions)
 }
 
-fn App.recompute(edit self) {
-  (selected, was_waiting) = (@jump(), @index.waiting_count() > 0)
-  @index = Frozen.of(Index(@basket.value, @survey.value, @decisions.value, @threshold))
-  if @index.figures.has_prices and @history.last() != @index.figures.headline() {
-    @history.push(@index.figures.headline())
+fn App.recompute(edit self, take survey: Frozen<Survey>, take decisions: Frozen<Decisions>) {
+  proved require survey.is_against(@basket.value)
+
+  index = Index(@basket.value, survey.value, decisions.value, @threshold)
+  if index.figures.has_prices and @history.last() != index.figures.headline() {
+    @history.push(index.figures.headline())
     if @history.size > history_size { _ = @history.remove(0) }
   }
 
   // The selection stays with its price as the list changes, unless a jump ends a quiet spell.
-  same = @index.jumps.find_where(jump => jump.entry == selected?.entry)
-  @set_jump(if not was_waiting and @index.waiting_count() > 0 { 0 } else { same else 0 })
+  (selected, was_waiting) = (@jump(), @index.waiting_count() > 0)
+  same = index.jumps.find_where(jump => jump.entry == selected?.entry)
+  @selected_jump = if not was_waiting and index.waiting_count() > 0 { 0 } else { same else 0 }
+  @headline_otherwise = otherwise(index, @basket.value, @selected_jump)
+  (@survey, @decisions, @index) = (survey, decisions, Frozen.of(index))
 }
 
 pub fn App.jump(self) -> Jump? { @index.jumps.get(@selected_jump) }
 
 pub fn App.select_jump(edit self, position: Size) {
-  if position != @selected_jump { @set_jump(position) }
+  if position == @selected_jump { return }
+  @selected_jump = position
+  @headline_otherwise = otherwise(@index.value, @basket.value, position)
 }
 
-fn App.set_jump(edit self, position: Size) {
-  @selected_jump = position
-  @headline_otherwise = if @jump() is some(jump) {
-    @index.headline_otherwise(@basket.value, jump)
-  } else {
-    none
-  }
+fn otherwise(index: Index, basket: Basket, position: Size) -> Percent? {
+  index.headline_otherwise(basket, try index.jumps.get(position))
 }
