@@ -30,7 +30,7 @@ pub type Estimate {
 
 // Each shop is there with its weight. One that has a price counts with that price alone, and no
 // other counts as collected.
-spec fn uses_real_prices(node: Node, estimate: Estimate, collected: Collected) -> Bool {
+pub spec fn uses_real_prices(node: Node, estimate: Estimate, collected: Collected) -> Bool {
   match node {
     :shop(name, entry, weight) => estimate.name == name
       and estimate.entry == entry

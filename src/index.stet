@@ -4,7 +4,9 @@ import ./estimate { Collected, Estimate }
 import ./figures { Figure, Figures, Percent }
 import ./price { Price }
 import ./review { Case, Decisions, Standing, Threshold, Verdict, is_suspicious }
+import ./rounding { is_near, is_rounded_down }
 import ./survey { Quote, Survey }
+import ./totals { real_impacts, real_weights, weights }
 
 // A price that waits for a verdict, or has had one.
 pub data Jump { entry: Size, quote: Quote, standing: Standing }
@@ -51,7 +53,7 @@ pub fn Index.new(
   spec entries = basket.entries
 
   // The figures come from the accepted and the ordinary prices, and from nothing else.
-  claim identical(result.figures, Figures(Estimate(basket.tree, result.collected)))
+  claim identical(result.figures, figures_from(basket, result.collected))
   claim result.collected.size == entries.size
   claim every i in 0..entries.size {
     if survey.quotes.get(i) is some(quote)
@@ -84,7 +86,7 @@ pub fn Index.new(
 
   verdicts = find_verdicts(basket.entries, survey.quotes, decisions)
   collected = prices_that_count(basket.entries.size, survey.quotes, verdicts, threshold)
-  shown = Figures(Estimate(basket.tree, collected))
+  shown = figures_from(basket, collected)
   jumps = list_jumps(basket.entries, survey.quotes, verdicts, threshold)
   gaps = list_gaps(basket.entries, survey.quotes, verdicts, shown.root)
   Index { figures: shown, jumps, gaps, collected }
@@ -99,8 +101,8 @@ pub fn Index.waiting_count(self) -> Size {
 pub fn Index.headline_otherwise(self, basket: Basket, jump: Jump) -> Percent? {
   var collected = copy @collected
   collected[jump.entry] = if collected[jump.entry] is none { jump.quote.change } else { none }
-  if collected.all(change => change is none) { return none }
-  Figures(Estimate(basket.tree, collected)).headline()
+  other = figures_from(basket, collected)
+  if other.has_prices { other.headline() } else { none }
 }
 
 fn find_verdicts(
@@ -142,6 +144,23 @@ fn prices_that_count(
     if not review.standing(quote.change, verdicts.get(entry), threshold).counts() { return none }
     quote.change
   })
+}
+
+fn figures_from(basket: Basket, collected: Collected) -> Figures {
+  spec spending = weights(basket.entries).sum()
+  spec real_spending = real_weights(basket.entries, collected).sum()
+  spec real_impact = real_impacts(basket.entries, collected).sum()
+
+  claim identical(result, Figures(Estimate(basket.tree, collected)))
+
+  // What's shown as collected comes from the real prices alone, however the gaps are filled.
+  claim is_near(result.from_collected.units, real_impact, spending * 100_000)
+  claim is_rounded_down(result.root.collected.units, real_spending * 10_000, spending)
+  claim result.has_prices == (real_spending > 0)
+
+  root = Estimate(basket.tree, collected)
+  proof totals.each_entry_counts_once(basket, collected, root)
+  Figures(root)
 }
 
 fn list_jumps(
