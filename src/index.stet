@@ -2,7 +2,7 @@
 import ./basket { Basket, Entry }
 import ./estimate { Collected, Estimate }
 import ./figures { Figure, Figures, Percent }
-import ./price { Price }
+import ./price { Change, Price }
 import ./review { Case, Decisions, Standing, Threshold, Verdict, is_suspicious }
 import ./rounding { is_near, is_rounded_down }
 import ./survey { Quote, Survey }
@@ -42,6 +42,20 @@ spec fn due_standing(entry: Entry, now: Price, decisions: Decisions, limit: Thre
   }
 }
 
+// The change that an entry should count with, if any.
+spec fn due_change(
+  entry: Entry,
+  latest: Quote?,
+  decisions: Decisions,
+  limit: Threshold,
+) -> Change? {
+  quote = try latest
+  match due_standing(entry, quote.price, decisions, limit) {
+    :accepted | :ordinary => quote.change
+    :excluded | :waiting => none
+  }
+}
+
 pub fn Index.new(
   basket: Basket,
   survey: Survey,
@@ -56,12 +70,7 @@ pub fn Index.new(
   claim identical(result.figures, figures_from(basket, result.collected))
   claim result.collected.size == entries.size
   claim every i in 0..entries.size {
-    if survey.quotes.get(i) is some(quote)
-        and due_standing(entries[i], quote.price, decisions, threshold) is :accepted | :ordinary {
-      result.collected[i] == quote.change
-    } else {
-      result.collected[i] is none
-    }
+    result.collected[i] == due_change(entries[i], survey.quotes.get(i), decisions, threshold)
   }
 
   // Each jump is listed with the latest price, and with where that stands.
@@ -103,6 +112,69 @@ pub fn Index.headline_otherwise(self, basket: Basket, jump: Jump) -> Percent? {
   collected[jump.entry] = if collected[jump.entry] is none { jump.quote.change } else { none }
   other = figures_from(basket, collected)
   if other.has_prices { other.headline() } else { none }
+}
+
+// "If accepted" and "If excluded" give the headline that the verdict then leads to. This is only
+// here for its claim.
+pub fn keeps_its_promise(
+  basket: Basket,
+  survey: Survey,
+  decisions: Decisions,
+  threshold: Threshold,
+  position: Size,
+) -> Bool {
+  proved require survey.is_against(basket)
+
+  claim result
+
+  before = Index(basket, survey, decisions, threshold)
+  jump = before.jumps.get(position) else return true
+  case = Case(basket.entries[jump.entry], jump.quote.price)
+  verdict: Verdict = if jump.standing.counts() { :excluded } else { :accepted }
+  var decided = copy decisions
+  decided.set(case, verdict)
+
+  spec entries = basket.entries
+  spec other: Change? = if jump.standing.counts() { none } else { jump.quote.change }
+  prove survey.quotes.get(jump.entry) == jump.quote
+  prove (before.collected[jump.entry] is none) != jump.standing.counts()
+  prove due_change(entries[jump.entry], survey.quotes.get(jump.entry), decided, threshold) == other
+  prove every i in 0..entries.size { i == jump.entry or entries[i].key() != case.entry }
+  prove every i in 0..entries.size {
+    if i != jump.entry {
+      due_change(entries[i], survey.quotes.get(i), decided, threshold) == before.collected[i]
+    }
+  } by {
+    other_entries_are_left_alone(
+      entries[i],
+      survey.quotes.get(i),
+      decisions,
+      decided,
+      case,
+      verdict,
+      threshold,
+    )
+  }
+
+  after = Index(basket, survey, decided, threshold)
+  prove after.collected[jump.entry] == other
+  prove identical(after.collected, before.collected.with_item_at(jump.entry, other))
+  before.headline_otherwise(basket, jump)
+    == if after.figures.has_prices { after.figures.headline() } else { none }
+}
+
+proof fn other_entries_are_left_alone(
+  entry: Entry,
+  latest: Quote?,
+  decisions: Decisions,
+  decided: Decisions,
+  case: Case,
+  verdict: Verdict,
+  limit: Threshold,
+) {
+  require decided.is_after(decisions, case, verdict), entry.key() != case.entry
+
+  claim due_change(entry, latest, decided, limit) == due_change(entry, latest, decisions, limit)
 }
 
 fn find_verdicts(

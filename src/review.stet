@@ -26,7 +26,18 @@ pub fn Case.new(entry: Entry, this_month: Price) -> Case {
 
 pub fn Decisions.new() -> Decisions { Decisions {} }
 
-pub fn Decisions.set(edit self, case: Case, verdict: Verdict) { @verdicts[case] = verdict }
+// Whether these are the `earlier` decisions, with that one verdict given or changed.
+pub spec fn Decisions.is_after(self, earlier: Decisions, case: Case, verdict: Verdict) -> Bool {
+  @verdicts.get(case) == verdict and every other: Case {
+    other == case or @verdicts.get(other) == earlier.verdicts.get(other)
+  }
+}
+
+pub fn Decisions.set(edit self, case: Case, verdict: Verdict) {
+  claim @is_after(old self, case, verdict)
+
+  @verdicts[case] = verdict
+}
 
 // An empty file has no decisions.
 pub fn Decisions.decode(bytes: [u8]) -> Decisions {
