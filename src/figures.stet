@@ -32,6 +32,8 @@ pub type Figures {
   pub readonly from_collected: Percent,
   pub readonly from_filled: Percent,
   pub readonly has_prices: Bool,
+  // The largest change or contribution of any line, which the screen has to make room for.
+  pub readonly largest: Percent,
 }
   claim @from_collected.units + @from_filled.units == @root.contribution.units
 
@@ -65,8 +67,10 @@ pub fn Figures.new(estimate: Estimate) -> Figures {
   headline = percent_change(estimate.impact, estimate.weight).units
   filled_impact = estimate.impact - estimate.collected_impact
   sources = apportion([estimate.collected_impact, filled_impact], step, headline)
+  root = figure(estimate, headline, step, estimate.weight)
   Figures {
-    root: figure(estimate, headline, step, estimate.weight),
+    largest: largest_in(root),
+    root,
     from_collected: Percent.units(sources[0]),
     from_filled: Percent.units(sources[1]),
     has_prices: estimate.collected_weight > 0,
@@ -102,6 +106,12 @@ fn figure(estimate: Estimate, contribution: Int, step: i128, all_spending: Weigh
     filled_from: estimate.filled_from,
     parts,
   }
+}
+
+fn largest_in(line: Figure) -> Percent {
+  var largest = max(line.change, line.contribution)
+  for part in line.parts { largest = max(largest, largest_in(part)) }
+  largest
 }
 
 // This is rounded down, so it's never 100% while anything is filled in.

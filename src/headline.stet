@@ -3,8 +3,9 @@ import extra/term_ui as ui
 import extra/tui { Style }
 import ./figures { Figures, Percent, signed }
 
-// The columns inside the panel.
-pub const width = 26
+// The columns for "Collected 100.00% ", and the fewest for the points after that.
+const source_width = 18
+const least_points_width = 8
 
 pub const collected_style = Style { color: :green }
 pub const filled_style = Style { color: :yellow }
@@ -28,19 +29,21 @@ table large(char: Char) -> [Str; 3] {
 
 // `history` has the headline's latest values, the oldest first.
 pub fn show(shown: Figures, history: [Percent]) {
+  widest = max(signed(shown.from_collected).size, signed(shown.from_filled).size)
+  width = source_width + max(least_points_width, widest)
   ui.panel("Inflation this month", width: :fixed(width + 4), height: :fill, padding: (1, 0), () => {
     if not shown.has_prices {
       return ui.text("There's no estimate until the first price counts.")
     }
 
-    large_text("{signed(shown.headline())}%")
+    large_text("{signed(shown.headline())}%", width)
     movement(history)
     ui.spacer()
-    coverage(shown)
+    coverage(shown, width)
   })
 }
 
-fn large_text(text: Str) {
+fn large_text(text: Str, width: Size) {
   rows = [0, 1, 2].map(row => text.chars.map(char => large(char)[row]).join(""))
   style = Style { bold: true, color: :cyan }
   if rows[0].char_count() > width { return ui.label(text, style: style, align: :center) }
@@ -59,18 +62,21 @@ fn movement(history: [Percent]) {
   ui.sparkline(bars, style: Style { color: :cyan }, height: :fixed(2))
 }
 
-fn coverage(shown: Figures) {
+fn coverage(shown: Figures, width: Size) {
   collected = shown.root.collected
   solid = collected.units * width / 10_000
   ui.styled_text([
     tui.Run { text: "█".repeat(solid), style: collected_style },
     tui.Run { text: "░".repeat(width - solid), style: filled_style },
   ])
-  source_line("Rests on", "Weight", "Points", Style { dim: true })
-  source_line("Collected", "{collected}%", signed(shown.from_collected), collected_style)
-  source_line("Filled in", "{100 - collected}%", signed(shown.from_filled), filled_style)
+  source_line("Rests on", "Weight", "Points", width, Style { dim: true })
+  source_line("Collected", "{collected}%", signed(shown.from_collected), width, collected_style)
+  source_line("Filled in", "{100 - collected}%", signed(shown.from_filled), width, filled_style)
 }
 
-fn source_line(name: Str, weight: Str, points: Str, style: Style) {
-  ui.label("{name.pad_end(9)}{weight.pad_start(8)} {points.pad_start(8)}", style: style)
+fn source_line(name: Str, weight: Str, points: Str, width: Size, style: Style) {
+  ui.label(
+    "{name.pad_end(9)}{weight.pad_start(8)} {points.pad_start(width - source_width)}",
+    style: style,
+  )
 }

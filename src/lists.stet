@@ -56,7 +56,7 @@ fn jump_details(app: App, jump: Jump) {
     "no estimate"
   }
 
-  ui.label("{if jump.standing.counts() { "If excluded" } else { "If accepted" }}: {outcome}")
+  ui.text("{if jump.standing.counts() { "If excluded" } else { "If accepted" }}: {outcome}")
 }
 
 pub fn gaps_panel(edit app: App) {

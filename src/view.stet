@@ -2,7 +2,7 @@
 import extra/term_ui as ui
 import extra/tui { Style }
 import ./app { App }
-import ./figures { Figure, signed }
+import ./figures { Figure, Figures, signed }
 import ./headline
 import ./lists
 
@@ -11,15 +11,13 @@ const notice_time = 4s
 
 const warning = Style { color: :red, bold: true }
 
-// The tree leaves out the weights if it has fewer columns than this.
-const room_for_weights = 64
-
-table TreeColumn | title: Str | width: Size {
-  label          | "Category" | 0
-  weight         | "Weight %" | 8
-  collected      | "Real %"   | 6
-  change         | "Change %" | 8
-  points         | "Points"   | 8
+// A column is left out if the names would have less room than its `room_for_names`.
+table TreeColumn | title: Str | least_width: Size | room_for_names: Size {
+  label          | "Category" | 0                 | 0
+  weight         | "Weight %" | 8                 | 29
+  collected      | "Real %"   | 6                 | 9
+  change         | "Change %" | 8                 | 9
+  points         | "Points"   | 8                 | 0
 }
 
 pub fn show(edit app: App) {
@@ -103,11 +101,15 @@ fn rejected_dialog(edit app: App) {
 fn tree_panel(edit app: App) {
   ui.panel("Contributions", width: :fill, () => {
     ui.with_size((width, _) => {
-      shown = TreeColumn.all.filter(column => column is not :weight or width >= room_for_weights)
+      shown = columns_that_fit(width, app.index.figures)
       columns = shown.map(column => if column is :label {
         ui.TableColumn { title: column.title }
       } else {
-        ui.TableColumn { title: column.title, width: :fixed(column.width), align: :right }
+        ui.TableColumn {
+          title: column.title,
+          width: :fixed(column.width(app.index.figures)),
+          align: :right,
+        }
       })
 
       app.outline.selected = ui.table_list(
@@ -122,6 +124,27 @@ fn tree_panel(edit app: App) {
     if ui.is_pressed(:right, help: "open") { app.outline.open(app.index.figures.root) }
     if ui.is_pressed(:left, help: "close") { app.outline.close() }
   })
+}
+
+// Only a rise can need more than the least width, since no fall is wider than "~-100.00".
+fn TreeColumn.width(self, shown: Figures) -> Size {
+  match self {
+    :change => max(@least_width, "~{signed(shown.largest)}".size)
+    :points => max(@least_width, signed(shown.largest).size)
+    :label | :weight | :collected => @least_width
+  }
+}
+
+// Leaves out whole columns, so that no figure is cut off. The points stay, since they add up.
+fn columns_that_fit(width: Size, shown: Figures) -> List<TreeColumn> {
+  var columns = copy TreeColumn.all[..]
+  for spare in [TreeColumn.weight, :collected, :change] {
+    // Each column is followed by a gap, or by the scroll bar.
+    used = columns.sum(column => column.width(shown) + 1)
+    if width - used < spare.room_for_names { columns.retain(column => column != spare) }
+  }
+
+  columns
 }
 
 fn tree_cell(app: App, row: Size, column: TreeColumn) {

@@ -67,6 +67,30 @@ test "a narrow screen leaves out the weights" {
   expect Screen("Rice,Bay,2.1,1,kg\n", (80, 24)).text.contains("▸ Food 50.00 +5.00 +3.00")
 }
 
+test "a narrower screen leaves out more, and keeps the points" {
+  expect Screen("Rice,Bay,2.1,1,kg\n", (64, 24)).text.contains("▸ Food +5.00 +3.00")
+  expect Screen("Rice,Bay,2.1,1,kg\n", (52, 24)).text.contains("▸ Food +3.00")
+}
+
+test "an accepted slip from kilos to grams is shown in full" {
+  var screen = Screen("Rice,Bay,2.00,1,g\nDiesel,Depot,1.6,1,l\n", (80, 24))
+  screen.press("a{down}{right}")
+  expect screen.text.contains("All items 55.00 +59940.00 +59940.00")
+  expect screen.text.contains("▾ Food 50.00 +99900.00 +59940.00")
+  expect screen.text.contains("▸ Fish 0.00 ~+99900.00 +9990.00")
+  expect screen.text.contains("Collected 55.00% +29970.00")
+  expect screen.text.contains("Filled in 45.00% +29970.00")
+}
+
+test "the largest rise and fall are shown in full" {
+  (cost, change, points) =
+    each(("2000002", "+100000000.00", "+40000000.00"), ("0.000001", "-100.00", "-40.00"))
+  var screen = Screen("Rice,Bay,{cost},1,kg\n", (80, 24))
+  expect screen.text.contains("If accepted: headline {change}%")
+  screen.press("a")
+  expect screen.text.contains("{change} {change}") and screen.text.contains("~{change} {points}")
+}
+
 test "a price counts as soon as its line is finished" {
   var screen = Screen("Rice,Bay,2.1,1,kg\n")
   screen.receive("Diesel,Depot,1.568,1,")
