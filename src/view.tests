@@ -1,7 +1,9 @@
 // A Session runs the view with no terminal, on a fake disk.
 import system { FakeDisk }
+import ./figures { Percent }
 import ./fixtures { basket_file, prices_header }
 import ./price
+import ./review
 
 with Fs, Disk, FileInfo, FileControl = FakeDisk.new()
 
@@ -9,8 +11,9 @@ const up = "\x1b[A"
 const down = "\x1b[B"
 const right = "\x1b[C"
 const left = "\x1b[D"
+const home = "\x1b[H"
 
-type Screen { state: App, session: ui.Session, text: Text = "" }
+type Screen { state: App, session: ui.Session, text: Text = "", drawn: Text = "" }
 
 fn Screen.new(prices: Str, size: (Int, Int) = (110, 30)) -> Screen {
   Fs.files["basket.csv"] = copy basket_file.bytes
@@ -25,7 +28,8 @@ fn Screen.new(prices: Str, size: (Int, Int) = (110, 30)) -> Screen {
 fn Screen.press(edit self, keys: Str) {
   @session.send_keys(keys)
   frame = @session.render((edit provider) => with ui.View = edit provider { show(edit @state) })
-  @text = frame.text().words().list().join(" ")
+  @drawn = frame.text()
+  @text = @drawn.words().list().join(" ")
 }
 
 fn Screen.wait(edit self, time: Duration) {
@@ -255,38 +259,186 @@ test "a damaged decisions file isn't overwritten" {
   expect screen.text.contains("Couldn't save") and Fs.files["decisions.json"] == "oops"
 }
 
+// One line of the tree, as it's drawn. `numbers` ends with the points.
+data TreeLine { depth: Int, numbers: List<Text> }
+
+fn percent(text: Str) -> Percent {
+  Percent.read(text.trim_prefix("~").trim_suffix("%")) else panic("{text} isn't a whole figure")
+}
+
+fn TreeLine.points(self) -> Percent { percent(@numbers.last() else "") }
+
+// The rows inside the panel that has this title.
+fn Screen.panel(self, title: Str) -> List<Text> {
+  rows = @drawn.lines()
+  top = rows.find_where(row => row.contains("╭ {title}")) else panic("{title} isn't on the screen")
+  height = rows[top..].find_where(row => row.starts_with("╰")) else panic("a panel has a bottom")
+  side = if rows[top].starts_with("╭ {title}") { 1 } else { 3 }
+  rows[top + 1..top + height].map(row => Text(row.split_text("│").get(side) else ""))
+}
+
+// No name in the basket has a digit, or starts with a sign.
+fn Screen.tree(self) -> List<TreeLine> {
+  @panel("Contributions")[1..].filter(row => not row.is_blank()).map(row => {
+    indent = row.char_list().find_where(char => char is not ' ' | '▸' | '▾') else 0
+    numbers = row.words().filter(word => word[0] is '0'..='9' | '+' | '-' | '~')
+    TreeLine { depth: indent.ceil_div(2), numbers: numbers.map(number => Text(number)) }
+  })
+}
+
+// The rest of the line that starts with `label` in the headline's panel.
+fn Screen.source(self, label: Str) -> (Percent, Percent) {
+  (_, some(rest)) = @text.cut_text("│ {label} ") else panic("{label} isn't on the screen")
+  [weight, points, ..] = rest.words().list() else panic("it has two figures")
+  (percent(weight), percent(points))
+}
+
+const large_digits = [
+  "┏━┓╺┓ ╺━┓╺━┓╻ ╻┏━╸┏━╸╺━┓┏━┓┏━┓ ╻    ",
+  "┃ ┃ ┃ ┏━┛ ━┫┗━┫┗━┓┣━┓  ┃┣━┫┗━┫╺╋╸╺━╸",
+  "┗━┛╺┻╸┗━╸╺━┛  ╹╺━┛┗━┛  ╹┗━┛╺━┛ ╹    ",
+]
+
+// The headline is in plain text if it's too wide for the large digits.
+fn Screen.has_headline(self, value: Percent) -> Bool {
+  drawn = @panel("Inflation")
+  drawn[0].trim() == "{signed(value)}%" or [0, 1, 2].all(row => {
+    strokes = large_digits[row].chars.map(char => "{char}")
+    wanted = signed(value).bytes.map(char => match "0123456789+-".find(char) {
+      some(at) => strokes[3 * at..3 * at + 3].join("")
+      none => if row == 2 { "•" } else { " " }
+    })
+
+    drawn[row].replace("%", "").trim() == wanted.join("").trim()
+  })
+}
+
+fn Screen.headline(self) -> Percent? {
+  if @text.contains("There's no estimate") { return none }
+  total = @tree()[0].points()
+  expect @has_headline(total)
+  total
+}
+
+fn Screen.expect_sums(self) {
+  figures = @state.index.figures
+  expect @headline() == if figures.has_prices { figures.headline() } else { none }
+  total = @headline() else return
+
+  lines = @tree()
+  expect lines.size == @state.outline.size()
+  for row, line in lines {
+    figure = @state.outline.figure(figures.root, row)
+    expect line.numbers.map(number => percent(number))
+      == [figure.weight, figure.collected, figure.change, figure.contribution].last_items(
+        line.numbers.size
+      )
+
+    below = lines[row + 1..]
+    inside = below[..below.find_where(other => other.depth <= line.depth) else below.size]
+    parts = inside.filter(other => other.depth == line.depth + 1)
+    expect parts.is_empty() or parts.sum(part => part.points().units) == line.points().units
+  }
+
+  (real_weight, real_points) = @source("Collected")
+  (filled_weight, filled_points) = @source("Filled in")
+  expect real_weight == figures.root.collected and real_weight + filled_weight == 100
+  expect real_points == figures.from_collected and real_points + filled_points == total
+}
+
+// The headline that the screen says a verdict would lead to. If it's silent, nothing should move.
+fn Screen.promise(self, verdict: review.Verdict) -> Percent? {
+  details = @panel("Suspicious").join(" ")
+  (_, some(rest)) = details.cut_text("If {verdict.name}:") else return @headline()
+  match rest.words().list() {
+    ["headline", figure] => percent(figure)
+    ["no", "estimate"] => none
+    else => panic("the promise can't be read: {rest}")
+  }
+}
+
 type Cents = Int where 1 <= it <= 400
-type Step = report(entry: u8, cents: Cents) | key(u8) | pause
+type Columns = Int where 60 <= it <= 130
+
+// The fewest rows have room for the whole tree.
+type Rows = Int where 36 <= it <= 44
+
+table Package | size: Str {
+  usual       | "1"
+  smaller     | "0.75"
+  double      | "2"
+  slip        | "0.001"
+  tiny        | "0.000002"
+}
+
+type Step =
+  | report(entry: u8, cents: Cents, package: Package)
+  | key(u8)
+  | decide(review.Verdict, after_a_pause: Bool)
+  | open_everything
+  | resize(Columns, Rows)
+  | pause
 
 fn Screen.take_step(edit self, step: Step) {
-  keys = [up, down, down, left, right, right, "\t", "a", "x"]
+  keys = [up, down, down, left, right, right, "\t"]
   match step {
-    :report(number, cents) => {
+    :report(number, cents, package) => {
       entry = @state.basket.entries[number % 6]
       cost = price.Number.units(entry.last_month.cost.units * (cents + 300) / 487)
-      @receive("{entry.item},{entry.shop},{cost},1,{entry.last_month.unit}\n")
+      @receive("{entry.item},{entry.shop},{cost},{package.size},{entry.last_month.unit}\n")
     }
     :key(number) => @press(keys[number % keys.size])
+    :decide(verdict, after_a_pause) => {
+      if after_a_pause { @wait(1s) }
+      (before, promised) = (@headline(), @promise(verdict))
+      @press(if verdict is :accepted { "a" } else { "x" })
+      was_refused = not after_a_pause and @text.contains("has just changed")
+      expect @headline() == if was_refused { before } else { promised }
+    }
+    :open_everything => {
+      while @session.focused_name() != "tree" { @press("\t") }
+      @press("{home}{"{down}{right}".repeat(14)}")
+      expect @tree().size == 16
+    }
+    :resize(columns, rows) => {
+      @session.resize((columns, rows))
+      @press("")
+    }
     :pause => @wait(1s)
   }
 }
 
-// Reads the Points column from the line of the tree that has `label`.
-fn Screen.points(self, label: Str) -> figures.Percent? {
-  (_, some(rest)) = @text.cut_text("{label} ") else panic("{label} isn't on the screen")
-  figures.Percent.read(try rest.words().get(3))
-}
-
-test "the categories on the screen add up to the headline, whatever happens" (steps: List<Step>) {
-  var screen = Screen("", (110, 40))
+test "the figures on the screen add up, and each promise is kept, whatever happens" (
+  columns: Columns,
+  starts_with_jumps: Bool,
+  steps: List<Step>,
+) {
+  set_time_limit(120s)
+  var screen = Screen(if starts_with_jumps { two_jumps } else { "" }, (columns, 40))
   for step in steps.first_items(25) {
     screen.take_step(step)
-    total = screen.points("│All items") else continue
-    expect total == screen.state.index.figures.headline()
-    expect total
-      == (screen.points("Transport") else panic("it has points"))
-        + (screen.points("Food") else panic("it has points"))
+    screen.expect_sums()
   }
+}
+
+test "the opened tree adds up at every width, however wide its figures are" {
+  var screen = Screen("Diesel,Depot,1.57,1,l\nFlour,Bay,1.03,1,kg\n", (80, 36))
+  screen.take_step(:report(0, 300, each(Package.all)))
+  screen.take_step(:decide(:accepted, true))
+  screen.take_step(:open_everything)
+  for columns in 60..=130 {
+    screen.take_step(:resize(columns, 36))
+    screen.expect_sums()
+  }
+}
+
+test "a tree that's scrolled shows each line's own figures" {
+  var screen = Screen("Rice,Bay,2.1,1,kg\nDiesel,Depot,1.568,1,l\n", (80, 24))
+  screen.press("{down}{right}".repeat(15))
+  expect not screen.text.contains("│All items")
+  expect screen.text.contains("▾ Transport 62.50 -2.00 -0.80")
+  expect screen.text.contains("Depot 100.00 -2.00 -0.50")
+  expect screen.text.contains("Depot 0.00 ~-2.00 -0.30")
 }
 
 test "a screen of any size can be used" {
