@@ -3,7 +3,7 @@ import ./basket { Basket }
 import ./figures { Figure }
 import ./index { Index }
 import ./price { Price }
-import ./review { Case, Decisions, Verdict }
+import ./review { Case, Decisions, Standing, Verdict }
 import ./survey { Survey }
 
 const slack = 0.000_001
@@ -16,7 +16,7 @@ type Spending = Int where 1 <= it <= 1000
 data Package { cents: Cents, grams: Grams }
 data Sighting { package: Package, verdict: Verdict? }
 
-// Only the last sighting of each matters.
+// Only the last sighting of each is its price, but the verdicts on all of them are saved.
 data Good {
   category: Choice,
   subcategory: Choice?,
@@ -35,13 +35,31 @@ fn Good.path(self, number: Int) -> List<Text> {
   path + ["{path.join("")}i{@item}", "shop{number}"]
 }
 
-fn Good.real_change(self) -> F64? {
+// Last month's and the latest price of the same quantity.
+fn Good.costs(self) -> (Int, Int)? {
   seen = try @sightings.last()
-  now = seen.package.cents * @last_month.grams
-  before = @last_month.cents * seen.package.grams
-  is_suspicious = (now - before).abs() * 5 > before
-  if seen.verdict == :excluded or (is_suspicious and seen.verdict is none) { return none }
+  (@last_month.cents * seen.package.grams, seen.package.cents * @last_month.grams)
+}
+
+fn Good.standing(self) -> Standing? {
+  (before, now) = try @costs()
+  latest = try @sightings.last()
+  judged =
+    @sightings.last_where(seen => seen.package == latest.package and seen.verdict is not none)
+  if judged is some(seen) {
+    return if seen.verdict == :accepted { :accepted } else { :excluded }
+  }
+
+  if (now - before).abs() * 5 > before { :waiting } else { :ordinary }
+}
+
+fn Good.change(self) -> F64? {
+  (before, now) = try @costs()
   F64(now) / F64(before) - 1.0
+}
+
+fn Good.real_change(self) -> F64? {
+  if @standing() is some(:ordinary | :accepted) { @change() } else { none }
 }
 
 fn below(lines: [Line], path: [Text]) -> List<Line> {
@@ -69,6 +87,12 @@ fn change(lines: [Line], path: [Text]) -> F64 {
     else if path.is_empty() { 0.0 } else { change(lines, path[..path.size - 1]) }
 }
 
+// The name of the nearest group, at or above the path, that has a price.
+fn source(lines: [Line], path: [Text]) -> Text? {
+  if below(lines, path).any(line => line.change is not none) { return path.last() else "All items" }
+  if path.is_empty() { none } else { source(lines, path[..path.size - 1]) }
+}
+
 // How much of the headline these shops account for.
 fn points(shops: [Line], lines: [Line]) -> F64 {
   100.0 * shops.sum(shop => shop.weight * change(lines, shop.path)) / weight(lines, [])
@@ -82,6 +106,7 @@ fn expect_like_model(figure: Figure, lines: [Line], path: [Text]) {
   expect (F64(figure.change) - percent).abs() < 0.005 + slack
   expect (F64(figure.contribution) - percent * share).abs() < 0.01 + slack
   expect -slack < 100.0 * real / weight(lines, path) - F64(figure.collected) < 0.01 + slack
+  expect figure.filled_from == if real > 0.0 { none } else { source(lines, path) }
   for part in figure.parts { expect_like_model(part, lines, path + [part.name]) }
 }
 
@@ -100,15 +125,18 @@ fn real_index(goods: [Good]) -> Index {
   basket = Basket.read(basket_file)
   var decisions = Decisions()
   for number, good in goods {
-    seen = good.sightings.last() else continue
-    price = Price.read("{seen.package.cents}", "{seen.package.grams}", "g")
-    if seen.verdict is some(verdict) { decisions.set(Case(basket.entries[number], price), verdict) }
+    for seen in good.sightings {
+      verdict = seen.verdict else continue
+      price = Price.read("{seen.package.cents}", "{seen.package.grams}", "g")
+      decisions.set(Case(basket.entries[number], price), verdict)
+    }
   }
 
   Index(basket, Survey.read(prices_file, basket), decisions, 20)
 }
 
 test "every line of the tree agrees with the model" (first: Good, others: List<Good>) {
+  set_time_limit(120s)
   goods = [first] + others.first_items(20)
   var lines = List<Line>()
   for number, good in goods {
@@ -128,4 +156,32 @@ test "every line of the tree agrees with the model" (first: Good, others: List<G
   expect figures.has_prices == not real.is_empty()
   expect (F64(figures.from_collected) - points(real, lines)).abs() < 0.01 + slack
   expect (F64(figures.from_filled) - points(missing, lines)).abs() < 0.01 + slack
+}
+
+test "the lists of jumps and gaps agree with the model" (first: Good, others: List<Good>) {
+  set_time_limit(120s)
+  goods = [first] + others.first_items(12)
+  index = real_index(goods)
+  numbers = List.filled_by(goods.size, number => Size(number))
+
+  missing = numbers.filter(number => goods[number].standing() is none | some(:excluded))
+  expect index.gaps.map(gap => gap.entry) == missing.sorted_by(number => -goods[number].spending)
+  for gap in index.gaps {
+    expect gap.figure.name == "shop{gap.entry}"
+    expect gap.was_excluded == (goods[gap.entry].standing() == :excluded)
+  }
+
+  listed = numbers.filter(number => goods[number].standing() is not none | some(:ordinary))
+  expect index.jumps.map(jump => jump.entry).sorted() == listed
+  expect index.jumps.all(jump => goods[jump.entry].standing() == jump.standing)
+
+  waiting = goods.count(good => good.standing() == :waiting)
+  expect index.waiting_count() == waiting
+  expect index.jumps[..waiting].all(jump => jump.standing is :waiting)
+
+  effects = goods.map(good => F64(good.spending) * (good.change() else 0.0).abs())
+  for i in 1..index.jumps.size {
+    if i == waiting { continue }
+    expect effects[index.jumps[i].entry] < effects[index.jumps[i - 1].entry] + slack
+  }
 }
