@@ -99,6 +99,18 @@ pub fn App.refresh(edit self, now: Duration) {
 
 // The figures only follow the decisions file, so a verdict that shows has been saved.
 pub fn App.decide(edit self, verdict: Verdict, now: Duration) {
+  // A key only ever decides the selected jump, at the prices that the screen had.
+  claim before save_verdict(_, case, given) {
+    (old @index).jumps.get(old @selected_jump) is some(shown)
+      and (old @basket).entries.get(shown.entry) is some(listed)
+      and case == Case(listed, shown.quote.price)
+      and given == verdict
+  }
+
+  claim never uses files except [files.read, save_verdict]
+  claim identical(@survey, old @survey)
+  claim save_verdict returned _ or identical(@index, old @index)
+
   jump = @jump() else return
   if @jump_changed_at is some(changed) and now - changed < time_to_notice {
     @notice = Notice {

@@ -25,6 +25,9 @@ Options is cli.Cli {
   threshold as "--threshold PERCENT"
 }
 
+// Nothing is written but a verdict.
+claim never uses files except [files.read, App.decide]
+
 // How long the program has to finish after a signal such as SIGTERM.
 const time_to_stop = 5s
 
