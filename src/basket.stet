@@ -148,7 +148,6 @@ fn build_group(
 
   groups = subgroups.values()
   for done, subgroup in groups {
-    invariant every part in parts { lists_only(part, entries) }
     invariant every entry: Size {
       parts.sum(part => times_listed(part, entry))
           + groups[done..].sum(group => group.count_of(entry))

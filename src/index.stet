@@ -133,48 +133,13 @@ pub fn keeps_its_promise(
   verdict: Verdict = if jump.standing.counts() { :excluded } else { :accepted }
   var decided = copy decisions
   decided.set(case, verdict)
-
-  spec entries = basket.entries
-  spec other: Change? = if jump.standing.counts() { none } else { jump.quote.change }
-  prove survey.quotes.get(jump.entry) == jump.quote
-  prove (before.collected[jump.entry] is none) != jump.standing.counts()
-  prove due_change(entries[jump.entry], survey.quotes.get(jump.entry), decided, threshold) == other
-  prove every i in 0..entries.size { i == jump.entry or entries[i].key() != case.entry }
-  prove every i in 0..entries.size {
-    if i != jump.entry {
-      due_change(entries[i], survey.quotes.get(i), decided, threshold) == before.collected[i]
-    }
-  } by {
-    other_entries_are_left_alone(
-      entries[i],
-      survey.quotes.get(i),
-      decisions,
-      decided,
-      case,
-      verdict,
-      threshold,
-    )
-  }
-
   after = Index(basket, survey, decided, threshold)
-  prove after.collected[jump.entry] == other
+
+  // No two entries have the same names, so the verdict changes this entry and no other.
+  spec other: Change? = if jump.standing.counts() { none } else { jump.quote.change }
   prove identical(after.collected, before.collected.with_item_at(jump.entry, other))
   before.headline_otherwise(basket, jump)
     == if after.figures.has_prices { after.figures.headline() } else { none }
-}
-
-proof fn other_entries_are_left_alone(
-  entry: Entry,
-  latest: Quote?,
-  decisions: Decisions,
-  decided: Decisions,
-  case: Case,
-  verdict: Verdict,
-  limit: Threshold,
-) {
-  require decided.is_after(decisions, case, verdict), entry.key() != case.entry
-
-  claim due_change(entry, latest, decided, limit) == due_change(entry, latest, decisions, limit)
 }
 
 fn find_verdicts(

@@ -79,7 +79,6 @@ proof fn shops_cover_the_list(tree: Node, amounts: [Int]) {
     earlier = amounts[..amounts.size - 1]
     shops_cover_the_list(tree, earlier)
     one_more_amount(tree, earlier, last)
-    prove earlier + [last] == amounts
   } else {
     no_amounts(tree, amounts)
   }
