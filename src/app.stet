@@ -1,4 +1,5 @@
 // The state of the screen, and the files behind it.
+import error
 import io
 import system
 import ./basket { Basket }
@@ -100,7 +101,7 @@ pub fn App.refresh(edit self, now: Duration) {
 // The figures only follow the decisions file, so a verdict that shows has been saved.
 pub fn App.decide(edit self, verdict: Verdict, now: Duration) {
   // A key only ever decides the selected jump, at the prices that the screen had.
-  claim before save_verdict(_, case, given) {
+  claim before save_verdict(_, _, case, given) {
     (old @index).jumps.get(old @selected_jump) is some(shown)
       and (old @basket).entries.get(shown.entry) is some(listed)
       and case == Case(listed, shown.quote.price)
@@ -122,7 +123,8 @@ pub fn App.decide(edit self, verdict: Verdict, now: Duration) {
   }
 
   entry = @basket.entries[jump.entry]
-  save_verdict(@decisions_file.path, Case(entry, jump.quote.price), verdict) catch e {
+  selected = Case(entry, jump.quote.price)
+  save_verdict(@decisions_file.path, @prices_file.path, selected, verdict) catch e {
     @notice = Notice { text: "Couldn't save the decision: {e}", is_warning: true }
     return
   }
@@ -135,7 +137,10 @@ pub fn App.decide(edit self, verdict: Verdict, now: Duration) {
 }
 
 // This adds to what the file holds now, so it keeps what another screen has just decided.
-fn save_verdict(path: Path, case: Case, verdict: Verdict) {
+fn save_verdict(path: Path, prices: Path, case: Case, verdict: Verdict) {
+  // The check at the start can't tell, if the price file wasn't there yet.
+  if io.is_same_file(path, prices) { fail error.other("the decisions need a file of their own") }
+
   io.update(path, wait: time_to_wait_for_turn, saved => {
     var decisions = Decisions.decode(saved else [])
     decisions.set(case, verdict)

@@ -104,3 +104,19 @@ test "the decisions can't be saved over the price file" with scenarios {
     expect result.exit_code == 1 and result.stderr.contains("a file of their own")
   })
 }
+
+test "nor over one that appears later, and is being rewritten" with scenarios {
+  scenarios.run(main, autostart: false, () => {
+    write_file("basket.csv", basket_file)
+    program = start_command("basket.csv prices.csv ./prices.csv", has_terminal: true)
+    expect_on_screen(program, "no such file")
+    write_file("prices.csv", "{prices_header}{two_jumps}")
+    expect_on_screen(program, "2 waiting")
+    scenarios.wait(2s)
+
+    write_file("prices.csv", "")
+    program.type_text("a")
+    expect_on_screen(program, "a file of their own")
+    expect scenarios.read_file("prices.csv") == ""
+  })
+}
