@@ -20,6 +20,7 @@ SPEC.md leaves these open. Each has the answer that the program uses today.
 - There's no headline until one price counts.
 - An item or a category that has any price keeps its whole weight when it's averaged to fill a neighbor's gap, so filling a gap never moves the group that it's filled from.
 - The headline is rounded to the nearest 0.01, with ties going away from 0. Contributions are rounded by largest remainder, so two equal ones may differ by 0.01. The collected share is rounded down.
+- Columns grow to fit the largest figure. If the tree is short of room, it leaves out `Weight %`, then `Real %`, then `Change %`, and keeps `Points`.
 - The chart has the headline's last 26 values since the screen was opened.
 
 ### Files
@@ -33,6 +34,6 @@ SPEC.md leaves these open. Each has the answer that the program uses today.
 ### Jumps and missing prices
 - A change of exactly the threshold isn't suspicious. A suspicious correction withdraws the earlier price while it waits.
 - A verdict is for one item and shop, with last month's and this month's price, size and unit. If any of those changes, the price is judged afresh. A verdict holds whatever the threshold is.
-- A verdict counts only once it's saved. Screens that share a decisions file see each other's verdicts, and the later of two on one jump wins. A damaged decisions file is never overwritten, and the program won't start with one.
+- A verdict counts only once it's saved. Screens that share a decisions file see each other's verdicts, and the later of two on one jump wins. A damaged decisions file is never overwritten, and the program won't start with one. Nor is a verdict saved over the price file, if one file is named for both.
 - For one second after a file changes the selected jump, `a` and `x` are refused, since they were probably meant for the one before.
 - Jumps that wait are listed first, by weight times change. Missing prices are listed by weight. They include the excluded ones, which need collecting again, but not those that wait.
