@@ -197,7 +197,13 @@ fn fill(node: Node, change: Change, source: Str?) -> Estimate {
       impact: i128(weight) * change,
       filled_from: source,
     }
-    :group(name, parts) => combine(name, parts.map(part => fill(part, change, source)), source)
+    :group(name, parts) => {
+      filled = parts.map(part => fill(part, change, source))
+
+      // All the parts have one change, so their total has it too.
+      proof sum_scaled(filled, change, part => part.weight, part => part.impact)
+      combine(name, filled, source)
+    }
   }
 }
 
