@@ -96,6 +96,33 @@ test "two screens that decide at once keep both decisions" with scenarios {
   })
 }
 
+test "what's typed before the screen opens decides nothing" with scenarios {
+  scenarios.run(main, autostart: false, () => {
+    write_files(two_jumps)
+    program = start_command(arguments, has_terminal: true)
+    program.type_text("tail")
+    scenarios.wait(2s)
+    expect screen(program).contains("2 waiting")
+  })
+}
+
+test "nor does a key that's pressed while a slow disk holds up a correction" with scenarios {
+  scenarios.run(main, autostart: false, () => {
+    write_files(two_jumps)
+    program = start()
+    scenarios.wait(2s)
+
+    write_files("{two_jumps}Rice,Bay,300,1,kg\n")
+    scenarios.main_host().edit_disk(disk => { _ = disk.stall("prices.csv") })
+    scenarios.wait(3s)
+    expect screen(program).contains("? Rice, Bay +50.00%")
+    program.type_text("a")
+    scenarios.main_host().edit_disk(disk => { _ = disk.stall(none) })
+    scenarios.wait(2s)
+    expect screen(program).contains("? Rice, Bay +14900.00%")
+  })
+}
+
 test "the decisions can't be saved over the price file" with scenarios {
   scenarios.run(main, autostart: false, () => {
     write_file("basket.csv", basket_file)

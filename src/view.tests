@@ -228,6 +228,20 @@ test "a key doesn't decide a price that changed just before it" {
   expect screen.text.contains(": accepted")
 }
 
+test "nor does the next key decide a jump that has only just joined the list" {
+  var screen = Screen(two_jumps)
+  screen.receive("Tuna,Bay,800,1,kg\n")
+  screen.press("aa")
+  expect screen.text.contains("? Tuna, Bay +9900.00%")
+}
+
+test "a key for a jump that has just left the list doesn't reverse another verdict" {
+  var screen = Screen(two_jumps)
+  screen.receive("Flour,Bay,1,1,kg\n")
+  screen.press("ax")
+  expect not screen.text.contains("✗ Rice, Bay")
+}
+
 test "a key doesn't decide a correction that the screen hasn't shown" {
   var screen = Screen("Rice,Bay,3,1,kg\n")
   Fs.files["prices.csv"] = concat([prices_header, "Rice,Bay,30,1,kg\n"])
