@@ -1,0 +1,124 @@
+// A person reacts to the screen as it was a moment ago. These tests run the real main twice with
+// the same keys, once in peace, and once with the files changing just before the keys are pressed.
+import server/scenarios { HostProcess, read_file, start_command, write_file }
+import ./fixtures { basket_file, prices_header, small_basket }
+import ./main
+import ./price { Price }
+import ./review { Case, Decisions, Verdict }
+
+type Entry = Int where 0 <= it <= 3
+
+// Only the first is within the threshold.
+table Cost | times_last_month: Int {
+  usual    | 1
+  doubled  | 2
+  tenfold  | 10
+}
+
+data Report { entry: Entry, cost: Cost }
+
+table Key | bytes: Str {
+  accept  | "a"
+  exclude | "x"
+  up      | "\x1b[A"
+  down    | "\x1b[B"
+}
+
+type Keys = List<Key> where it.size <= 5
+
+// What happens just before the keys. The verdict is another screen's.
+type News = report(Report) | verdict(Entry, Verdict)
+
+// How long before the keys that is, or else the price file is still being read when they come.
+type Timing = at_once | after_a_refresh | nearly_a_second | slow_disk
+
+fn Report.case(self) -> Case {
+  entry = small_basket().entries[@entry]
+  cost = price.Number.units(entry.last_month.cost.units * @cost.times_last_month)
+  Case(entry, Price { ..entry.last_month, cost })
+}
+
+fn write_prices(reports: [Report]) {
+  lines = reports.map(report => {
+    Case { entry, this_month, .. } = report.case()
+    "{entry.item},{entry.shop},{this_month.cost},{this_month.size},{this_month.unit}\n"
+  })
+
+  write_file("prices.csv", "{prices_header}{lines.join("")}")
+}
+
+// Leaves the focus on the jumps, with time to read them.
+fn open_screen(reports: [Report], decisions: Str) -> HostProcess {
+  write_prices(reports)
+  program = start_command("basket.csv prices.csv {decisions}", has_terminal: true)
+  scenarios.wait(2s)
+  program.type_text("\t")
+  program
+}
+
+fn saved(file: Str) -> Decisions { Decisions.decode(read_file(file) else "") }
+
+// What's saved after none of the keys, after the first, after the first two, and so on.
+fn outcomes_in_peace(reports: [Report], keys: Keys) -> List<Decisions> {
+  program = open_screen(reports, "peace.json")
+  var outcomes = [Decisions()].list()
+  for key in keys {
+    program.type_text(key.bytes)
+    scenarios.wait(300ms)  // A save takes time.
+    outcomes.push(saved("peace.json"))
+    expect key is :up | :down or outcomes.last() != Decisions()
+  }
+
+  program.type_text("q")
+  expect program.wait_for_exit(1s) == 0
+  outcomes
+}
+
+fn press_in_a_hurry(program: HostProcess, keys: Keys, timing: Timing) {
+  match timing {
+    :at_once => {}
+    :after_a_refresh => scenarios.wait(600ms)
+    :nearly_a_second => scenarios.wait(950ms)
+    :slow_disk => {
+      scenarios.main_host().edit_disk(disk => { _ = disk.stall("prices.csv") })
+      scenarios.wait(3s)
+    }
+  }
+
+  for key in keys { program.type_text(key.bytes) }
+  scenarios.main_host().edit_disk(disk => { _ = disk.stall(none) })
+  scenarios.wait(2s)
+}
+
+test "keys save what they would have saved a second earlier, or stop short of it" (
+  costs: [Cost; 3],
+  news: News,
+  timing: Timing,
+  keys: Keys,
+) with scenarios {
+  set_time_limit(120s)
+  scenarios.run(main.main, autostart: false, () => {
+    write_file("basket.csv", basket_file)
+    reports = List.filled_by(4, entry => {
+      Report { entry, cost: if entry == 3 { :doubled } else { costs[entry] } }
+    })
+
+    outcomes = outcomes_in_peace(reports, keys)
+    program = open_screen(reports, "hurry.json")
+    var others = Decisions()
+    match news {
+      :report(report) => write_prices(reports + [report])
+      :verdict(entry, verdict) => {
+        others.set(reports[entry].case(), verdict)
+        write_file("hurry.json", others.encode())
+      }
+    }
+
+    press_in_a_hurry(program, keys, timing)
+    expect outcomes.any(outcome => {
+      var both = copy others
+      for case, verdict in outcome.verdicts { both.set(case, verdict) }
+      saved("hurry.json") == both
+    })
+  })
+}
