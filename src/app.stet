@@ -14,7 +14,7 @@ import ./sheet
 // As many as the chart has columns for.
 const history_size = 26
 
-// A key that's pressed this soon after the selected jump changed was meant for the one before.
+// A key that's pressed this soon after the list of jumps changed was meant for the list before.
 const time_to_notice = 1s
 
 // Another screen may be saving a decision of its own.
@@ -41,8 +41,8 @@ pub type App {
   pub readonly selected_jump: Size = 0,
   // What the headline would be if the selected jump were decided the other way.
   pub readonly headline_otherwise: Percent? = none,
-  // When a file last changed the selected jump.
-  jump_changed_at: Duration? = none,
+  // When the list of jumps was first ready to draw, or last changed by anything but a key.
+  jumps_changed_at: MonotonicTime,
   pub notice: Notice? = none,
   pub selected_gap: Size = 0,
   pub shows_rejected: Bool = false,
@@ -81,9 +81,10 @@ pub fn App.open(files: Files, threshold: Threshold) -> App {
     decisions: Frozen.of(Decisions()),
     prices_file: Watched(files.prices),
     decisions_file: Watched(files.decisions, missing_is_empty: true),
+    jumps_changed_at: Clock.monotonic(),
   }
 
-  app.reload()
+  app.refresh()
   if app.decisions_file.problem is some(problem) {
     fail CantStart { message: "can't read the decisions: {system.unquoted_line(problem)}" }
   }
@@ -91,15 +92,15 @@ pub fn App.open(files: Files, threshold: Threshold) -> App {
   app
 }
 
-// `now` is how long the screen has been open.
-pub fn App.refresh(edit self, now: Duration) {
-  selected = @jump()
+// The time is taken last, since the screen stands still while the files are read.
+pub fn App.refresh(edit self) {
+  shown = @index
   @reload()
-  if @jump() != selected { @jump_changed_at = now }
+  if @index.jumps != shown.jumps { @jumps_changed_at = Clock.monotonic() }
 }
 
 // The figures only follow the decisions file, so a verdict that shows has been saved.
-pub fn App.decide(edit self, verdict: Verdict, now: Duration) {
+pub fn App.decide(edit self, verdict: Verdict) {
   // A key only ever decides the selected jump, at the prices that the screen had.
   claim before save_verdict(_, _, case, given) {
     (old @index).jumps.get(old @selected_jump) is some(shown)
@@ -113,9 +114,9 @@ pub fn App.decide(edit self, verdict: Verdict, now: Duration) {
   claim save_verdict returned _ or identical(@index, old @index)
 
   jump = @jump() else return
-  if @jump_changed_at is some(changed) and now - changed < time_to_notice {
+  if Clock.monotonic() - @jumps_changed_at < time_to_notice {
     @notice = Notice {
-      text: "The selected jump has just changed. Check it, and press again.",
+      text: "The list has just changed. Check it, and press again.",
       is_warning: true,
     }
 
@@ -131,8 +132,11 @@ pub fn App.decide(edit self, verdict: Verdict, now: Duration) {
 
   @notice = Notice { text: "{entry.label()}: {verdict.name}", is_warning: false }
 
-  // The prices aren't reloaded, so the next jump is one that was already on the screen.
+  // The prices aren't reloaded, so only another screen's verdict can change which jump is next.
+  var expected = copy @decisions.value
+  expected.set(selected, verdict)
   if @read_decisions() is some(decisions) { @recompute(@survey, decisions) }
+  if @decisions.value != expected { @jumps_changed_at = Clock.monotonic() }
   if @index.waiting_count() > 0 { @select_jump(0) }
 }
 

@@ -23,6 +23,7 @@ fn write_files(prices: Str) {
 fn start(options: Str = "") -> HostProcess {
   program = start_command("{arguments} {options}".trim(), has_terminal: true)
   expect_on_screen(program, "All items")
+  scenarios.wait(1s)  // Keys are refused until there's been time to read the screen.
   program
 }
 
@@ -110,7 +111,6 @@ test "nor does a key that's pressed while a slow disk holds up a correction" wit
   scenarios.run(main, autostart: false, () => {
     write_files(two_jumps)
     program = start()
-    scenarios.wait(2s)
 
     write_files("{two_jumps}Rice,Bay,300,1,kg\n")
     scenarios.main_host().edit_disk(disk => { _ = disk.stall("prices.csv") })

@@ -21,7 +21,7 @@ table TreeColumn | title: Str | least_width: Size | room_for_names: Size {
 }
 
 pub fn show(edit app: App) {
-  if ui.every("refresh", refresh_interval) { app.refresh(ui.elapsed()) }
+  if ui.every("refresh", refresh_interval) { app.refresh() }
 
   ui.row(height: :weighted(3), () => {
     headline.show(app.index.figures, app.history)
@@ -34,8 +34,8 @@ pub fn show(edit app: App) {
   })
 
   if app.jump() is not none {
-    if ui.is_pressed(:char('a'), help: "accept") { app.decide(:accepted, ui.elapsed()) }
-    if ui.is_pressed(:char('x'), help: "exclude") { app.decide(:excluded, ui.elapsed()) }
+    if ui.is_pressed(:char('a'), help: "accept") { app.decide(:accepted) }
+    if ui.is_pressed(:char('x'), help: "exclude") { app.decide(:excluded) }
   }
 
   status_line(edit app)

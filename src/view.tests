@@ -1,5 +1,6 @@
 // A Session runs the view with no terminal, on a fake disk.
 import system { FakeDisk }
+import tasks
 import ./figures { Percent }
 import ./fixtures { basket_file, prices_header }
 import ./price
@@ -21,6 +22,7 @@ fn Screen.new(prices: Str, size: (Int, Int) = (110, 30)) -> Screen {
   files = app.Files { basket: "basket.csv", prices: "prices.csv", decisions: "decisions.json" }
   var screen = Screen { state: App.open(files, 20), session: ui.Session.new(size) }
   screen.press("")
+  screen.wait(1s)  // Keys are refused until there's been time to read the screen.
   screen
 }
 
@@ -33,6 +35,7 @@ fn Screen.press(edit self, keys: Str) {
 }
 
 fn Screen.wait(edit self, time: Duration) {
+  _ = tasks.sleep(time)
   @session.advance(time)
   @press("")
 }

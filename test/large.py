@@ -47,6 +47,7 @@ def wait_for(text):
 
 try:
     wait_for("1 waiting")
+    time.sleep(1.5)  # A jump that has only just appeared can't be decided.
     os.write(keyboard, b"x")
     wait_for("0 waiting")
 
