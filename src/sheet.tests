@@ -19,6 +19,12 @@ test "a faulty line is reported, and the next is still read" {
   expect sheet.rows == [Row { line: 3, cells: ["Fish", "3"] }]
 }
 
+test "a huge line with an open quote is the only one that's lost" {
+  sheet = read("item,price\n\"{"a".repeat(1 << 20)}\nFish,3\n", ["item", "price"])
+  expect sheet.faults.map(fault => fault.line) == [2]
+  expect sheet.rows == [Row { line: 3, cells: ["Fish", "3"] }]
+}
+
 test "the header must have each column once" {
   expect cells("item,cost\n") fails Fault {
     line: 1,
