@@ -39,3 +39,29 @@ test "any bytes after a header can be read" (bytes: List<u8>) {
   sheet = read(concat(["item,price\n", bytes]), ["item", "price"])
   expect sheet.rows.all(row => row.cells.size == 2)
 }
+
+// `huge` makes a line longer than the csv package allows.
+type Piece = word | comma | quote | carriage_return | byte_order_mark | byte(u8) | huge
+type Pieces = List<Piece> where it.size <= 4
+
+fn line_of(pieces: Pieces) -> List<u8> {
+  pieces.flat_map(piece => match piece {
+    :word => concat(["Rice"])
+    :comma => concat([","])
+    :quote => concat(["\""])
+    :carriage_return => concat(["\r"])
+    :byte_order_mark => concat(["\u{feff}"])
+    :byte(byte) => if byte == '\n' { [] } else { [byte] }
+    :huge => List.filled(1 << 20, u8('a'))
+  })
+}
+
+test "a line is read the same, whatever faults come before it" (first: Pieces, second: Pieces) {
+  set_time_limit(120s)
+  rest = concat([line_of(second), "\nFish,3\n"])
+  alone = read(concat(["item,price\n\n", rest]), ["item", "price"])
+  after = read(concat(["item,price\n", line_of(first), "\n", rest]), ["item", "price"])
+  expect after.rows.filter(row => row.line > 2) == alone.rows
+  expect after.faults.filter(fault => fault.line > 2) == alone.faults
+  expect after.rows.last() == Row { line: 4, cells: ["Fish", "3"] }
+}
