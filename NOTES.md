@@ -29,7 +29,7 @@ SPEC.md leaves these open. Each has the answer that the program uses today.
 - The basket is read once, at the start. Any faulty line in it stops the program, as does an item that's in two categories, or twice in one shop.
 - The prices and the decisions are read again twice a second. If one can't be read, or the prices' header is wrong, the figures stay as they were and the status line says why. The program may be started before the price file exists.
 - A price line counts only once it ends in a line break, and a cell can't span lines. Blank lines and repeats of the header are skipped.
-- A price line is rejected if it's malformed, isn't in the basket, has a unit that can't be converted, or is over a million times last month's. An earlier price for that item and shop then stands.
+- A price line is rejected if it's malformed or over 1 MiB, isn't in the basket, has a unit that can't be converted, or is over a million times last month's. An earlier price for that item and shop then stands.
 
 ### Jumps and missing prices
 - A change of exactly the threshold isn't suspicious. A suspicious correction withdraws the earlier price while it waits.

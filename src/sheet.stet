@@ -15,11 +15,10 @@ pub fn Fault.describe(self) -> Text { "line {@line}: {@reason}" }
 
 // Finds the columns by the names in the first row, and fails only if that row is unusable.
 pub fn read(bytes: [u8], columns: [Str]) -> Sheet {
-  var reader = csv.line_reader(','), sheet = Sheet {}
-  var header = List<Text>(), positions = List<Size>()
+  var sheet = Sheet {}, header = List<Text>(), positions = List<Size>()
   for index, text in bytes.split('\n').list() {
     line = index + 1
-    cells = read_cells(edit reader, text) catch reason {
+    cells = read_cells(text) catch reason {
       fault = Fault { line, reason: "{reason.message()}" }
       if header.is_empty() { fail fault }
       sheet.faults.push(fault)
@@ -43,8 +42,9 @@ pub fn read(bytes: [u8], columns: [Str]) -> Sheet {
   sheet
 }
 
-// A row ends with its line, or else one stray quote would swallow all the lines after it.
-fn read_cells(edit reader: csv.LineReader, line: [u8]) -> List<Text> {
+// Each line gets a new reader, or else one stray quote could swallow all the lines after it.
+fn read_cells(line: [u8]) -> List<Text> {
+  var reader = csv.line_reader(',')
   match reader.add_line(line.trim_end()) {
     :row => return reader.row.map(cell => Text(unicode.trim(cell)))
     :invalid(reason) => fail reason
