@@ -34,6 +34,11 @@ test "nothing is read from a half-written line" {
   expect survey.has_unfinished_line == (written > 0 and file[written - 1] != '\n')
 }
 
+test "a batch that's added with its columns in another order isn't misread" {
+  survey = read("Rice,Bay,2,1,kg\nitem,shop,size,price,unit\nDiesel,Depot,1,1.76,l\n")
+  expect survey.changes() == [(rice_bay, 0), (diesel, 100_000_000)] and survey.rejected.is_empty()
+}
+
 test "a file with other columns is refused" {
   expect Survey.read("item,price\n", small_basket()) fails Fault { line: 1, .. }
 }
