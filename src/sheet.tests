@@ -65,3 +65,31 @@ test "a line is read the same, whatever faults come before it" (first: Pieces, s
   expect after.faults.filter(fault => fault.line > 2) == alone.faults
   expect after.rows.last() == Row { line: 4, cells: ["Fish", "3"] }
 }
+
+type Layout = item_first | price_first | with_a_note | note_first
+
+// One surveyor's file, as a spreadsheet might export it.
+data Batch { layout: Layout, is_upper_case: Bool, has_byte_order_mark: Bool, prices: List<u8> }
+
+fn Batch.line(self, item: Str, price: Str, note: Str) -> Text {
+  match @layout {
+    :item_first => "{item},{price}\n"
+    :price_first => "{price},{item}\r\n"
+    :with_a_note => "{item},{price},{note}\n"
+    :note_first => "{note},{price},{item}\n"
+  }
+}
+
+fn Batch.file(self) -> Text {
+  names = @line("item", "price", "note")
+  header = if @is_upper_case { names.upper_ascii() } else { names }
+  lines = @prices.map(price => @line("Rice", "{price}", "price"))
+  "{if @has_byte_order_mark { "\u{feff}" } else { "" }}{header}{lines.join("")}"
+}
+
+test "files that are joined end to end give the rows of each" (batches: List<Batch>) {
+  sheet = read(batches.map(batch => batch.file()).join(""), ["item", "price"])
+  expect sheet.rows.map(row => row.cells.join(" at "))
+    == batches.flat_map(batch => batch.prices.map(price => "Rice at {price}"))
+  expect sheet.faults.is_empty()
+}
