@@ -13,9 +13,10 @@ pub fn Row.fault(self, reason: Str) -> Fault { Fault { line: @line, reason } }
 
 pub fn Fault.describe(self) -> Text { "line {@line}: {@reason}" }
 
-// Finds the columns by the names in the first row, and fails only if that row is unusable.
+// Finds each row's columns by the names in the header above it. Fails only if the first header is
+// unusable.
 pub fn read(bytes: [u8], columns: [Str]) -> Sheet {
-  var sheet = Sheet {}, header = List<Text>(), positions = List<Size>()
+  var sheet = Sheet {}, header = List<Text>(), positions: List<Size>? = none
   for index, text in bytes.split('\n').list() {
     line = index + 1
     cells = read_cells(text) catch reason {
@@ -25,17 +26,25 @@ pub fn read(bytes: [u8], columns: [Str]) -> Sheet {
       continue
     }
 
-    // Joining files end to end repeats their header.
-    if cells.all(cell => cell.is_empty()) or cells == header { continue }
+    if cells.all(cell => cell.is_empty()) { continue }
 
-    if header.is_empty() {
-      positions = columns.map(column => find_column(cells, column, line))
+    // Files that are joined end to end each bring a header, and may order their columns
+    // differently.
+    if header.is_empty() or columns.all(column => cells.any(cell => is_name_of(cell, column))) {
+      positions = columns.map(column => find_column(cells, column, line)) catch fault {
+        if header.is_empty() { fail fault }
+        sheet.faults.push(fault)
+        none
+      }
+
       header = cells
-    } else if cells.size == header.size {
-      sheet.rows.push(Row { line, cells: positions.map(position => cells[position]) })
-    } else {
+    } else if cells.size != header.size {
       reason = "it has {cells.size.with_noun("cell", "cells")}, and the header has {header.size}"
       sheet.faults.push(Fault { line, reason })
+    } else if positions is some(found) {
+      sheet.rows.push(Row { line, cells: found.map(position => cells[position]) })
+    } else {
+      sheet.faults.push(Fault { line, reason: "the header above it is faulty" })
     }
   }
 
@@ -55,11 +64,12 @@ fn read_cells(line: [u8]) -> List<Text> {
 }
 
 fn find_column(header: [Text], column: Str, line: Size) -> Size {
-  names = header.map(name => unicode.name_key(name))
-  if names.count(name => name == column) > 1 {
+  if header.count(cell => is_name_of(cell, column)) > 1 {
     fail Fault { line, reason: "the header has two columns called {column}" }
   }
 
-  names.find_where(name => name == column)
+  header.find_where(cell => is_name_of(cell, column))
     else fail Fault { line, reason: "the header has no column called {column}" }
 }
+
+fn is_name_of(cell: Str, column: Str) -> Bool { cell.equals_no_case_ascii(column) }

@@ -12,6 +12,13 @@ test "a repeated header is skipped" {
   expect cells("item,price\nRice,2\nitem,price\nFish,3") == [["Rice", "2"], ["Fish", "3"]]
 }
 
+test "the lines below a faulty later header are rejected, up to the next header" {
+  sheet =
+    read("item,price\nRice,2\nprice,item,price\n3,Fish,4\nprice,item\n5,Salt", ["item", "price"])
+  expect sheet.rows.map(row => row.cells) == [["Rice", "2"], ["Salt", "5"]]
+  expect sheet.faults.map(fault => fault.line) == [3, 4]
+}
+
 test "a faulty line is reported, and the next is still read" {
   faulty: List<u8> = each(concat(["\"Rice,2"]), concat(["Rice"]), concat(["Rice,2,40"]), [0xff])
   sheet = read(concat(["item,price\n", faulty, "\nFish,3\n"]), ["item", "price"])
