@@ -132,6 +132,14 @@ test "the decisions can't be saved over the price file" with scenarios {
   })
 }
 
+test "nor in the place of one that isn't there yet" with scenarios {
+  scenarios.run(main, autostart: false, () => {
+    write_file("basket.csv", basket_file)
+    result = run_command("basket.csv prices.csv ./prices.csv")
+    expect result.exit_code == 1 and result.stderr.contains("a file of their own")
+  })
+}
+
 test "nor over one that appears later, and is being rewritten" with scenarios {
   scenarios.run(main, autostart: false, () => {
     write_file("basket.csv", basket_file)
