@@ -54,7 +54,7 @@ pub type App {
 
 pub fn App.open(files: Files, threshold: Threshold) -> App {
   // Any other mix-up fails below, since only an empty file could pass for both.
-  is_shared = io.is_same_file(files.decisions, files.prices) catch e {
+  is_shared = is_one_file(files.decisions, files.prices) catch e {
     fail CantStart { message: "can't look at a file: {e}" }
   }
 
@@ -142,14 +142,19 @@ pub fn App.decide(edit self, verdict: Verdict) {
 
 // This adds to what the file holds now, so it keeps what another screen has just decided.
 fn save_verdict(path: Path, prices: Path, case: Case, verdict: Verdict) {
-  // The check at the start can't tell, if the price file wasn't there yet.
-  if io.is_same_file(path, prices) { fail error.other("the decisions need a file of their own") }
+  // A link may have come to lead to the price file since the start.
+  if is_one_file(path, prices) { fail error.other("the decisions need a file of their own") }
 
   io.update(path, wait: time_to_wait_for_turn, saved => {
     var decisions = Decisions.decode(saved else [])
     decisions.set(case, verdict)
     decisions.encode().into_bytes()
   })
+}
+
+// Unlike `is_same_file`, `is_within` can compare names that lead to nothing yet.
+fn is_one_file(a: Path, b: Path) -> Bool {
+  io.is_same_file(a, b) or (io.is_within(a, b) and io.is_within(b, a))
 }
 
 // If a file can't be used, the figures stay as they were, and the screen says so.

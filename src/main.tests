@@ -1,4 +1,5 @@
 // These tests run the real main on a simulated machine, where waiting takes no time.
+import file_details
 import extra/tui
 import server/scenarios { HostProcess, becomes_true, run_command, start_command, write_file }
 import ./fixtures { basket_file, prices_header }
@@ -140,10 +141,14 @@ test "nor in the place of one that isn't there yet" with scenarios {
   })
 }
 
-test "nor over one that appears later, and is being rewritten" with scenarios {
+test "nor over one that appears later behind a link, and is being rewritten" with scenarios {
   scenarios.run(main, autostart: false, () => {
     write_file("basket.csv", basket_file)
-    program = start_command("basket.csv prices.csv ./prices.csv", has_terminal: true)
+    scenarios.main_host().edit_disk(disk => with Fs, Disk, FileInfo, FileControl = edit disk {
+      file_details.make_symlink("prices.csv", "decisions.json")
+    })
+
+    program = start_command(arguments, has_terminal: true)
     expect_on_screen(program, "no such file")
     write_file("prices.csv", "{prices_header}{two_jumps}")
     expect_on_screen(program, "2 waiting")
