@@ -276,6 +276,17 @@ test "a damaged decisions file isn't overwritten" {
   expect screen.text.contains("Couldn't save") and Fs.files["decisions.json"] == "oops"
 }
 
+test "verdicts stand while their file is missing, and no other file takes its place" {
+  var screen = Screen(two_jumps)
+  screen.press("a")
+  _ = Fs.files.swap_remove("decisions.json")
+  screen.wait(notice_time)
+  expect screen.text.contains("+30.00 +30.00") and screen.text.contains("read: no such file")
+
+  screen.press("x")
+  expect screen.text.contains("Couldn't save") and not Fs.files.has("decisions.json")
+}
+
 // One line of the tree, as it's drawn. `numbers` ends with the points.
 data TreeLine { depth: Int, numbers: List<Text> }
 
