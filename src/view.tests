@@ -287,6 +287,38 @@ test "verdicts stand while their file is missing, and no other file takes its pl
   expect screen.text.contains("Couldn't save") and not Fs.files.has("decisions.json")
 }
 
+type Outage = missing | damaged | denied
+
+// Each round gives a verdict while the file is out of use, and again once it's back.
+test "no trouble with the decisions file loses a verdict, or goes unreported" (
+  rounds: List<(Outage, review.Verdict)>,
+) {
+  set_time_limit(120s)
+  var screen = Screen(two_jumps)
+  screen.press("a")
+  for (outage, verdict) in rounds.first_items(4) {
+    key = if verdict is :accepted { "a" } else { "x" }
+    (saved, jumps) = (Fs.files["decisions.json"], screen.state.index.jumps)
+    match outage {
+      :missing => _ = Fs.files.swap_remove("decisions.json")
+      :damaged => Fs.files["decisions.json"] = copy saved[..saved.size / 2]
+      :denied => Fs.denied = ["decisions.json"]
+    }
+
+    screen.wait(notice_time)
+    expect screen.text.contains("The decisions file can't be read")
+    screen.wait(1s)
+    screen.press(key)
+    expect screen.text.contains("Couldn't save") and screen.state.index.jumps == jumps
+
+    (Fs.files["decisions.json"], Fs.denied) = (saved, [])
+    screen.wait(notice_time)
+    expect screen.text.contains("prices received") and screen.state.index.jumps == jumps
+    screen.press(key)
+    expect screen.text.contains(": {verdict.name}")
+  }
+}
+
 // One line of the tree, as it's drawn. `numbers` ends with the points.
 data TreeLine { depth: Int, numbers: List<Text> }
 
