@@ -125,7 +125,7 @@ pub fn App.decide(edit self, verdict: Verdict) {
 
   entry = @basket.entries[jump.entry]
   selected = Case(entry, jump.quote.price)
-  save_verdict(@decisions_file.path, @prices_file.path, selected, verdict) catch e {
+  save_verdict(@decisions_file, @prices_file.path, selected, verdict) catch e {
     @notice = Notice { text: "Couldn't save the decision: {e}", is_warning: true }
     return
   }
@@ -141,11 +141,12 @@ pub fn App.decide(edit self, verdict: Verdict) {
 }
 
 // This adds to what the file holds now, so it keeps what another screen has just decided.
-fn save_verdict(path: Path, prices: Path, case: Case, verdict: Verdict) {
+fn save_verdict(file: Watched, prices: Path, case: Case, verdict: Verdict) {
   // A link may have come to lead to the price file since the start.
-  if is_one_file(path, prices) { fail error.other("the decisions need a file of their own") }
+  if is_one_file(file.path, prices) { fail error.other("the decisions need a file of their own") }
 
-  io.update(path, wait: time_to_wait_for_turn, saved => {
+  io.update(file.path, wait: time_to_wait_for_turn, saved => {
+    if saved is none and not file.missing_is_empty { fail io.error(file.path, :missing) }
     var decisions = Decisions.decode(saved else [])
     decisions.set(case, verdict)
     decisions.encode().into_bytes()

@@ -4,7 +4,8 @@ import io
 // `problem` says why the file's latest contents aren't in use.
 pub type Watched {
   pub readonly path: Path,
-  missing_is_empty: Bool,
+  // This ends once the file has been read, since it then had something to lose.
+  pub readonly missing_is_empty: Bool,
   seen: Frozen<List<u8>>? = none,
   pub problem: Text? = none,
 }
@@ -16,15 +17,17 @@ pub fn Watched.new(path: Path, missing_is_empty: Bool = false) -> Watched {
 // Returns the whole file if it differs from last time. Comparing the bytes is cheap, and unlike
 // reading on from the old end, it notices a file that was edited or replaced.
 pub fn Watched.read_if_changed(edit self) -> List<u8>? {
-  bytes = io.read(@path) catch e {
+  found: List<u8>? = io.read(@path) catch e {
     if not (@missing_is_empty and e.reason is :missing) {
       (@seen, @problem) = (none, "{e.reason}")
       return none
     }
 
-    []
+    none
   }
 
+  if found is not none { @missing_is_empty = false }
+  bytes = found else []
   if @seen is some(seen) and seen.value == bytes { return none }
   (@seen, @problem) = (Frozen.of(bytes), none)
   bytes
