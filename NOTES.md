@@ -27,7 +27,7 @@ SPEC.md leaves these open. Each has the answer that the program uses today.
 - Names and units match whatever their case, and spaces around them are ignored.
 - Numbers are above 0 and below about 9 trillion, and have at most 6 decimals. The weights' total has the same limit. A category has at most 50 levels.
 - The basket is read once, at the start. Any faulty line in it stops the program, as does an item that's in two categories, or twice in one shop.
-- The prices and the decisions are read again twice a second. If one can't be read, or the prices' header is wrong, the figures stay as they were and the status line says why. The program may be started before the price file exists.
+- The prices and the decisions are read again twice a second, so they can't be pipes or devices. If one can't be read, or the prices' header is wrong, the figures stay as they were and the status line says why. The program may be started before the price file exists.
 - A price line counts only once it ends in a line break, and a cell can't span lines. Blank lines are skipped.
 - A line that names every column is a header for the lines below it, so files can be joined end to end. If it names one twice, those lines are rejected.
 - A price line is rejected if it's malformed or over 1 MiB, isn't in the basket, has a unit that can't be converted, or is over a million times last month's. An earlier price for that item and shop then stands.
