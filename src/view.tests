@@ -158,6 +158,13 @@ test "the headline says which way it last moved" {
   expect screen.text.contains("▲ from") and screen.state.history.size == 26
 }
 
+test "a short screen still says what the headline rests on, once it has moved" {
+  var screen = Screen("Rice,Bay,2.1,1,kg\n", (80, 20))
+  screen.receive("Diesel,Depot,1.568,1,l\n")
+  expect screen.text.contains("Collected 55.00% +1.00")
+  expect screen.text.contains("Filled in 45.00% +1.20")
+}
+
 test "the verdicts in the decisions file are applied" {
   var screen = Screen("Rice,Bay,3,1,kg\n")
   Fs.files["decisions.json"] = concat([fixtures.dear_rice_accepted])
