@@ -407,6 +407,11 @@ fn Screen.expect_sums(self) {
     expect parts.is_empty() or parts.sum(part => part.points().units) == line.points().units
   }
 
+  @expect_split(total)
+}
+
+fn Screen.expect_split(self, total: Percent) {
+  figures = @state.index.figures
   (real_weight, real_points) = @source("Collected")
   (filled_weight, filled_points) = @source("Filled in")
   expect real_weight == figures.root.collected and real_weight + filled_weight == 100
@@ -496,6 +501,20 @@ test "the opened tree adds up at every width, however wide its figures are" {
   for columns in 60..=130 {
     screen.take_step(:resize(columns, 36))
     screen.expect_sums()
+  }
+}
+
+test "the headline and what it rests on are there at every height" {
+  var screen = Screen("{two_jumps}nonsense\n")
+  screen.take_step(:report(1, 200, :usual))
+  screen.take_step(:report(0, 300, each(Package.all)))
+  screen.take_step(:decide(:accepted, true))
+  for columns in [60, 80, 130] {
+    for rows in 15..=44 {
+      screen.session.resize((columns, rows))
+      screen.press("")
+      screen.expect_split(screen.headline() else panic("there are prices"))
+    }
   }
 }
 
