@@ -21,7 +21,7 @@ SPEC.md leaves these open. Each has the answer that the program uses today.
 - An item or a category that has any price keeps its whole weight when it's averaged to fill a neighbor's gap, so filling a gap never moves the group that it's filled from.
 - The headline is rounded to the nearest 0.01, with ties going away from 0. Contributions are rounded by largest remainder, so two equal ones may differ by 0.01. The collected share is rounded down.
 - Columns grow to fit the largest figure. If the tree is short of room, it leaves out `Weight %`, then `Real %`, then `Change %`, and keeps `Points`.
-- The chart has the headline's last 26 values since the screen was opened.
+- The chart has the headline's last 26 values since the screen was opened. A short screen leaves out the chart, then the large digits, then the last move, and keeps what the headline rests on.
 
 ### Files
 - Names and units match whatever their case, and spaces around them are ignored.

@@ -7,6 +7,11 @@ import ./figures { Figures, Percent, signed }
 const source_width = 18
 const least_points_width = 8
 
+// The headline and what it rests on take five rows. These extras need the panel to have more.
+const rows_for_movement = 6
+const rows_for_large_digits = 8
+const rows_for_chart = 10
+
 pub const collected_style = Style { color: :green }
 pub const filled_style = Style { color: :yellow }
 
@@ -36,24 +41,31 @@ pub fn show(shown: Figures, history: [Percent]) {
       return ui.text("There's no estimate until the first price counts.")
     }
 
-    large_text("{signed(shown.headline())}%", width)
-    movement(history)
-    ui.spacer()
-    coverage(shown, width)
+    ui.with_size((_, height) => {
+      large_text("{signed(shown.headline())}%", width, height)
+      movement(history, height)
+      ui.spacer()
+      coverage(shown, width)
+    })
   })
 }
 
-fn large_text(text: Str, width: Size) {
+fn large_text(text: Str, width: Size, height: Size) {
   rows = [0, 1, 2].map(row => text.chars.map(char => large(char)[row]).join(""))
   style = Style { bold: true, color: :cyan }
-  if rows[0].char_count() > width { return ui.label(text, style: style, align: :center) }
+  if rows[0].char_count() > width or height < rows_for_large_digits {
+    return ui.label(text, style: style, align: :center)
+  }
+
   for row in rows { ui.label(row, style: style, align: :center) }
 }
 
-fn movement(history: [Percent]) {
+fn movement(history: [Percent], height: Size) {
+  if height < rows_for_movement { return }
   [before, now] = history.last_items(2) else return
   arrow = if now > before { "▲" } else { "▼" }
   ui.label("{arrow} from {signed(before)}%", align: :center)
+  if height < rows_for_chart { return }
 
   // The chart starts a little below the lowest value, so that every value has a bar.
   lowest = (history.min() else now).units
