@@ -160,3 +160,13 @@ test "nor over one that appears later behind a link, and is being rewritten" wit
     expect scenarios.read_file("prices.csv") == ""
   })
 }
+
+test "it may be started before the price file's folder exists" with scenarios {
+  scenarios.run(main, autostart: false, () => {
+    write_file("basket.csv", basket_file)
+    program = start_command("basket.csv may/prices.csv decisions.json", has_terminal: true)
+    expect_on_screen(program, "no such file")
+    write_file("may/prices.csv", "{prices_header}{two_jumps}")
+    expect_on_screen(program, "2 waiting")
+  })
+}
