@@ -142,8 +142,10 @@ pub fn App.decide(edit self, verdict: Verdict) {
 
 // This adds to what the file holds now, so it keeps what another screen has just decided.
 fn save_verdict(file: Watched, prices: Path, case: Case, verdict: Verdict) {
-  // A link may have come to lead to the price file since the start.
-  if is_one_file(file.path, prices) { fail error.other("the decisions need a file of their own") }
+  // The check at the start can't see through a link or another spelling to a missing file.
+  if io.is_same_file(file.path, prices) {
+    fail error.other("the decisions need a file of their own")
+  }
 
   io.update(file.path, wait: time_to_wait_for_turn, saved => {
     if saved is none and not file.missing_is_empty { fail io.error(file.path, :missing) }
@@ -153,9 +155,9 @@ fn save_verdict(file: Watched, prices: Path, case: Case, verdict: Verdict) {
   })
 }
 
-// Unlike `is_same_file`, `is_within` can compare names that lead to nothing yet.
+// A missing file only has its name to go by, since the limits rule out a look at its folder.
 fn is_one_file(a: Path, b: Path) -> Bool {
-  io.is_same_file(a, b) or (io.is_within(a, b) and io.is_within(b, a))
+  io.is_same_file(a, b) or a.display().trim_prefix("./") == b.display().trim_prefix("./")
 }
 
 // If a file can't be used, the figures stay as they were, and the screen says so.
