@@ -142,6 +142,8 @@ pub fn App.decide(edit self, verdict: Verdict) {
 
 // This adds to what the file holds now, so it keeps what another screen has just decided.
 fn save_verdict(file: Watched, prices: Path, case: Case, verdict: Verdict) {
+  claim if succeeds { io.update returned _ }
+
   // The check at the start can't see through a link or another spelling to a missing file.
   if io.is_same_file(file.path, prices) {
     fail error.other("the decisions need a file of their own")
