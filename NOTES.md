@@ -5,6 +5,8 @@ SPEC.md leaves these open. Each has the answer that the program uses today.
 - **Which index formula does the bank publish?** We use the arithmetic mean of the price changes, weighted by last month's spending (Laspeyres), at every level. Many offices take a geometric mean of an item's shops, which gives a slightly lower figure.
 - **What is a suspicious jump?** A rise or a fall of more than 20% per unit.
 - **Should an accepted jump fill other gaps?** It does, like any other real price. So a one-off jump in one shop spreads to the shops that haven't reported the item yet.
+- **What should a small screen do?** It draws what fits, and `a` and `x` still work. Under about 18 rows, the selected jump's prices or promise may be cut off, as may the tree's points under 60 columns. At 80 columns, the lists cut off an item and shop that are over about 27 letters. It could ask for a larger window instead.
+- **Should a misspelled header in the middle of the price file stop the lines below it?** It doesn't. A header that lacks a column, or is joined to a line with no line break, is one rejected line, and the header before it still applies. If its columns are in another order, those lines are misread. Rejecting them all would be safer, but would lose a good batch after each missing line break.
 
 ## Rules that must always hold
 1. The category contributions on the screen add up exactly to the headline on the screen, and each category's parts add up to it.
