@@ -2,9 +2,6 @@
 
 ## Open questions
 SPEC.md leaves these open. Each has the answer that the program uses today.
-- **Which index formula does the bank publish?** We use the arithmetic mean of the price changes, weighted by last month's spending (Laspeyres), at every level. Many offices take a geometric mean of an item's shops, which gives a slightly lower figure.
-- **What is a suspicious jump?** A rise or a fall of more than 20% per unit.
-- **Should an accepted jump fill other gaps?** It does, like any other real price. So a one-off jump in one shop spreads to the shops that haven't reported the item yet.
 - **What should a small screen do?** It draws what fits, and `a` and `x` still work. Under about 18 rows, the selected jump's prices or promise may be cut off, as may the tree's points under 60 columns. At 80 columns, the lists cut off an item and shop that are over about 27 letters. It could ask for a larger window instead.
 - **Should a misspelled header in the middle of the price file stop the lines below it?** It doesn't. A header that lacks a column, or is joined to a line with no line break, is one rejected line, and the header before it still applies. If its columns are in another order, those lines are misread. Rejecting them all would be safer, but would lose a good batch after each missing line break.
 
@@ -19,6 +16,7 @@ SPEC.md leaves these open. Each has the answer that the program uses today.
 
 ## Other rules
 ### Figures
+- The index is the arithmetic mean of the price changes, weighted by last month's spending (Laspeyres), at every level.
 - There's no headline until one price counts.
 - An item or a category that has any price keeps its whole weight when it's averaged to fill a neighbor's gap, so filling a gap never moves the group that it's filled from.
 - The headline is rounded to the nearest 0.01, with ties going away from 0. Contributions are rounded by largest remainder, so two equal ones may differ by 0.01. The collected share is rounded down.
@@ -35,6 +33,8 @@ SPEC.md leaves these open. Each has the answer that the program uses today.
 - A price line is rejected if it's malformed or over 1 MiB, isn't in the basket, has a unit that can't be converted, or is over a million times last month's. An earlier price for that item and shop then stands.
 
 ### Jumps and missing prices
+- The default threshold is 20%, for a rise or a fall per unit.
+- A jump that's accepted fills gaps like any other real price, so it spreads to the shops that haven't reported the item yet.
 - A change of exactly the threshold isn't suspicious. A suspicious correction withdraws the earlier price while it waits.
 - A verdict is for one item and shop, with last month's and this month's price, size and unit. If any of those changes, the price is judged afresh. A verdict holds whatever the threshold is.
 - A verdict counts only once it's saved. Screens that share a decisions file see each other's verdicts, and the later of two on one jump wins. A damaged decisions file is never overwritten, and the program won't start with one. Nor is a verdict saved over the price file, if one file is named for both.
