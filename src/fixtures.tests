@@ -22,6 +22,7 @@ pub fn small_basket() -> Basket {
   Basket.read(basket_file) catch _ { panic("it's valid") }
 }
 
+pub const basket_header = "category,item,shop,weight,price,size,unit\n"
 pub const prices_header = "item,shop,price,size,unit\n"
 
 pub const dear_rice_accepted = """

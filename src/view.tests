@@ -2,7 +2,7 @@
 import system { FakeDisk }
 import tasks
 import ./figures { Percent }
-import ./fixtures { basket_file, prices_header }
+import ./fixtures { basket_file, basket_header, prices_header }
 import ./price
 import ./review
 
@@ -16,8 +16,8 @@ const home = "\x1b[H"
 
 type Screen { state: App, session: ui.Session, text: Text = "", drawn: Text = "" }
 
-fn Screen.new(prices: Str, size: (Int, Int) = (110, 30)) -> Screen {
-  Fs.files["basket.csv"] = copy basket_file.bytes
+fn Screen.new(prices: Str, size: (Int, Int) = (110, 30), basket: Str = basket_file) -> Screen {
+  Fs.files["basket.csv"] = copy basket.bytes
   Fs.files["prices.csv"] = concat([prices_header, prices])
   files = app.Files { basket: "basket.csv", prices: "prices.csv", decisions: "decisions.json" }
   var screen = Screen { state: App.open(files, 20), session: ui.Session.new(size) }
@@ -136,6 +136,45 @@ test "r lists the rejected lines" {
   expect screen.text.contains("line 2: Rise, Bay isn't in the basket")
   screen.press("r")
   expect not screen.text.contains("line 2")
+}
+
+const rice_and_beans = "{basket_header}Food,Rice,Bay,1,1.00,1,kg\nFood,Beans,Bay,1,2.00,1,kg\n"
+
+fn Screen.rejected_lines(self) -> List<Size> { @state.survey.rejected.map(fault => fault.line) }
+
+test "a misspelled header leaves a gap, until the batch comes under a good one" {
+  var screen = Screen(
+    "Beans,Bay,2.00,1,kg\nitem,shop,size,cost,unit\nRice,Bay,1,1.10,kg\n",
+    basket: rice_and_beans,
+  )
+  expect screen.headline() == 0 and screen.text.contains("Collected 50.00%")
+  expect screen.panel("Missing")[1].starts_with("Rice, Bay")
+  screen.press("r")
+  expect screen.text.contains("line 3: the header has no column called price")
+  expect screen.text.contains("line 4: it's below the broken header on line 3")
+
+  screen.press("r")
+  screen.receive("item,shop,size,price,unit\nRice,Bay,1,1.10,kg\n")
+  expect screen.headline() == 5 and screen.text.contains("Collected 100.00%")
+  expect screen.rejected_lines() == [3, 4]
+}
+
+test "so does a header that's joined to a line, until the line break is put in" {
+  (beans, rice) = ("Beans,Bay,2.00,1,kg", "item,shop,size,price,unit\nRice,Bay,1,1.10,kg\n")
+  var screen = Screen("{beans}{rice}", basket: rice_and_beans)
+  expect screen.headline() == none
+  expect screen.rejected_lines() == [2, 3]
+
+  Fs.files["prices.csv"] = concat([prices_header, beans, "\n", rice])
+  screen.wait(refresh_interval)
+  expect screen.headline() == 5 and screen.rejected_lines() == []
+}
+
+test "a line that ends with the header in force, or has just two names, is rejected alone" {
+  line = each("Beans,Bay,2.00,1,kgitem,shop,price,size,unit", "Price,Shop,1,1,kg")
+  screen = Screen("{line}\nRice,Bay,1.10,1,kg\n", basket: rice_and_beans)
+  expect screen.headline() == 10 and screen.text.contains("Collected 50.00%")
+  expect screen.rejected_lines() == [2]
 }
 
 test "the headline is in large digits, above what it rests on" {
