@@ -42,3 +42,112 @@ test "a batch that's added with its columns in another order isn't misread" {
 test "a file with other columns is refused" {
   expect Survey.read("item,price\n", small_basket()) fails Fault { line: 1, .. }
 }
+
+table Order   | names: Str {
+  usual       | "item,shop,price,size,unit"
+  size_first  | "item,shop,size,price,unit"
+  price_first | "price,size,unit,shop,item"
+  with_a_note | "item,shop,size,price,unit,note"
+}
+
+type Name = Int where 0 <= it <= 4
+
+// Two names that are misspelled may be the same one. A joined header has no line break before it.
+type Damage = intact | misspelled(Name, Name) | left_out(Name) | joined
+
+type Line = report(entry: u8, cost: u8) | blank | too_short | open_quote
+
+// One surveyor's file, and what has happened to its header.
+data Batch { order: Order, is_upper_case: Bool, has_crlf: Bool, damage: Damage, lines: List<Line> }
+
+fn Batch.header(self) -> Text {
+  var names = @order.names.split(',').map(name => Text(name))
+  match @damage {
+    :intact | :joined => {}
+    :misspelled(first, second) => for at in [first, second] { names[at].add("s") }
+    :left_out(at) => _ = names.remove(at)
+  }
+
+  if @is_upper_case { names.join(", ").upper_ascii() } else { names.join(",") }
+}
+
+fn Batch.lost_names(self) -> List<Text> {
+  names = @order.names.split(',').map(name => Text(name))
+  match @damage {
+    :intact => []
+    :misspelled(first, second) => [names[first], names[second]]
+    :left_out(at) => [names[at]]
+    :joined => [names[0]]
+  }
+}
+
+// A price file, and what its writers would expect to be made of it.
+data Delivery {
+  lines: List<Text> = [prices_header],
+  prices: Map<Size, Price> = Map(),
+  // The words that each rejected line's reason must have.
+  rejected: Map<Size, List<Text>> = Map(),
+  in_force: Text? = Order.usual.names,
+  broken_at: Size? = none,
+}
+
+fn Delivery.add(edit self, batch: Batch) {
+  ending = if batch.has_crlf { "\r\n" } else { "\n" }
+  @lines.push("{if batch.damage is :joined { "Rice,Bay,2" } else { "" }}{batch.header()}{ending}")
+  if batch.damage is :intact {
+    (@in_force, @broken_at) = (batch.header(), none)
+  } else {
+    @reject(batch.lost_names())
+    if batch.damage is not :joined or @in_force != batch.header() {
+      (@in_force, @broken_at) = (none, @lines.size)
+    }
+  }
+
+  for line in batch.lines {
+    text = match line {
+      :report(number, cost) => @report(batch.order, number % 6, Int(cost) + 2)
+      :blank => ""
+      :too_short => "Rice,Bay"
+      :open_quote => "\"Rice"
+    }
+
+    @lines.push("{text}{ending}")
+    if line is not :blank and (line is not :report(_, _) or @broken_at is not none) { @reject([]) }
+  }
+}
+
+fn Delivery.reject(edit self, take words: List<Text>) {
+  if @broken_at is some(header) { words.append(["line", "{header}"]) }
+  @rejected[@lines.size] = words
+}
+
+fn Delivery.report(edit self, order: Order, position: Size, cost: Int) -> Text {
+  entry = small_basket().entries[position]
+  unit = entry.last_month.unit
+  if @broken_at is none { @prices[position] = Price.read("{cost}", "1", unit) }
+  cells = order.names.split(',').map(name => match name {
+    "item" => entry.item
+    "shop" => entry.shop
+    "price" => "{cost}"
+    "unit" => unit
+    else => "1"
+  })
+
+  cells.join(",")
+}
+
+test "whichever headers are broken, a price is read as it was meant, or rejected with the cause" (
+  batches: List<Batch>,
+) {
+  var delivery = Delivery {}
+  for batch in batches { delivery.add(batch) }
+  survey = Survey.read(delivery.lines.join(""), small_basket())
+
+  expect Map.of_pairs(survey.quotes.map((entry, quote) => (entry, quote.price))) == delivery.prices
+  expect survey.rejected.map(fault => fault.line) == delivery.rejected.keys()
+  for fault in survey.rejected {
+    (words, wanted) = (fault.reason.words().map(word => Text(word)), delivery.rejected[fault.line])
+    expect wanted.all(word => words.has(word))
+    expect columns.all(column => words.has(column) == wanted.has(column))
+  }
+}
