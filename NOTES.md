@@ -3,7 +3,7 @@
 ## Open questions
 SPEC.md leaves these open. Each has the answer that the program uses today.
 - **What should a small screen do?** It draws what fits, and `a` and `x` still work. Under about 18 rows, the selected jump's prices or promise may be cut off, as may the tree's points under 60 columns. At 80 columns, the lists cut off an item and shop that are over about 27 letters. It could ask for a larger window instead.
-- **Should a misspelled header in the middle of the price file stop the lines below it?** It doesn't. A header that lacks a column, or is joined to a line with no line break, is one rejected line, and the header before it still applies. If its columns are in another order, those lines are misread. Rejecting them all would be safer, but would lose a good batch after each missing line break.
+- **Should a header that isn't valid CSV count as broken?** It doesn't, since it has no cells to match. So a header with a byte that isn't UTF-8, or a quoted one that's joined to a line, as in `…,kg"item","shop",…`, is one rejected line. If its columns are in another order, the lines below it are still misread.
 
 ## Rules that must always hold
 1. The category contributions on the screen add up exactly to the headline on the screen, and each category's parts add up to it.
@@ -13,6 +13,7 @@ SPEC.md leaves these open. Each has the answer that the program uses today.
 5. A gap is filled from the most similar goods that have prices, and is never shown as collected.
 6. My decisions survive a restart, and each applies only to the prices that I saw.
 7. A half-written or faulty line never becomes a price, and the surveyors' file is never changed.
+8. No line below a broken header becomes a price before the next good header, unless the broken one ends with the header in force.
 
 ## Other rules
 ### Figures
@@ -30,6 +31,7 @@ SPEC.md leaves these open. Each has the answer that the program uses today.
 - The prices and the decisions are read again twice a second, so they can't be pipes or devices. If one can't be read, or the prices' header is wrong, the figures stay as they were and the status line says why. The program may be started before the price file exists.
 - A price line counts only once it ends in a line break, and a cell can't span lines. Blank lines are skipped.
 - A line that names every column is a header for the lines below it, so files can be joined end to end. If it names one twice, those lines are rejected.
+- Only the price file has broken headers. A name that's in one twice counts once. "Letter for letter" includes case, spaces and quotes, but not a byte-order mark or the kind of line break. Below several broken headers, a line's reason names the nearest.
 - A price line is rejected if it's malformed or over 1 MiB, isn't in the basket, has a unit that can't be converted, or is over a million times last month's. An earlier price for that item and shop then stands.
 
 ### Jumps and missing prices

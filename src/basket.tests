@@ -46,6 +46,10 @@ test "a faulty line is refused, with the reason" {
   panic("it was accepted")
 }
 
+test "an entry that has some of the columns' names isn't taken for a broken header" {
+  expect read(["Category,Item,Shop,1,2,1,unit", "Food,Rice,Bay,1,2,1,kg"]).entries.size == 2
+}
+
 test "a category may have 50 levels" {
   expect read(["{"a>".repeat(49)}a,Rice,Bay,1,2,1,kg"]).entries.size == 1
   expect read(["{"a>".repeat(50)}a,Rice,Bay,1,2,1,kg"]) fails Fault { line: 2, .. }

@@ -5,6 +5,9 @@ import ./sheet { Fault, Row, Sheet }
 
 const columns: [Str] = ["item", "shop", "price", "size", "unit"]
 
+// A line with this many of those names was meant as a header.
+const least_names = 3
+
 pub data Quote { price: Price, change: Change }
 
 pub data Survey {
@@ -36,14 +39,14 @@ fn usable_quote(row: Row, basket: Basket) -> (Size, Quote)? {
 // A later line for the same item and shop is a correction. Fails only if the header is unusable.
 pub fn Survey.read(bytes: [u8], basket: Basket) -> Survey {
   claim if succeeds { result.is_against(basket) }
-  claim if sheet.read(finished_lines(bytes), columns) returns lines {
+  claim if sheet.read(finished_lines(bytes), columns, least_names) returns lines {
     succeeds and every entry: Size {
       result.quotes.get(entry) == latest_quote(lines.rows, basket, entry)
     }
   }
 
   finished = finished_lines(bytes)
-  Sheet { rows, faults } = sheet.read(finished, columns)
+  Sheet { rows, faults } = sheet.read(finished, columns, least_names)
   var survey = Survey {
     rejected: faults,
     has_unfinished_line: not bytes[finished.size..].trim().is_empty(),

@@ -43,6 +43,25 @@ test "a file with other columns is refused" {
   expect Survey.read("item,price\n", small_basket()) fails Fault { line: 1, .. }
 }
 
+test "a broken header's names are matched as in any header, and each counts once" {
+  expect read("\u{feff}\"ITEM\", Shop ,a,b,unit\r\nRice,Bay,2,1,kg\n").changes() == []
+  line = each("item,item,item,shop,a", "item,shop,prices,pack size,units")
+  expect read("{line}\nRice,Bay,2,1,kg\n").changes() == [(rice_bay, 0)]
+}
+
+test "a byte-order mark is no letter of the header in force" {
+  (first, second) = (each("", "\u{feff}"), each("", "\u{feff}"))
+  file = "{first}{prices_header}Rice,Hill,2{second}{prices_header}Rice,Bay,2,1,kg\n"
+  expect Survey.read(file, small_basket()).changes() == [(rice_bay, 0)]
+}
+
+test "neither a joined header nor one with a name twice ends the gap" {
+  line = each("Rice,Hill,2{prices_header}", "price,{prices_header}")
+  survey = read("item,shop,size\n{line}Rice,Bay,2,1,kg\n")
+  expect survey.changes() == [] and survey.rejected.size == 3
+  expect survey.rejected[0].describe() == "line 2: the header has no column called price or unit"
+}
+
 table Order   | names: Str {
   usual       | "item,shop,price,size,unit"
   size_first  | "item,shop,size,price,unit"
@@ -146,7 +165,8 @@ test "whichever headers are broken, a price is read as it was meant, or rejected
   expect Map.of_pairs(survey.quotes.map((entry, quote) => (entry, quote.price))) == delivery.prices
   expect survey.rejected.map(fault => fault.line) == delivery.rejected.keys()
   for fault in survey.rejected {
-    (words, wanted) = (fault.reason.words().map(word => Text(word)), delivery.rejected[fault.line])
+    words = fault.reason.words().map(word => Text(word.trim_suffix(",")))
+    wanted = delivery.rejected[fault.line]
     expect wanted.all(word => words.has(word))
     expect columns.all(column => words.has(column) == wanted.has(column))
   }

@@ -151,7 +151,7 @@ test "a misspelled header leaves a gap, until the batch comes under a good one" 
   expect screen.panel("Missing")[1].starts_with("Rice, Bay")
   screen.press("r")
   expect screen.text.contains("line 3: the header has no column called price")
-  expect screen.text.contains("line 4: it's below the broken header on line 3")
+  expect screen.text.contains("line 4: its columns are unknown, below the broken header on line 3")
 
   screen.press("r")
   screen.receive("item,shop,size,price,unit\nRice,Bay,1,1.10,kg\n")
