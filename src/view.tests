@@ -40,6 +40,11 @@ fn Screen.wait(edit self, time: Duration) {
   @press("")
 }
 
+fn Screen.resize(edit self, size: (Int, Int)) {
+  @session.resize(size)
+  @press("")
+}
+
 // Adds to the price file, and waits until the screen has looked at it.
 fn Screen.receive(edit self, text: Str) {
   Fs.files["prices.csv"] = concat([Fs.files.get("prices.csv") else [], text])
@@ -333,6 +338,61 @@ test "verdicts stand while their file is missing, and no other file takes its pl
   expect screen.text.contains("Couldn't save") and not Fs.files.has("decisions.json")
 }
 
+const long_item = "Long grain white rice imported"
+
+fn five_shops() -> Screen {
+  shops = ["Harbour Market", "North Co-op", "Village Store", "Ring Road", "Bay"]
+  entries = shops.map(shop => "Food,{long_item},{shop},1,1.00,1,kg\n")
+  reports = ["Bay,1.00", "Harbour Market,1.50", "North Co-op,1.40"]
+  prices = reports.map(report => "{long_item},{report},1,kg\n")
+  Screen(prices.join(""), (80, 24), "{basket_header}{entries.join("")}")
+}
+
+test "the selected jump is named in full" {
+  var screen = five_shops()
+  expect screen.shows("Suspicious", [long_item, "Harbour Market", "+50.00%"])
+  expect screen.shows("Suspicious", ["1.00 for 1 kg → 1.50 for 1 kg", "headline +25.00%"])
+  screen.press("a")
+  expect screen.headline() == 25
+}
+
+test "so is the selected missing price" {
+  var screen = five_shops()
+  expect screen.shows("Missing", ["{long_item}, Village Store"])
+  screen.press("\t\t{down}")
+  expect screen.shows("Missing", ["{long_item}, Ring Road"])
+}
+
+fn long_prices(size: (Int, Int)) -> Screen {
+  Screen("Rice,Bay,187500.50,1000,ml\n", size, "{basket_header}Food,Rice,Bay,1,125000.50,1000,ml")
+}
+
+test "a jump with long prices is shown in full, and can be accepted" {
+  var screen = long_prices(each((80, 24), (60, 18)))
+  expect screen.shows("Suspicious", ["Rice, Bay +50.00%", "If accepted: headline +50.00%"])
+  expect screen.shows("Suspicious", ["125000.50 for 1000 ml → 187500.50 for 1000 ml"])
+  screen.press("a")
+  expect screen.headline() == 50
+}
+
+test "a jump that doesn't fit can't be decided" {
+  var screen = long_prices((60, 15))
+  screen.press(each("a", "x"))
+  expect not Fs.files.has("decisions.json")
+  expect screen.status().contains("larger window") and not screen.text.contains("a accept")
+}
+
+test "a window that's too small only asks for a larger one, and keeps up with the prices" {
+  var screen = long_prices(each((59, 24), (80, 14)))
+  screen.press("a")
+  expect not Fs.files.has("decisions.json")
+  expect screen.is_only_a_request()
+
+  screen.receive("Rice,Bay,137500.55,1000,ml\n")
+  screen.resize((80, 24))
+  expect screen.headline() == 10 and screen.text.contains("0 waiting")
+}
+
 type Outage = missing | damaged | denied
 
 // Each round gives a verdict while the file is out of use, and again once it's back.
@@ -381,6 +441,18 @@ fn Screen.panel(self, title: Str) -> List<Text> {
   height = rows[top..].find_where(row => row.starts_with("╰")) else panic("a panel has a bottom")
   side = if rows[top].starts_with("╭ {title}") { 1 } else { 3 }
   rows[top + 1..top + height].map(row => Text(row.split_text("│").get(side) else ""))
+}
+
+// Whether each of the texts is in that panel in full, wherever it wraps.
+fn Screen.shows(self, title: Str, texts: [Text]) -> Bool {
+  inside = @panel(title).join("").replace(" ", "")
+  texts.all(text => inside.contains(text.replace(" ", "")))
+}
+
+fn Screen.status(self) -> Text { @drawn.lines().last_items(2)[0] }
+
+fn Screen.is_only_a_request(self) -> Bool {
+  @text == "Please use a larger window: at least 60 columns and 15 rows."
 }
 
 // No name in the basket has a digit, or starts with a sign.
@@ -511,10 +583,7 @@ fn Screen.take_step(edit self, step: Step) {
       @press("{home}{"{down}{right}".repeat(14)}")
       expect @tree().size == 16
     }
-    :resize(columns, rows) => {
-      @session.resize((columns, rows))
-      @press("")
-    }
+    :resize(columns, rows) => @resize((columns, rows))
     :pause => @wait(1s)
   }
 }
@@ -550,8 +619,7 @@ test "the headline and what it rests on are there at every height" {
   screen.take_step(:decide(:accepted, true))
   for columns in [60, 80, 130] {
     for rows in 15..=44 {
-      screen.session.resize((columns, rows))
-      screen.press("")
+      screen.resize((columns, rows))
       screen.expect_split(screen.headline() else panic("there are prices"))
     }
   }
