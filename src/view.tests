@@ -641,3 +641,103 @@ test "a screen of any size can be used" {
   screen.press("aaa{down}{right}rq")
   expect screen.session.has_quit() and screen.state.index.waiting_count() == 0
 }
+
+table Alphabet | letters: Str {
+  latin        | "abcdefg"
+  accented     | "éüñ-øçå"
+  wide         | "米油糖塩茶"
+}
+
+type NameLength = Int where 1 <= it <= 120
+type WordLength = Int where 1 <= it <= 45
+type Digits = Int where 1 <= it <= 12
+type AnyColumns = Int where 55 <= it <= 130
+type AnyRows = Int where 13 <= it <= 30
+
+data Name { length: NameLength, word_length: WordLength, alphabet: Alphabet }
+
+// One item in one shop. `package` is this month's, which makes it a rise or a fall of any size.
+data Good { item: Name, shop: Name, digits: Digits, package: Package }
+
+fn Name.text(self, initial: Str) -> Text {
+  letters = @alphabet.letters.char_list()
+  var text = Text(initial)
+  for at in 1..@length {
+    is_space = at % (@word_length + 1) == @word_length and at + 1 < @length
+    text.push_char(if is_space { ' ' } else { letters[at % letters.size] })
+  }
+
+  text
+}
+
+// Each of the goods is a jump at one shop, and is missing at another.
+fn screen_with(goods: [Good], size: (Int, Int)) -> Screen {
+  var basket = Text(basket_header), prices = ""
+  for number, good in goods {
+    (item, cost) = (good.item.text("{number}"), "1".repeat(good.digits - 1))
+    for initial in ["A", "B"] {
+      basket.add("Food,{item},{good.shop.text(initial)},1,5{cost}.50,1000,ml\n")
+    }
+
+    prices.add("{item},{good.shop.text("A")},7{cost}.50,{good.package.size},l\n")
+  }
+
+  Screen(prices, size, basket)
+}
+
+fn Screen.shows_whole_jump(self) -> Bool {
+  jump = @state.jump() else panic("there's a jump")
+  entry = @state.basket.entries[jump.entry]
+  promise = @state.headline_otherwise.map(other => "headline {signed(other)}%") else "no estimate"
+  not @is_only_a_request() and @shows("Suspicious", [
+    "{entry.label()} {signed(figures.percent_change(jump.quote.change))}%",
+    "{entry.last_month.label()} → {jump.quote.price.label()}",
+    "If {if jump.standing.counts() { "excluded" } else { "accepted" }}: {promise}",
+  ])
+}
+
+fn Screen.shows_whole_gap(self) -> Bool {
+  gap = @state.index.gaps[@state.selected_gap]
+  @shows("Missing", [@state.basket.entries[gap.entry].label()])
+}
+
+test "a key saves a verdict exactly when the whole jump is on the screen" (
+  goods: [Good; 3],
+  rounds: List<(AnyColumns, AnyRows, Bool)>,
+) {
+  set_time_limit(120s)
+  var screen = screen_with(goods, (80, 24))
+  screen.press("\t")
+  for (columns, rows, goes_down) in rounds.first_items(6) {
+    screen.resize((columns, rows))
+    screen.press(if goes_down { down } else { up })
+    screen.wait(1s)
+    expect screen.is_only_a_request() == (columns < 60 or rows < 15)
+
+    (saved, was_shown) = (Fs.files.get("decisions.json"), screen.shows_whole_jump())
+    screen.press(if screen.state.jump()?.standing == :accepted { "x" } else { "a" })
+    expect (Fs.files.get("decisions.json") != saved) == was_shown
+    expect screen.is_only_a_request() or screen.status().contains("larger window") == not was_shown
+  }
+}
+
+test "from 80 by 24 up, names of 60 letters fit" (good: Good, more_columns: u8, more_rows: u8) {
+  set_time_limit(120s)
+  length = good.item.length % 59 + 1
+  sixty = Good {
+    ..good,
+    item: Name { ..good.item, length },
+    shop: Name { ..good.shop, length: 60 - length },
+    digits: 6,
+  }
+
+  var screen = screen_with([sixty, sixty, sixty], (80, 24))
+  screen.press("x\t\t")
+  for size in [(80, 24), (80 + Int(more_columns), 24 + Int(more_rows) % 20)] {
+    screen.resize(size)
+    for _ in 0..6 {
+      expect screen.shows_whole_jump() and screen.shows_whole_gap()
+      screen.press(if size == (80, 24) { down } else { up })
+    }
+  }
+}
