@@ -1,8 +1,6 @@
 # Notes
 
 ## Open questions
-SPEC.md leaves these open. Each has the answer that the program uses today.
-- **What should a small screen do?** It draws what fits, and `a` and `x` still work. Under about 18 rows, the selected jump's prices or promise may be cut off, as may the tree's points under 60 columns. At 80 columns, the lists cut off an item and shop that are over about 27 letters. It could ask for a larger window instead.
 - **Should a header that isn't valid CSV count as broken?** It doesn't, since it has no cells to match. So a header with a byte that isn't UTF-8, or a quoted one that's joined to a line, as in `…,kg"item","shop",…`, is one rejected line. If its columns are in another order, the lines below it are still misread.
 
 ## Rules that must always hold
@@ -14,6 +12,7 @@ SPEC.md leaves these open. Each has the answer that the program uses today.
 6. My decisions survive a restart, and each applies only to the prices that I saw.
 7. A half-written or faulty line never becomes a price, and the surveyors' file is never changed.
 8. No line below a broken header becomes a price before the next good header, unless the broken one ends with the header in force.
+9. A verdict is saved only for a jump that I could read in full on the screen.
 
 ## Other rules
 ### Figures
@@ -43,3 +42,9 @@ SPEC.md leaves these open. Each has the answer that the program uses today.
 - The decisions file is made at the first verdict. If it then goes missing, its verdicts stand and new ones are refused until it's back. To start afresh, empty it, or remove it and restart.
 - For one second after the list of jumps appears, or a price or another screen's verdict changes it, `a` and `x` are refused, since they were probably meant for another jump.
 - Jumps that wait are listed first, by weight times change. Missing prices are listed by weight. They include the excluded ones, which need collecting again, but not those that wait.
+
+### The window
+- The two lists take rows from the tree and the headline if the selected jump or missing price needs them, but never push out what the headline rests on.
+- A jump that still doesn't fit has a request for a larger window in place of its details, and `a` and `x` aren't offered.
+- The selected missing price is named below its list only if its line there is shortened.
+- The files are still followed while the window is too small. Once it's enlarged, the same lines are open and selected, and the focus is in the tree.

@@ -9,6 +9,8 @@ import ./outline { Outline }
 import ./review { Case, Decisions, Threshold, Verdict }
 import ./survey { Survey }
 import ./watched { Watched }
+import ./window { Window }
+import ./details
 import ./sheet
 
 // As many as the chart has columns for.
@@ -43,6 +45,7 @@ pub type App {
   pub readonly headline_otherwise: Percent? = none,
   // When the list of jumps was first ready to draw, or last changed by anything but a key.
   jumps_changed_at: MonotonicTime,
+  pub readonly window: Window = Window { columns: 0, rows: 0 },
   pub notice: Notice? = none,
   pub selected_gap: Size = 0,
   pub shows_rejected: Bool = false,
@@ -109,11 +112,20 @@ pub fn App.decide(edit self, verdict: Verdict) {
       and given == verdict
   }
 
+  // And only while the window has room for all of it.
+  claim if (old self).jump_details() is none { save_verdict never called }
+  claim if old @window.columns < 60 or old @window.rows < 15 { save_verdict never called }
+
   claim never uses files except [files.read, save_verdict]
   claim identical(@survey, old @survey)
   claim save_verdict returned _ or identical(@index, old @index)
 
   jump = @jump() else return
+  if @jump_details() is none {
+    @notice = Notice { text: "Please use a larger window to decide this jump.", is_warning: true }
+    return
+  }
+
   if Clock.monotonic() - @jumps_changed_at < time_to_notice {
     @notice = Notice {
       text: "The list has just changed. Check it, and press again.",
@@ -209,6 +221,14 @@ fn App.recompute(edit self, take survey: Frozen<Survey>, take decisions: Frozen<
 }
 
 pub fn App.jump(self) -> Jump? { @index.jumps.get(@selected_jump) }
+
+// The rows that show the selected jump in full, if the window has room for them.
+pub fn App.jump_details(self) -> List<Text>? {
+  jump = try @jump()
+  details.of_jump(@basket.entries[jump.entry], jump, @headline_otherwise, @window)
+}
+
+pub fn App.resize(edit self, size: Window) { @window = size }
 
 pub fn App.select_jump(edit self, position: Size) {
   if position == @selected_jump { return }

@@ -2,20 +2,31 @@
 import extra/term_ui as ui
 import extra/tui { Style }
 import ./app { App }
-import ./figures { percent_change, signed }
+import ./details { gaps_panel_rows, jumps_panel_rows }
+import ./figures { signed }
 import ./headline { collected_style, filled_style }
 import ./index { Gap, Jump }
 import ./review { Standing }
+import ./window { border }
+
+const weight_width = 8
 
 const gap_columns = [
   ui.TableColumn { title: "Item, shop" },
-  ui.TableColumn { title: "Weight %", width: :fixed(8), align: :right },
+  ui.TableColumn { title: "Weight %", width: :fixed(weight_width), align: :right },
 ]
 
 table appearance(standing: Standing) -> (Str, Style) {
   :waiting               => ("?", Style { color: :magenta, bold: true })
   :accepted or :ordinary => ("✓", collected_style)
   :excluded              => ("✗", Style { dim: true })
+}
+
+// The height that gives both panels room for their details.
+pub fn height(app: App) -> Size {
+  for_jump = app.jump_details().map(rows => jumps_panel_rows + rows.size) else 0
+  for_gap = gap_details(app).map(rows => gaps_panel_rows + rows.size) else 0
+  app.window.lists_height(max(for_jump, for_gap))
 }
 
 pub fn jumps_panel(edit app: App) {
@@ -34,29 +45,25 @@ pub fn jumps_panel(edit app: App) {
       i => jump_row(app, app.index.jumps[i]),
     )
     app.select_jump(selected)
-    ui.separator()
-    jump_details(app, app.index.jumps[selected])
+    jump_details(app)
   })
 }
 
 fn jump_row(app: App, jump: Jump) {
   (mark, style) = appearance(jump.standing)
-  change = "{signed(percent_change(jump.quote.change))}%"
+  change = details.change(jump)
   ui.row(gap: 1, () => {
     ui.label("{mark} {app.basket.entries[jump.entry].label()}", style: style, width: :fill)
     ui.label(change, style: style, width: :fixed(change.size))
   })
 }
 
-fn jump_details(app: App, jump: Jump) {
-  ui.text("{app.basket.entries[jump.entry].last_month.label()} → {jump.quote.price.label()}")
-  outcome = if app.headline_otherwise is some(other) {
-    "headline {signed(other)}%"
-  } else {
-    "no estimate"
-  }
+fn jump_details(app: App) {
+  rows = app.jump_details()
+    else return ui.text("This jump needs a larger window.", style: Style { dim: true })
 
-  ui.text("{if jump.standing.counts() { "If excluded" } else { "If accepted" }}: {outcome}")
+  if height(app) > border + jumps_panel_rows + rows.size { ui.separator() }
+  for row in rows { ui.label(row) }
 }
 
 pub fn gaps_panel(edit app: App) {
@@ -74,14 +81,27 @@ pub fn gaps_panel(edit app: App) {
       (row, column) => {
         gap = app.index.gaps[row]
         if column == 1 { return ui.label("{gap.figure.weight}", align: :right) }
-        ui.label(
-          "{if gap.was_excluded { "✗ " } else { "" }}{app.basket.entries[gap.entry].label()}"
-        )
+        ui.label(gap_label(app, gap))
       },
     )
     ui.separator()
+    for row in gap_details(app) else [] { ui.label(row) }
     ui.label(filling(app.index.gaps[app.selected_gap]), style: filled_style)
   })
+}
+
+// The selected missing price is only named again if its line in the list is shortened.
+fn gap_details(app: App) -> List<Text>? {
+  gap = try app.index.gaps.get(app.selected_gap)
+
+  // The names are followed by a space, the weight and the scroll bar.
+  room = (try app.window.list_width()) - weight_width - 2
+  if tui.display_width(gap_label(app, gap)) <= room { return none }
+  details.of_gap(app.basket.entries[gap.entry], app.window)
+}
+
+fn gap_label(app: App, gap: Gap) -> Text {
+  "{if gap.was_excluded { "✗ " } else { "" }}{app.basket.entries[gap.entry].label()}"
 }
 
 fn filling(gap: Gap) -> Text {

@@ -5,6 +5,7 @@ import ./app { App }
 import ./figures { Figure, Figures, signed }
 import ./headline
 import ./lists
+import ./window { Window, smallest }
 
 const refresh_interval = 500ms
 const notice_time = 4s
@@ -23,19 +24,35 @@ table TreeColumn | title: Str | least_width: Size | room_for_names: Size {
 pub fn show(edit app: App) {
   if ui.every("refresh", refresh_interval) { app.refresh() }
 
-  ui.row(height: :weighted(3), () => {
+  ui.with_size((columns, rows) => {
+    app.resize(Window { columns, rows })
+    if app.window.is_too_small() { ask_for_room() } else { whole_screen(edit app) }
+  })
+}
+
+fn ask_for_room() {
+  ui.text(
+    "Please use a larger window: at least {smallest.columns} columns and {smallest.rows} rows."
+  )
+  if ui.is_pressed(:char('q')) { ui.quit() }
+}
+
+fn whole_screen(edit app: App) {
+  ui.row(height: :fill, () => {
     headline.show(app.index.figures, app.history)
     tree_panel(edit app)
   })
 
-  ui.row(height: :weighted(2), () => {
+  ui.row(height: :fixed(lists.height(app)), () => {
     lists.jumps_panel(edit app)
     lists.gaps_panel(edit app)
   })
 
   if app.jump() is not none {
-    if ui.is_pressed(:char('a'), help: "accept") { app.decide(:accepted) }
-    if ui.is_pressed(:char('x'), help: "exclude") { app.decide(:excluded) }
+    // The keys aren't offered for a jump that doesn't fit, but they still say why not.
+    (accept, exclude) = if app.jump_details() is none { ("", "") } else { ("accept", "exclude") }
+    if ui.is_pressed(:char('a'), help: accept) { app.decide(:accepted) }
+    if ui.is_pressed(:char('x'), help: exclude) { app.decide(:excluded) }
   }
 
   status_line(edit app)

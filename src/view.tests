@@ -81,7 +81,9 @@ test "a narrow screen leaves out the weights" {
 
 test "a narrower screen leaves out more, and keeps the points" {
   expect Screen("Rice,Bay,2.1,1,kg\n", (64, 24)).text.contains("▸ Food +5.00 +3.00")
-  expect Screen("Rice,Bay,2.1,1,kg\n", (52, 24)).text.contains("▸ Food +3.00")
+  var screen = Screen("Rice,Bay,2.00,1,g\n", (60, 24))
+  screen.press("a")
+  expect screen.text.contains("▸ Food +59940.00 │")
 }
 
 test "an accepted slip from kilos to grams is shown in full" {
@@ -449,7 +451,11 @@ fn Screen.shows(self, title: Str, texts: [Text]) -> Bool {
   texts.all(text => inside.contains(text.replace(" ", "")))
 }
 
-fn Screen.status(self) -> Text { @drawn.lines().last_items(2)[0] }
+fn Screen.status(self) -> Text {
+  rows = @drawn.lines()
+  bottom = rows.find_last_where(row => row.starts_with("╰")) else panic("there are panels")
+  rows[bottom + 1]
+}
 
 fn Screen.is_only_a_request(self) -> Bool {
   @text == "Please use a larger window: at least 60 columns and 15 rows."
@@ -634,12 +640,49 @@ test "a tree that's scrolled shows each line's own figures" {
   expect screen.text.contains("Depot 0.00 ~-2.00 -0.30")
 }
 
-test "a screen of any size can be used" {
-  var screen = Screen("{two_jumps}nonsense\n", (each(1, 12, 35, 200), each(1, 4, 9, 60)))
+test "a screen of any size can be quit, and only a large one takes verdicts" {
+  size = (each(1, 12, 35, 200), each(1, 4, 9, 60))
+  var screen = Screen("{two_jumps}nonsense\n", size)
   screen.receive("Tuna,Bay,8000000,1,kg\n")
   screen.wait(1s)
   screen.press("aaa{down}{right}rq")
-  expect screen.session.has_quit() and screen.state.index.waiting_count() == 0
+  expect screen.session.has_quit()
+  expect screen.state.index.waiting_count() == if size == (200, 60) { 0 } else { 3 }
+}
+
+test "keys do nothing in a window that's too small, so it comes back as it was" {
+  var screen = Screen("{two_jumps}nonsense\n", (80, 24))
+  screen.press("{down}{right}{down}{right}{each("", "\t{down}", "\t\t{down}", "r")}")
+  drawn = screen.drawn
+  screen.resize(each((59, 24), (80, 14)))
+  screen.press("{left}{up}{left}\t{down}axr")
+  expect screen.is_only_a_request() and not Fs.files.has("decisions.json")
+
+  // The last row lists the keys, which follow the focus, and that starts in the tree again.
+  screen.resize((80, 24))
+  expect screen.drawn.lines()[..23] == drawn.lines()[..23]
+}
+
+test "a key that comes with a resize is judged by the new size" {
+  var screen = long_prices((80, 24))
+  screen.session.resize(each((60, 15), (59, 24)))
+  screen.press("a")
+  expect not Fs.files.has("decisions.json")
+}
+
+test "a jump can't be decided while the rejected lines cover it" {
+  var screen = Screen("{two_jumps}nonsense\n", (80, 24))
+  screen.press("rax")
+  expect not Fs.files.has("decisions.json")
+}
+
+test "a missing price is named in full at every length around its column's" {
+  name = Name { length: each(22..30), word_length: 5, alphabet: :latin }
+  good = Good { item: name, shop: Name { ..name, length: 1 }, digits: 1, package: :usual }
+  var screen = screen_with([good], (each(80, 81), 24))
+  expect screen.shows_whole_gap()
+  screen.press("x")
+  expect screen.shows_whole_gap()
 }
 
 table Alphabet | letters: Str {
@@ -713,6 +756,9 @@ test "a key saves a verdict exactly when the whole jump is on the screen" (
     screen.press(if goes_down { down } else { up })
     screen.wait(1s)
     expect screen.is_only_a_request() == (columns < 60 or rows < 15)
+    if not screen.is_only_a_request() and screen.headline() is some(total) {
+      screen.expect_split(total)
+    }
 
     (saved, was_shown) = (Fs.files.get("decisions.json"), screen.shows_whole_jump())
     screen.press(if screen.state.jump()?.standing == :accepted { "x" } else { "a" })

@@ -1,0 +1,41 @@
+// What's said below each list about its selected line. It's wrapped here, and not by the widgets,
+// which would cut it off without telling anyone.
+import extra/tui
+import ./basket { Entry }
+import ./figures { Percent, percent_change, signed }
+import ./index { Jump }
+import ./window { Window }
+
+// Besides the details, the jumps' panel needs one line of its list.
+pub const jumps_panel_rows = 1
+
+// The other needs its heading, one line, a separator, and how that gap is filled.
+pub const gaps_panel_rows = 4
+
+pub fn change(jump: Jump) -> Text { "{signed(percent_change(jump.quote.change))}%" }
+
+// Returns all that a verdict rests on, as rows, or none if the window has no room for it all.
+pub fn of_jump(entry: Entry, jump: Jump, promised: Percent?, window: Window) -> List<Text>? {
+  width = try window.list_width()
+  condition = if jump.standing.counts() { "If excluded:" } else { "If accepted:" }
+  outcome = if promised is some(other) { "headline {signed(other)}%" } else { "no estimate" }
+  rows = wrap("{entry.item},", "{entry.shop} {change(jump)}", width)
+    + wrap(entry.last_month.label(), "→ {jump.quote.price.label()}", width)
+    + wrap(condition, outcome, width)
+  if window.has_room_for(jumps_panel_rows + rows.size) { rows } else { none }
+}
+
+// Returns a missing price's item and shop, as rows, or none if the window has no room for them.
+pub fn of_gap(entry: Entry, window: Window) -> List<Text>? {
+  rows = wrap("{entry.item},", entry.shop, try window.list_width())
+  if window.has_room_for(gaps_panel_rows + rows.size) { rows } else { none }
+}
+
+// If the two don't fit on one row, the second starts a new one, so that a price keeps its unit.
+fn wrap(first: Str, second: Str, width: Size) -> List<Text> {
+  together = "{first} {second}"
+  text = if tui.display_width(together) <= width { together } else { "{first}\n{second}" }
+  tui.wrap([tui.Run { text }], width).map(row => {
+    Text(tui.without_line_break(row.map(run => run.text).join("")).trim_end())
+  })
+}
