@@ -124,6 +124,26 @@ test "nor does a key that's pressed while a slow disk holds up a correction" wit
   })
 }
 
+test "nor one that's pressed in a small window, and held up until that's enlarged" with scenarios {
+  (columns, rows) = each((59, 24), (60, 15))
+  scenarios.run(main, autostart: false, () => {
+    write_files(two_jumps)
+    program = start()
+    program.resize(columns, rows)
+    scenarios.main_host().edit_disk(disk => { _ = disk.stall("prices.csv") })
+    scenarios.wait(3s)
+
+    program.type_text("a")
+    program.resize(80, 24)
+    program.type_text("a")
+    scenarios.main_host().edit_disk(disk => { _ = disk.stall(none) })
+    scenarios.wait(2s)
+    expect screen(program).contains("2 waiting")
+    program.type_text("a")
+    expect_on_screen(program, "1 waiting")
+  })
+}
+
 test "the decisions can't be saved over the price file" with scenarios {
   scenarios.run(main, autostart: false, () => {
     write_file("basket.csv", basket_file)

@@ -384,6 +384,21 @@ test "a jump that doesn't fit can't be decided" {
   expect screen.status().contains("larger window") and not screen.text.contains("a accept")
 }
 
+test "a jump that a larger window has only just shown can't be decided yet" {
+  var screen = long_prices(each((60, 15), (59, 24)))
+  screen.press("a")
+  screen.resize((80, 24))
+  asks_still = screen.text.contains("larger window")
+  screen.press("a")
+  expect not Fs.files.has("decisions.json") and not asks_still
+
+  // It was in view before this resize, so there's nothing new to read.
+  screen.wait(1s)
+  screen.resize((100, 30))
+  screen.press("a")
+  expect screen.headline() == 50
+}
+
 test "a window that's too small only asks for a larger one, and keeps up with the prices" {
   var screen = long_prices(each((59, 24), (80, 14)))
   screen.press("a")
