@@ -40,7 +40,7 @@
 - A verdict is for one item and shop, with last month's and this month's price, size and unit. If any of those changes, the price is judged afresh. A verdict holds whatever the threshold is.
 - A verdict counts only once it's saved. Screens that share a decisions file see each other's verdicts, and the later of two on one jump wins. A damaged decisions file is never overwritten, and the program won't start with one. Nor is a verdict saved over the price file, if one file is named for both.
 - The decisions file is made at the first verdict. If it then goes missing, its verdicts stand and new ones are refused until it's back. To start afresh, empty it, or remove it and restart.
-- For one second after the list of jumps appears, or a price or another screen's verdict changes it, `a` and `x` are refused, since they were probably meant for another jump.
+- For one second after the list of jumps appears, a price or another screen's verdict changes it, or a larger window brings the selected jump into view, `a` and `x` are refused, since they were probably meant for another jump.
 - Jumps that wait are listed first, by weight times change. Missing prices are listed by weight. They include the excluded ones, which need collecting again, but not those that wait.
 
 ### The window

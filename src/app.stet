@@ -43,7 +43,7 @@ pub type App {
   pub readonly selected_jump: Size = 0,
   // What the headline would be if the selected jump were decided the other way.
   pub readonly headline_otherwise: Percent? = none,
-  // When the list of jumps was first ready to draw, or last changed by anything but a key.
+  // When the list of jumps came into view, or last changed by anything but a key.
   jumps_changed_at: MonotonicTime,
   pub readonly window: Window = Window { columns: 0, rows: 0 },
   pub notice: Notice? = none,
@@ -228,7 +228,16 @@ pub fn App.jump_details(self) -> List<Text>? {
   details.of_jump(@basket.entries[jump.entry], jump, @headline_otherwise, @window)
 }
 
-pub fn App.resize(edit self, size: Window) { @window = size }
+pub fn App.resize(edit self, size: Window) {
+  if size == @window { return }
+  was_hidden = @jump_details() is none
+  @window = size
+
+  // A jump that comes into view takes time to read, and any request for room has been met.
+  if was_hidden and @jump_details() is not none {
+    (@jumps_changed_at, @notice) = (Clock.monotonic(), none)
+  }
+}
 
 pub fn App.select_jump(edit self, position: Size) {
   if position == @selected_jump { return }
