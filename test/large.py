@@ -55,6 +55,12 @@ try:
         file.write("\n".join(prices) + "\n")
     wait_for(f"100.00 {headline:>8} {headline:>8}")
 
+    with open("prices.csv", "a") as file:
+        file.write("item,shop,size,cost,unit\n" + "\n".join(prices) + "\n")
+    wait_for("rejected")
+    os.write(keyboard, b"r")
+    wait_for("broken")  # The dialog moves the cursor in place of spaces.
+
     os.write(keyboard, b"q")
     assert program.wait(60) == 0
 finally:
