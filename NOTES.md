@@ -29,7 +29,7 @@
 - The basket is read once, at the start. Any faulty line in it stops the program, as does an item that's in two categories, or twice in one shop.
 - The prices and the decisions are read again twice a second, so they can't be pipes or devices. If one can't be read, or the prices' header is wrong, the figures stay as they were and the status line says why. The program may be started before the price file exists.
 - A price line counts only once it ends in a line break, and a cell can't span lines. Blank lines are skipped.
-- A line that names every column is a header for the lines below it, so files can be joined end to end. If it names one twice, those lines are rejected.
+- A line that names every column is a header for the lines below it, so files can be joined end to end. If it names one twice, those lines are rejected. A header that starts with an extra column keeps all five names when it's joined to a line, so that line's price is lost, and the lines below are rejected for their number of cells.
 - Only the price file has broken headers. A name that's in one twice counts once. "Letter for letter" includes case, spaces and quotes, but not a byte-order mark or the kind of line break. Below several broken headers, a line's reason names the nearest.
 - A price line is rejected if it's malformed or over 1 MiB, isn't in the basket, has a unit that can't be converted, or is over a million times last month's. An earlier price for that item and shop then stands.
 
