@@ -1,7 +1,7 @@
 # Notes
 
 ## Open questions
-- **Should a header that isn't valid CSV count as broken?** It doesn't, since it has no cells to match. So a header with a byte that isn't UTF-8, or a quoted one that's joined to a line, as in `…,kg"item","shop",…`, is one rejected line. If its columns are in another order, the lines below it are still misread.
+- **Is a billionth fine enough for "the full change"?** Closing uses the change that the index itself uses, which is kept to a billionth. So the last digits of a weight or a filled price in the hundreds or more can differ from a spreadsheet's: 1500, moved from 3.00 to 3.10, becomes 1550.000001.
 
 ## Rules that must always hold
 1. The category contributions on the screen add up exactly to the headline on the screen, and each category's parts add up to it.
@@ -13,6 +13,10 @@
 7. A half-written or faulty line never becomes a price, and the surveyors' file is never changed.
 8. No line below a broken header becomes a price before the next good header, unless the broken one ends with the header in force.
 9. A verdict is saved only for a jump that I could read in full on the screen.
+10. What's saved at closing is the month that I confirmed on the screen, and its contributions add up exactly to its headline. Closing never changes an existing file.
+11. An estimate leaves no lasting error. In a month when every price counts, the months' changes compound to the direct change from the first basket, but for rounding.
+12. A saved basket always opens, and never passes off an estimate as a collected price.
+13. Even after a crash, the new basket exists only if both files are complete.
 
 ## Other rules
 ### Figures
@@ -26,10 +30,12 @@
 ### Files
 - Names and units match whatever their case, and spaces around them are ignored.
 - Numbers are above 0 and below about 9 trillion, and have at most 6 decimals. The weights' total has the same limit. A category has at most 50 levels.
+- A basket's `months_filled` is a whole number from 0 up, with the same upper limit, and `2.0` is read as 2. Absent or blank means 0. It changes no figure, threshold or verdict.
 - The basket is read once, at the start. Any faulty line in it stops the program, as does an item that's in two categories, or twice in one shop.
 - The prices and the decisions are read again twice a second, so they can't be pipes or devices. If one can't be read, or the prices' header is wrong, the figures stay as they were and the status line says why. The program may be started before the price file exists.
 - A price line counts only once it ends in a line break, and a cell can't span lines. Blank lines are skipped.
 - A line that names every column is a header for the lines below it, so files can be joined end to end. If it names one twice, those lines are rejected. A header that starts with an extra column keeps all five names when it's joined to a line, so that line's price is lost, and the lines below are rejected for their number of cells.
+- A header that isn't valid CSV isn't a broken header, but only one rejected line.
 - Only the price file has broken headers. A name that's in one twice counts once. "Letter for letter" includes case, spaces and quotes, but not a byte-order mark or the kind of line break. Below several broken headers, a line's reason names the nearest.
 - A price line is rejected if it's malformed or over 1 MiB, isn't in the basket, has a unit that can't be converted, or is over a million times last month's. An earlier price for that item and shop then stands.
 
@@ -42,6 +48,15 @@
 - The decisions file is made at the first verdict. If it then goes missing, its verdicts stand and new ones are refused until it's back. To start afresh, empty it, or remove it and restart.
 - For one second after the list of jumps appears, a price or another screen's verdict changes it, or a larger window brings the selected jump into view, `a` and `x` are refused, since they were probably meant for another jump.
 - Jumps that wait are listed first, by weight times change. Missing prices are listed by weight. They include the excluded ones, which need collecting again, but not those that wait.
+- Where `months_filled` is above 0, a jump has `~` before last month's price, and the selected missing price says "Missing for N months", counting this one.
+
+### Closing
+- It's refused without `--close-to`, without an estimate, while a jump waits, while the prices or decisions can't be read or the last price line is unfinished, if either file exists, or if the new basket wouldn't open.
+- `y` reads the prices and the decisions once more. The box closes unsaved if a price, a verdict or the rejected lines have changed, or a file can't be read. No verdict can be given while it's open.
+- The count of prices filled in includes the excluded ones.
+- A failed save leaves neither file, though a folder that it made stays. If the disk won't let a file be taken back, the status line says so. A crash can leave `figures.csv` alone, which has to be removed before closing again.
+- A price that counts is carried as reported. Any other is last month's, moved by the change that filled it, and its `months_filled` goes up by one. Every weight is moved by its entry's change. Results are rounded to the nearest millionth, with halves going up.
+- The new basket has each entry's names as its own line spelled them, and the figures have them as the tree does. Both files end their lines with LF, and have no byte-order mark.
 
 ### The window
 - The two lists take rows from the tree and the headline if the selected jump or missing price needs them, but never push out what the headline rests on.
