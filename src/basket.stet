@@ -6,11 +6,20 @@ import ./sheet { Fault, Row }
 // The tree is walked recursively, so its depth needs a limit. Real ones have about five levels.
 const max_levels = 50
 
+const columns: [Str] = ["category", "item", "shop", "weight", "price", "size", "unit"]
+
 // Spending, in millionths of whatever the file counts it in.
 pub type Weight = Int where it > 0
 
 // One item in one shop, which should get one price a month.
-pub data Entry { item: Text, shop: Text, weight: Weight, last_month: Price }
+pub data Entry {
+  item: Text,
+  shop: Text,
+  weight: Weight,
+  last_month: Price,
+  // For how many months in a row, up to the last, its price was an estimate.
+  months_filled: Size,
+}
 
 // A group is the whole basket, a category, or an item with its shops.
 pub type Node = shop(name: Text, entry: Size, weight: Weight) | group(name: Text, parts: Parts)
@@ -68,7 +77,7 @@ pub fn Basket.find(self, item: Str, shop: Str) -> Size? {
 
 // Fails at any faulty line, since leaving one out would change every other weight.
 pub fn Basket.read(bytes: [u8]) -> Basket {
-  file = sheet.read(bytes, ["category", "item", "shop", "weight", "price", "size", "unit"])
+  file = sheet.read(bytes, columns, optional: ["months_filled"])
   if file.faults.first() is some(fault) { fail fault }
   if file.rows.is_empty() {
     fail Fault { line: 1, reason: "there are no items below the header" }
@@ -99,7 +108,7 @@ pub fn Basket.read(bytes: [u8]) -> Basket {
 }
 
 fn read_entry(row: Row) -> (Entry, List<Level>) {
-  [category, item, shop, spending, cost, size, unit] =
+  [category, item, shop, spending, cost, size, unit, months] =
     row.cells else panic("a row has the cells that were asked for")
 
   var path = category.split('>').map(name => Level(unicode.trim(name), is_item: false))
@@ -112,7 +121,17 @@ fn read_entry(row: Row) -> (Entry, List<Level>) {
   weight = price.read_amount(spending)
     else fail row.fault("the weight must be a number above 0, with at most 6 decimals")
   last_month = Price.read(cost, size, unit) catch e { fail row.fault(price.describe(e)) }
-  (Entry { item, shop, weight: weight.units, last_month }, path)
+  months_filled = read_months(months)
+    else fail row.fault("months_filled must be blank, or a whole number from 0 up")
+  (Entry { item, shop, weight: weight.units, last_month, months_filled }, path)
+}
+
+fn read_months(text: Str) -> Size? {
+  if text.is_empty() { return 0 }
+  number = try Number.read(text)
+  months = number.to_int(:down)
+  if months != number.to_int(:up) { return none }
+  Size.of(months)
 }
 
 fn Level.new(name: Str, is_item: Bool) -> Level {

@@ -59,3 +59,39 @@ test "an empty basket is refused" {
   expect read([]) fails Fault { .. }
   expect Basket.read("") fails Fault { .. }
 }
+
+const header_with_months = "category,item,shop,weight,price,size,unit,months_filled"
+
+fn months_in(file: Str) -> List<Size> {
+  Basket.read(file).entries.map(entry => entry.months_filled)
+}
+
+test "months_filled is a whole number, and is 0 if it's blank or absent" {
+  (cell, months) = each(("", 0), (" ", 0), ("0", 0), ("1", 1), ("2.0", 2), ("120", 120))
+  expect months_in("{header_with_months}\nFood,Rice,Bay,1,2,1,kg,{cell}") == [months]
+  expect read(["Food,Rice,Bay,1,2,1,kg"]).entries[0].months_filled == 0
+}
+
+test "anything else in months_filled makes the line faulty" {
+  cell = each("-1", "1.5", "two", "-0.5", "0.0000001", "9223372036854775807")
+  expect months_in("{header_with_months}\nFood,Rice,Bay,1,2,1,kg,{cell}") fails Fault {
+    line: 2,
+    reason: "months_filled must be blank, or a whole number from 0 up",
+  }
+}
+
+test "each header of a joined basket says whether it has months_filled, and where" {
+  file = """
+    Months_Filled,category,item,shop,weight,price,size,unit
+    3,Food,Rice,Bay,1,2,1,kg
+    category,item,shop,weight,price,size,unit,note
+    Food,Rice,Hill,1,2,1,kg,7
+    {header_with_months}
+    Food,Rice,Dock,1,2,1,kg,1
+    """
+  expect months_in(file) == [3, 0, 1]
+  expect months_in("{header_with_months},months_filled\nFood,Rice,Bay,1,2,1,kg,0,1") fails Fault {
+    line: 1,
+    ..,
+  }
+}

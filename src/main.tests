@@ -61,6 +61,19 @@ test "it says why it can't start" with scenarios {
   })
 }
 
+test "a faulty months_filled stops it, and a blank one doesn't" with scenarios {
+  file = "category,item,shop,weight,price,size,unit,months_filled\nFood,Rice,Bay,1,2,1,kg,"
+  months = each("-1", "1.5", "two")
+  scenarios.run(main, autostart: false, () => {
+    write_file("basket.csv", "{file}{months}\n")
+    result = run_command(arguments)
+    expect result.exit_code == 1 and result.stderr.contains("line 2: months_filled")
+
+    write_file("basket.csv", "{file}\n")
+    _ = start()
+  })
+}
+
 test "it won't start without the decisions that were saved" with scenarios {
   scenarios.run(main, autostart: false, () => {
     write_files("")

@@ -18,8 +18,10 @@ pub fn Fault.describe(self) -> Text { "line {@line}: {@reason}" }
 //
 // A later line that has `least_names` of the columns' names or more, but not all, is a broken
 // header. Nothing is read from there to the next good one, since the order of its cells is unknown.
-pub fn read(bytes: [u8], columns: [Str], least_names: Size? = none) -> Sheet {
-  var sheet = Sheet {}, header = List<Text>(), positions: List<Size>? = none
+//
+// The cells of the `optional` columns come last, and are empty below a header that lacks them.
+pub fn read(bytes: [u8], columns: [Str], least_names: Size? = none, optional: [Str] = []) -> Sheet {
+  var sheet = Sheet {}, header = List<Text>(), positions: List<Size?>? = none
   var header_text = bytes[..0], broken_at: Size? = none
   for index, text in bytes.split('\n').list() {
     line = index + 1
@@ -36,7 +38,7 @@ pub fn read(bytes: [u8], columns: [Str], least_names: Size? = none) -> Sheet {
     // differently.
     names = columns.count(column => has_column(cells, column))
     if header.is_empty() or names == columns.size {
-      positions = columns.map(column => find_column(cells, column, line)) catch fault {
+      positions = find_columns(cells, columns, optional, line) catch fault {
         if header.is_empty() { fail fault }
         sheet.reject(fault, broken_at)
         none
@@ -57,7 +59,8 @@ pub fn read(bytes: [u8], columns: [Str], least_names: Size? = none) -> Sheet {
       reason = "it has {cells.size.with_noun("cell", "cells")}, and the header has {header.size}"
       sheet.faults.push(Fault { line, reason })
     } else if positions is some(found) {
-      sheet.rows.push(Row { line, cells: found.map(position => cells[position]) })
+      wanted = found.map(position => Text(if position is some(at) { cells[at] } else { "" }))
+      sheet.rows.push(Row { line, cells: wanted })
     } else {
       sheet.faults.push(Fault { line, reason: "the header above it is faulty" })
     }
@@ -89,12 +92,21 @@ fn read_cells(line: [u8]) -> List<Text> {
   []
 }
 
-fn find_column(header: [Text], column: Str, line: Size) -> Size {
+fn find_columns(header: [Text], columns: [Str], optional: [Str], line: Size) -> List<Size?> {
+  var positions = List<Size?>()
+  for column in columns {
+    positions.push(find_column(header, column, line) else fail no_column(column, line))
+  }
+
+  positions + optional.map(column => find_column(header, column, line))
+}
+
+fn find_column(header: [Text], column: Str, line: Size) -> Size? {
   if header.count(cell => is_name_of(cell, column)) > 1 {
     fail Fault { line, reason: "the header has two columns called {column}" }
   }
 
-  header.find_where(cell => is_name_of(cell, column)) else fail no_column(column, line)
+  header.find_where(cell => is_name_of(cell, column))
 }
 
 fn no_column(name: Str, line: Size) -> Fault {
