@@ -19,10 +19,22 @@ pub fn of_jump(entry: Entry, jump: Jump, promised: Percent?, window: Window) -> 
   width = try window.list_width()
   condition = if jump.standing.counts() { "If excluded:" } else { "If accepted:" }
   outcome = if promised is some(other) { "headline {signed(other)}%" } else { "no estimate" }
-  rows = wrap("{entry.item},", "{entry.shop} {change(jump)}", width)
-    + wrap(entry.last_month.label(), "→ {jump.quote.price.label()}", width)
-    + wrap(condition, outcome, width)
-  if window.has_room_for(jumps_panel_rows + rows.size) { rows } else { none }
+
+  // If the mark of an estimate would crowd the jump out, it gets the space after the arrow.
+  (mark, arrows): (Str, [Str]) = if entry.months_filled > 0 {
+    ("~", ["→ ", "→"])
+  } else {
+    ("", ["→ "])
+  }
+
+  for arrow in arrows {
+    rows = wrap("{entry.item},", "{entry.shop} {change(jump)}", width)
+      + wrap("{mark}{entry.last_month.label()}", "{arrow}{jump.quote.price.label()}", width)
+      + wrap(condition, outcome, width)
+    if window.has_room_for(jumps_panel_rows + rows.size) { return rows }
+  }
+
+  none
 }
 
 // Returns a missing price's item and shop, as rows, or none if the window has no room for them.

@@ -35,3 +35,29 @@ pub const dear_rice_accepted = """
     "verdict": "accepted"
   }]}
   """
+
+pub const carried_header = "category,item,shop,weight,price,size,unit,months_filled\n"
+
+// A month in which two of four prices are filled in, and the basket that it leaves.
+pub const first_basket = """
+  category,item,shop,weight,price,size,unit
+  Food > Grains,Rice,Bay,30,2.00,1,kg
+  Food > Grains,Rice,Hill,10,2.50,1,kg
+  Food > Fish,Tuna,Dock,20,8.00,1,kg
+  Transport,Bus,Depot,40,1.00,1,trip
+
+  """
+
+pub const first_prices = "Rice,Bay,1.10,500,g\nBus,Depot,1.05,1,trip\nTea,Bay,1,1,kg\n"
+
+pub const second_basket = """
+  category,item,shop,weight,price,size,unit,months_filled
+  Food > Grains,Rice,Bay,33,1.10,500,g,0
+  Food > Grains,Rice,Hill,11,2.75,1,kg,1
+  Food > Fish,Tuna,Dock,22,8.80,1,kg,1
+  Transport,Bus,Depot,42,1.05,1,trip,0
+
+  """
+
+// For the second basket. Tuna is a jump.
+pub const dear_tuna = "Rice,Bay,2.31,1,kg\nTuna,Dock,11.00,1,kg\n"

@@ -2,6 +2,7 @@
 import extra/term_ui as ui
 import extra/tui { Style }
 import ./app { App }
+import ./basket { Entry }
 import ./details { gaps_panel_rows, jumps_panel_rows }
 import ./figures { signed }
 import ./headline { collected_style, filled_style }
@@ -84,9 +85,19 @@ pub fn gaps_panel(edit app: App) {
         ui.label(gap_label(app, gap))
       },
     )
-    ui.separator()
+    selected = app.index.gaps[app.selected_gap]
+    separator_with_months(app.basket.entries[selected.entry])
     for row in gap_details(app) else [] { ui.label(row) }
-    ui.label(filling(app.index.gaps[app.selected_gap]), style: filled_style)
+    ui.label(filling(selected), style: filled_style)
+  })
+}
+
+// The months share the separator's row, so that they push nothing out.
+fn separator_with_months(entry: Entry) {
+  if entry.months_filled == 0 { return ui.separator() }
+  ui.with_size(height: :fixed(1), (width, _) => {
+    months = "Missing for {entry.months_filled + 1} months "
+    ui.label("{months}{"─".repeat(max(width - months.size, 0))}", style: filled_style)
   })
 }
 

@@ -2,7 +2,9 @@
 import system { FakeDisk }
 import tasks
 import ./figures { Percent }
-import ./fixtures { basket_file, basket_header, prices_header }
+import ./fixtures {
+  basket_file, basket_header, carried_header, dear_tuna, prices_header, second_basket,
+}
 import ./price
 import ./review
 
@@ -729,12 +731,12 @@ fn Name.text(self, initial: Str) -> Text {
 }
 
 // Each of the goods is a jump at one shop, and is missing at another.
-fn screen_with(goods: [Good], size: (Int, Int)) -> Screen {
-  var basket = Text(basket_header), prices = ""
+fn screen_with(goods: [Good], size: (Int, Int), months_filled: Size = 0) -> Screen {
+  var basket = Text(carried_header), prices = ""
   for number, good in goods {
     (item, cost) = (good.item.text("{number}"), "1".repeat(good.digits - 1))
     for initial in ["A", "B"] {
-      basket.add("Food,{item},{good.shop.text(initial)},1,5{cost}.50,1000,ml\n")
+      basket.add("Food,{item},{good.shop.text(initial)},1,5{cost}.50,1000,ml,{months_filled}\n")
     }
 
     prices.add("{item},{good.shop.text("A")},7{cost}.50,{good.package.size},l\n")
@@ -749,7 +751,7 @@ fn Screen.shows_whole_jump(self) -> Bool {
   promise = @state.headline_otherwise.map(other => "headline {signed(other)}%") else "no estimate"
   not @is_only_a_request() and @shows("Suspicious", [
     "{entry.label()} {signed(figures.percent_change(jump.quote.change))}%",
-    "{entry.last_month.label()} → {jump.quote.price.label()}",
+    "{if entry.months_filled > 0 { "~" } else { "" }}{entry.last_month.label()} → {jump.quote.price.label()}",
     "If {if jump.standing.counts() { "excluded" } else { "accepted" }}: {promise}",
   ])
 }
@@ -782,7 +784,12 @@ test "a key saves a verdict exactly when the whole jump is on the screen" (
   }
 }
 
-test "from 80 by 24 up, names of 60 letters fit" (good: Good, more_columns: u8, more_rows: u8) {
+test "from 80 by 24 up, names of 60 letters fit" (
+  good: Good,
+  more_columns: u8,
+  more_rows: u8,
+  months_filled: u8,
+) {
   set_time_limit(120s)
   length = good.item.length % 59 + 1
   sixty = Good {
@@ -792,7 +799,7 @@ test "from 80 by 24 up, names of 60 letters fit" (good: Good, more_columns: u8, 
     digits: 6,
   }
 
-  var screen = screen_with([sixty, sixty, sixty], (80, 24))
+  var screen = screen_with([sixty, sixty, sixty], (80, 24), months_filled % 3)
   screen.press("x\t\t")
   for size in [(80, 24), (80 + Int(more_columns), 24 + Int(more_rows) % 20)] {
     screen.resize(size)
@@ -801,4 +808,41 @@ test "from 80 by 24 up, names of 60 letters fit" (good: Good, more_columns: u8, 
       screen.press(if size == (80, 24) { down } else { up })
     }
   }
+}
+
+test "a jump marks last month's price if that was an estimate" {
+  screen = Screen(dear_tuna, each((80, 24), (60, 18)), second_basket)
+  expect screen.shows("Suspicious", ["Tuna, Dock +25.00%", "~8.80 for 1 kg → 11.00 for 1 kg"])
+
+  collected = Screen("Bus,Depot,2,1,trip\n", (80, 24), second_basket)
+  expect collected.text.contains("│1.05 for 1 trip → 2.00 for 1 trip")
+}
+
+test "the selected missing price says for how many months, unless this is the first" {
+  var screen = Screen(dear_tuna, each((80, 24), (60, 18)), second_basket)
+  expect screen.shows("Missing", ["Bus, Depot"]) and not screen.text.contains("months")
+  screen.press("\t\t{down}")
+  expect screen.shows("Missing", ["Rice, Hill", "Missing for 2 months"])
+}
+
+test "an excluded price counts as missing for one more month" {
+  var screen = Screen(dear_tuna, (80, 24), second_basket)
+  screen.press("x\t\t{down}")
+  expect screen.shows("Missing", ["✗ Tuna, Dock", "Missing for 2 months", "+5.00% from Food"])
+}
+
+// The name runs from one row to too many. The prices fill their row exactly, or are one off.
+test "months_filled changes no figure, and pushes nothing out at 80 by 24" {
+  set_time_limit(120s)
+  item = "a".repeat(38 * each(1, 3, 8, 9, 10, 11) - 10)
+  cost = each("50000.50", "500000.50", "5000000.50")
+  [plain, marked] = [0, 11].map(months => {
+    entries = ["A", "B"].map(shop => "Food,{item},{shop},1,{cost},1,l,{months}\n")
+    Screen("{item},A,7000.50,1000,l\n", (80, 24), "{carried_header}{entries.join("")}")
+  }) else panic("there are two")
+
+  expect marked.state.index == plain.state.index
+  expect marked.shows_whole_gap() == plain.shows_whole_gap()
+  expect marked.shows_whole_jump() == plain.shows_whole_jump()
+  expect marked.shows("Missing", ["Missing for 12 months", "nothing to fill it from"])
 }
