@@ -1,4 +1,5 @@
 // Last month's basket: what's priced, in which shops, and how much people spend on it.
+import csv
 import unicode
 import ./price { Number, Price }
 import ./sheet { Fault, Row }
@@ -13,6 +14,8 @@ pub type Weight = Int where it > 0
 
 // One item in one shop, which should get one price a month.
 pub data Entry {
+  // The whole path, as the entry's own line spells it.
+  category: Text,
   item: Text,
   shop: Text,
   weight: Weight,
@@ -123,7 +126,7 @@ fn read_entry(row: Row) -> (Entry, List<Level>) {
   last_month = Price.read(cost, size, unit) catch e { fail row.fault(price.describe(e)) }
   months_filled = read_months(months)
     else fail row.fault("months_filled must be blank, or a whole number from 0 up")
-  (Entry { item, shop, weight: weight.units, last_month, months_filled }, path)
+  (Entry { category, item, shop, weight: weight.units, last_month, months_filled }, path)
 }
 
 fn read_months(text: Str) -> Size? {
@@ -132,6 +135,26 @@ fn read_months(text: Str) -> Size? {
   months = number.to_int(:down)
   if months != number.to_int(:up) { return none }
   Size.of(months)
+}
+
+// Returns the text of a basket's file.
+pub fn write(entries: [Entry]) -> Text {
+  var file = "{columns.join(",")},months_filled\n"
+  for entry in entries {
+    cells: [Text; 8] = [
+      entry.category,
+      entry.item,
+      entry.shop,
+      Number.units(entry.weight).text().without_trailing_zeros(),
+      entry.last_month.cost_text(),
+      entry.last_month.size_text(),
+      entry.last_month.unit,
+      "{entry.months_filled}",
+    ]
+    csv.add_exact_row(edit file, cells, ',', line_ending: :lf)
+  }
+
+  file
 }
 
 fn Level.new(name: Str, is_item: Bool) -> Level {

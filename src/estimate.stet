@@ -100,6 +100,18 @@ pub fn Estimate.new(tree: Node, collected: Collected) -> Estimate {
 // The average change of the node's prices, real or filled in.
 pub fn Estimate.change(self) -> Change { average(@impact, @weight) }
 
+// Each shop's change, real or filled in, by its entry's position in the basket.
+pub fn Estimate.shop_changes(self) -> Map<Size, Change> {
+  var changes = Map<Size, Change>()
+  add_shop_changes(self, edit changes)
+  changes
+}
+
+fn add_shop_changes(estimate: Estimate, edit changes: Map<Size, Change>) {
+  if estimate.entry is some(entry) { changes[entry] = estimate.change() }
+  for part in estimate.parts { add_shop_changes(part, edit changes) }
+}
+
 fn average(impact: i128, weight: Weight) -> Change {
   Change(impact.div_round(weight, :half_even) else never)
 }

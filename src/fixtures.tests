@@ -1,5 +1,8 @@
 // A small basket that several modules' tests share. Its weights add up to 100.
 import ./basket { Basket }
+import ./index { Index }
+import ./review { Case, Decisions, Verdict }
+import ./survey { Survey }
 
 pub const basket_file = """
   category,item,shop,weight,price,size,unit
@@ -61,3 +64,17 @@ pub const second_basket = """
 
 // For the second basket. Tuna is a jump.
 pub const dear_tuna = "Rice,Bay,2.31,1,kg\nTuna,Dock,11.00,1,kg\n"
+
+pub data Month { basket: Basket, survey: Survey, index: Index }
+
+// Every jump gets the verdict, if there is one.
+pub fn month(basket_text: Str, prices: Str, verdict: Verdict? = none) -> Month {
+  basket = Basket.read(basket_text)
+  survey = Survey.read("{prices_header}{prices}", basket)
+  var decisions = Decisions()
+  for jump in Index(basket, survey, decisions, 20).jumps {
+    decisions.set(Case(basket.entries[jump.entry], jump.quote.price), verdict else break)
+  }
+
+  Month { index: Index(basket, survey, decisions, 20), basket, survey }
+}

@@ -20,7 +20,7 @@ pub type Index {
   pub readonly jumps: List<Jump>,
   // The largest weight comes first.
   pub readonly gaps: List<Gap>,
-  collected: Collected,
+  pub readonly collected: Collected,
 }
 
 spec fn may_count(change: Int, verdict: Verdict?, threshold: Threshold) -> Bool {

@@ -63,12 +63,16 @@ pub fn Price.read(cost: Str, size: Str, unit: Str) -> Price {
 }
 
 // Returns text such as "2.40 for 900 g".
-pub fn Price.label(self) -> Text {
+pub fn Price.label(self) -> Text { "{@cost_text()} for {@size_text()} {@unit}" }
+
+// It has at least two decimals, and no other trailing zeros.
+pub fn Price.cost_text(self) -> Text {
   cost = @cost.text().without_trailing_zeros()
   (digits, decimals) = cost.cut('.')
-  size = @size.text().without_trailing_zeros()
-  "{digits}.{(decimals else "").pad_end(2, '0')} for {size} {@unit}"
+  "{digits}.{(decimals else "").pad_end(2, '0')}"
 }
+
+pub fn Price.size_text(self) -> Text { @size.text().without_trailing_zeros() }
 
 fn is_comparable(a: Price, b: Price) -> Bool {
   Unit.named(a.unit).dimension == Unit.named(b.unit).dimension
