@@ -1,6 +1,9 @@
 // Compares the index with a slow, plain model in floating point, on generated islands.
 import ./basket { Basket }
+import ./carry
+import ./estimate
 import ./figures { Figure }
+import ./fixtures { Month, month }
 import ./index { Index }
 import ./price { Price }
 import ./review { Case, Decisions, Standing, Verdict }
@@ -112,7 +115,7 @@ fn expect_like_model(figure: Figure, lines: [Line], path: [Text]) {
 
 fn Package.cells(self) -> Text { "{@cents},{@grams},g" }
 
-fn real_index(goods: [Good]) -> Index {
+fn real_month(goods: [Good]) -> Month {
   var basket_file = "category,item,shop,weight,price,size,unit\n"
   var prices_file = "item,shop,price,size,unit\n"
   for number, good in goods {
@@ -132,22 +135,22 @@ fn real_index(goods: [Good]) -> Index {
     }
   }
 
-  Index(basket, Survey.read(prices_file, basket), decisions, 20)
+  survey = Survey.read(prices_file, basket)
+  Month { index: Index(basket, survey, decisions, 20), basket, survey }
+}
+
+fn lines_of(goods: [Good]) -> List<Line> {
+  List.filled_by(goods.size, number => {
+    good = goods[number]
+    Line { path: good.path(number), weight: F64(good.spending), change: good.real_change() }
+  })
 }
 
 test "every line of the tree agrees with the model" (first: Good, others: List<Good>) {
   set_time_limit(120s)
   goods = [first] + others.first_items(20)
-  var lines = List<Line>()
-  for number, good in goods {
-    lines.push(Line {
-      path: good.path(number),
-      weight: F64(good.spending),
-      change: good.real_change(),
-    })
-  }
-
-  figures = real_index(goods).figures
+  lines = lines_of(goods)
+  figures = real_month(goods).index.figures
   expect figures.headline() == figures.root.change
   expect_like_model(figures.root, lines, [])
 
@@ -161,7 +164,7 @@ test "every line of the tree agrees with the model" (first: Good, others: List<G
 test "the lists of jumps and gaps agree with the model" (first: Good, others: List<Good>) {
   set_time_limit(120s)
   goods = [first] + others.first_items(12)
-  index = real_index(goods)
+  index = real_month(goods).index
   numbers = List.filled_by(goods.size, number => Size(number))
 
   missing = numbers.filter(number => goods[number].standing() is none | some(:excluded))
@@ -184,4 +187,85 @@ test "the lists of jumps and gaps agree with the model" (first: Good, others: Li
     if i == waiting { continue }
     expect effects[index.jumps[i].entry] < effects[index.jumps[i - 1].entry] + slack
   }
+}
+
+fn Month.carried(self) -> Text { carry.next_basket(@basket, @survey, @index) }
+
+// Half a millionth is lost in rounding, and a few billionths of `before` in the change.
+fn is_moved(after: F64, before: F64, by: F64) -> Bool {
+  (after - before * (1.0 + by)).abs() <= 0.000_000_5 + before * 0.000_000_003
+}
+
+test "next month's basket agrees with the model" (first: Good, others: List<Good>) {
+  set_time_limit(120s)
+  goods = [first] + others.first_items(12)
+  lines = lines_of(goods)
+  next = Basket.read(real_month(goods).carried()).entries
+  expect next.size == goods.size
+  for number, good in goods {
+    (entry, by) = (next[number], change(lines, lines[number].path))
+    expect entry.category.split('>').map(name => Text(name)) + [entry.item, entry.shop]
+      == lines[number].path
+    expect is_moved(F64(entry.weight) / 1_000_000.0, F64(good.spending), by)
+
+    (cost, size) = (F64(entry.last_month.cost), F64(entry.last_month.size))
+    if good.real_change() is not none and good.sightings.last() is some(seen) {
+      expect (cost, size) == (F64(seen.package.cents), F64(seen.package.grams))
+      expect entry.months_filled == 0
+    } else {
+      expect is_moved(cost, F64(good.last_month.cents), by) and size == F64(good.last_month.grams)
+      expect entry.months_filled == 1
+    }
+  }
+}
+
+// Each month has a package for some of the goods, and one verdict for all its jumps.
+data Round { packages: [Package?; 6], verdict: Verdict }
+
+fn price_lines(goods: [Good], packages: [Package?]) -> Text {
+  var lines = ""
+  for number, good in goods {
+    package = packages[number] else continue
+    lines.add("{good.path(number).last_items(2).join(",")},{package.cells()}\n")
+  }
+
+  lines
+}
+
+// The month's change in full, as a factor.
+fn Month.factor(self) -> F64 {
+  root = estimate.Estimate(@basket.tree, @index.collected)
+  1.0 + F64(root.change()) / 1_000_000_000.0
+}
+
+test "once every price counts, the months compound to the direct change" (
+  goods: [Good; 6],
+  rounds: List<Round>,
+  last: [Package; 6],
+) {
+  set_time_limit(120s)
+  var file = basket.write(real_month(goods).basket.entries), compounded = 1.0
+  var months_filled = List.filled(6, 0)
+  for round in rounds.first_items(12) {
+    this = month(file, price_lines(goods, round.packages), round.verdict)
+    if not this.index.figures.has_prices { continue }
+    (file, compounded) = (this.carried(), compounded * this.factor())
+
+    for number, change in this.index.collected {
+      months_filled[number] = if change is none { months_filled[number] + 1 } else { 0 }
+    }
+
+    expect Basket.read(file).entries.map(entry => Int(entry.months_filled)) == months_filled
+  }
+
+  final = month(file, price_lines(goods, last.map(package => some(package))), :accepted)
+  var spending = 0.0, spending_now = 0.0
+  for number, good in goods {
+    (before, now) = (good.last_month, last[number])
+    spending += F64(good.spending)
+    spending_now += F64(good.spending * now.cents * before.grams) / F64(before.cents * now.grams)
+  }
+
+  // Each month can lose half a millionth of a weight of about 1.
+  expect (compounded * final.factor() - spending_now / spending).abs() < 0.000_02
 }
