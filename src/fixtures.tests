@@ -41,7 +41,7 @@ pub const dear_rice_accepted = """
 
 pub const carried_header = "category,item,shop,weight,price,size,unit,months_filled\n"
 
-// A month in which two of four prices are filled in, and the basket that it leaves.
+// A month in which two of four prices are filled in, and the two files that it leaves.
 pub const first_basket = """
   category,item,shop,weight,price,size,unit
   Food > Grains,Rice,Bay,30,2.00,1,kg
@@ -52,6 +52,25 @@ pub const first_basket = """
   """
 
 pub const first_prices = "Rice,Bay,1.10,500,g\nBus,Depot,1.05,1,trip\nTea,Bay,1,1,kg\n"
+
+pub const first_figures = """
+  kind,category,item,shop,weight,real,change,points,filled_from
+  headline,,,,100.00,70.00,8.00,8.00,
+  collected,,,,70.00,,,5.00,
+  filled,,,,30.00,,,3.00,
+  category,Food,,,60.00,50.00,10.00,6.00,
+  category,Food > Grains,,,40.00,75.00,10.00,4.00,
+  item,Food > Grains,Rice,,40.00,75.00,10.00,4.00,
+  shop,Food > Grains,Rice,Bay,30.00,100.00,10.00,3.00,
+  shop,Food > Grains,Rice,Hill,10.00,0.00,10.00,1.00,Rice
+  category,Food > Fish,,,20.00,0.00,10.00,2.00,Food
+  item,Food > Fish,Tuna,,20.00,0.00,10.00,2.00,Food
+  shop,Food > Fish,Tuna,Dock,20.00,0.00,10.00,2.00,Food
+  category,Transport,,,40.00,100.00,5.00,2.00,
+  item,Transport,Bus,,40.00,100.00,5.00,2.00,
+  shop,Transport,Bus,Depot,40.00,100.00,5.00,2.00,
+
+  """
 
 pub const second_basket = """
   category,item,shop,weight,price,size,unit,months_filled

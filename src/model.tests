@@ -1,11 +1,13 @@
 // Compares the index with a slow, plain model in floating point, on generated islands.
+import csv
 import ./basket { Basket }
 import ./carry
 import ./estimate
-import ./figures { Figure }
+import ./figures { Figure, Percent }
 import ./fixtures { Month, month }
 import ./index { Index }
 import ./price { Price }
+import ./report
 import ./review { Case, Decisions, Standing, Verdict }
 import ./survey { Survey }
 
@@ -268,4 +270,30 @@ test "once every price counts, the months compound to the direct change" (
 
   // Each month can lose half a millionth of a weight of about 1.
   expect (compounded * final.factor() - spending_now / spending).abs() < 0.000_02
+}
+
+// The figure's own line and those below it, without the kind, each with the path that it's at.
+fn opened(figure: Figure, path: [Text]) -> List<(List<Text>, List<Text>)> {
+  numbers = [figure.weight, figure.collected, figure.change, figure.contribution]
+  cells = numbers.map(number => "{number}") + [figure.filled_from else ""]
+  [(copy path, cells)] + figure.parts.flat_map(part => opened(part, path + [part.name]))
+}
+
+test "the saved figures are the opened tree's, and add up to the headline" (
+  first: Good,
+  others: List<Good>,
+) {
+  set_time_limit(120s)
+  figures = real_month([first] + others.first_items(12)).index.figures
+  rows = csv.rows(report.write(figures), ',')
+  saved = (rows[1..2] + rows[4..]).map(row => {
+    names = row[1].split_text(" > ").map(name => Text(name)) + row[2..4]
+    (names.filter(name => not name.is_empty()), copy row[4..])
+  })
+
+  expect saved == opened(figures.root, [])
+  for kinds in ["collected filled", "item", "shop"] {
+    lines = rows.filter(row => kinds.contains(row[0]))
+    expect lines.sum(row => Percent.read(row[7]) else panic("it's a figure")) == figures.headline()
+  }
 }
