@@ -3,6 +3,7 @@ import error
 import io
 import system
 import ./basket { Basket }
+import ./closing { Closing }
 import ./figures { Percent }
 import ./index { Index, Jump }
 import ./outline { Outline }
@@ -10,6 +11,7 @@ import ./review { Case, Decisions, Threshold, Verdict }
 import ./survey { Survey }
 import ./watched { Watched }
 import ./window { Window }
+import ./archive
 import ./details
 import ./sheet
 
@@ -22,7 +24,7 @@ const time_to_notice = 1s
 // Another screen may be saving a decision of its own.
 const time_to_wait_for_turn = 2s
 
-pub data Files { basket: Path, prices: Path, decisions: Path }
+pub data Files { basket: Path, prices: Path, decisions: Path, close_to: Path? = none }
 
 pub data Notice { text: Text, is_warning: Bool }
 
@@ -39,6 +41,9 @@ pub type App {
   pub readonly history: List<Percent> = [],
   pub readonly prices_file: Watched,
   pub readonly decisions_file: Watched,
+  pub readonly close_to: Path?,
+  // The month that waits to be confirmed, while its box is open.
+  pub readonly closing: Frozen<Closing>? = none,
   pub outline: Outline,
   pub readonly selected_jump: Size = 0,
   // What the headline would be if the selected jump were decided the other way.
@@ -84,6 +89,7 @@ pub fn App.open(files: Files, threshold: Threshold) -> App {
     decisions: Frozen.of(Decisions()),
     prices_file: Watched(files.prices),
     decisions_file: Watched(files.decisions, missing_is_empty: true),
+    close_to: files.close_to,
     jumps_changed_at: Clock.monotonic(),
   }
 
@@ -97,9 +103,57 @@ pub fn App.open(files: Files, threshold: Threshold) -> App {
 
 // The time is taken last, since the screen stands still while the files are read.
 pub fn App.refresh(edit self) {
-  shown = @index
+  (shown, decided, was_closing) = (@index, @decisions, @closing is not none)
   @reload()
   if @index.jumps != shown.jumps { @jumps_changed_at = Clock.monotonic() }
+
+  if not was_closing { return }
+  if @unreadable_file() is some(problem) { return @refuse_to_close(problem) }
+  if @closing is none {
+    @refuse_to_close(
+      if @decisions != decided { "a verdict has changed" } else { "the prices have changed" }
+    )
+  }
+}
+
+// This doesn't read the files again, so the box has the month that the screen was showing.
+pub fn App.begin_closing(edit self) {
+  folder = @close_to else return @refuse_to_close("the option --close-to wasn't given")
+  if @unreadable_file() is some(problem) { return @refuse_to_close(problem) }
+  archive.check_is_free(folder) catch e { return @refuse_to_close(e.reason) }
+  month = Closing(@basket.value, @survey.value, @index.value) catch e {
+    return @refuse_to_close(e.reason)
+  }
+
+  (@closing, @notice) = (Frozen.of(month), none)
+}
+
+pub fn App.cancel_closing(edit self) { @closing = none }
+
+// The files may have changed since they were last read, and then refreshing closes the box.
+pub fn App.confirm_closing(edit self) {
+  @refresh()
+  (some(month), some(folder)) = (@closing, @close_to) else return
+  @closing = none
+  archive.save(folder, month.contents) catch e {
+    if not e.is_untidy { return @refuse_to_close(e.reason) }
+    @notice = Notice { text: "Not closed, but a file may be left: {e.reason}", is_warning: true }
+    return
+  }
+
+  @notice = Notice {
+    text: "Closed at {figures.signed(month.headline)}%. The figures and the basket are saved.",
+    is_warning: false,
+  }
+}
+
+fn App.refuse_to_close(edit self, reason: Str) {
+  (@closing, @notice) = (none, Notice { text: "Not closed: {reason}", is_warning: true })
+}
+
+fn App.unreadable_file(self) -> Text? {
+  if @prices_file.problem is some(problem) { return "the prices can't be read: {problem}" }
+  "the decisions can't be read: {try @decisions_file.problem}"
 }
 
 // The figures only follow the decisions file, so a verdict that shows has been saved.
@@ -120,6 +174,7 @@ pub fn App.decide(edit self, verdict: Verdict) {
   claim identical(@survey, old @survey)
   claim save_verdict returned _ or identical(@index, old @index)
 
+  if @closing is not none { return }
   jump = @jump() else return
   if @jump_details() is none {
     @notice = Notice { text: "Please use a larger window to decide this jump.", is_warning: true }
@@ -178,7 +233,11 @@ fn is_one_file(a: Path, b: Path) -> Bool {
 fn App.reload(edit self) {
   (survey, decisions) = (@read_prices(), @read_decisions())
   if survey is none and decisions is none { return }
-  @recompute(survey else @survey, decisions else @decisions)
+  (new_survey, new_decisions) = (survey else @survey, decisions else @decisions)
+
+  // A blank or repeated line is no reason to close the box.
+  if @closing is not none and new_survey == @survey and new_decisions == @decisions { return }
+  @recompute(new_survey, new_decisions)
 }
 
 // Returns none unless the file has changed and can be used.
@@ -217,7 +276,7 @@ fn App.recompute(edit self, take survey: Frozen<Survey>, take decisions: Frozen<
   same = index.jumps.find_where(jump => jump.entry == selected?.entry)
   @selected_jump = if not was_waiting and index.waiting_count() > 0 { 0 } else { same else 0 }
   @headline_otherwise = otherwise(index, @basket.value, @selected_jump)
-  (@survey, @decisions, @index) = (survey, decisions, Frozen.of(index))
+  (@survey, @decisions, @index, @closing) = (survey, decisions, Frozen.of(index), none)
 }
 
 pub fn App.jump(self) -> Jump? { @index.jumps.get(@selected_jump) }

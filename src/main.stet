@@ -1,4 +1,4 @@
-// price-index BASKET PRICES DECISIONS
+// price-index BASKET PRICES DECISIONS [--close-to FOLDER]
 //
 // Shows a running estimate of the month's inflation.
 import cli
@@ -16,17 +16,19 @@ data Options {
   prices: cli.File,           // this month's CSV, as it grows: item, shop, price, size, unit
   decisions: cli.File,        // where accepted and excluded jumps are saved
   threshold: Threshold = 20,  // hold a price that rises or falls by more than this
+  close_to: cli.File?,        // let c save this month's figures and next month's basket here
 }
 
 Options is cli.Cli {
   basket as "BASKET",
   prices as "PRICES",
   decisions as "DECISIONS",
-  threshold as "--threshold PERCENT"
+  threshold as "--threshold PERCENT",
+  close_to as "--close-to FOLDER"
 }
 
-// Nothing is written but a verdict.
-claim never uses files except [files.read, App.decide]
+// Nothing is written but a verdict, or a month that's closed.
+claim never uses files except [files.read, App.decide, App.confirm_closing]
 
 // How long the program has to finish after a signal such as SIGTERM.
 const time_to_stop = 5s
@@ -50,6 +52,7 @@ fn main() -> u8 {
     basket: options.basket.path(),
     prices: options.prices.path(),
     decisions: options.decisions.path(),
+    close_to: options.close_to?.path(),
   }
 
   var app = App.open(files, options.threshold) catch e {

@@ -2,6 +2,7 @@
 import extra/term_ui as ui
 import extra/tui { Style }
 import ./app { App }
+import ./closing { Closing }
 import ./figures { Figure, Figures, signed }
 import ./headline
 import ./lists
@@ -55,7 +56,12 @@ fn whole_screen(edit app: App) {
     if ui.is_pressed(:char('x'), help: exclude) { app.decide(:excluded) }
   }
 
-  status_line(edit app)
+  if ui.is_pressed(:char('c')) { app.begin_closing() }
+  ui.row(() => {
+    status_line(edit app)
+    if app.close_to is not none { offer_to_close() }
+  })
+
   if not app.survey.rejected.is_empty() and ui.is_pressed(:char('r'), help: "rejected") {
     app.shows_rejected = true
   }
@@ -70,6 +76,39 @@ fn whole_screen(edit app: App) {
   })
 
   if app.shows_rejected { rejected_dialog(edit app) }
+  if app.closing is some(month) { closing_dialog(edit app, copy month) }
+}
+
+// The row of keys is full at 80 columns, so this one has whatever room the status line leaves.
+fn offer_to_close() {
+  help = " close the month"
+  ui.with_size(height: :fixed(1), (width, _) => {
+    if width < "  c{help}".size { return }
+    ui.styled_text(
+      [tui.Run { text: "c" }, tui.Run { text: help, style: Style { dim: true } }],
+      align: :right,
+    )
+  })
+}
+
+fn closing_dialog(edit app: App, month: Frozen<Closing>) {
+  ui.dialog("closing", "Close the month?", () => {
+    ui.label("Headline {signed(month.headline)}%", style: Style { bold: true, color: :cyan })
+    ui.label("{month.collected}% collected", style: headline.collected_style)
+    ui.label(
+      "{month.filled_count.with_noun("price", "prices")} filled in",
+      style: headline.filled_style,
+    )
+    ui.label(
+      "{month.rejected_count.with_noun("line", "lines")} rejected",
+      style: if month.rejected_count > 0 { warning } else { Style {} },
+    )
+    ui.separator()
+    if ui.is_pressed(:char('y'), help: "save") { app.confirm_closing() }
+    if ui.is_pressed(:escape, help: "cancel") { app.cancel_closing() }
+    if ui.is_pressed(:char('q'), help: "quit") { ui.quit() }
+    ui.key_help()
+  })
 }
 
 fn status_line(edit app: App) {
