@@ -53,6 +53,7 @@
 ### Closing
 - It's refused without `--close-to`, without an estimate, while a jump waits, while the prices or decisions can't be read or the last price line is unfinished, if either file exists, or if the new basket wouldn't open.
 - `y` reads the prices and the decisions once more. The box closes unsaved if a price, a verdict or the rejected lines have changed, or a file can't be read. No verdict can be given while it's open.
+- A `y` that's typed before the box is drawn is refused if the figures had come into view, or been changed by a price or another screen, less than a second before `c`. The box stays open. A change that closed the box doesn't count, since the screen said so.
 - The count of prices filled in includes the excluded ones.
 - A failed save leaves neither file, though a folder that it made stays. If the disk won't let a file be taken back, the status line says so. A crash can leave `figures.csv` alone, which has to be removed before closing again.
 - A price that counts is carried as reported. Any other is last month's, moved by the change that filled it, and its `months_filled` goes up by one. Every weight is moved by its entry's change. Results are rounded to the nearest millionth, with halves going up.

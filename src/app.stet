@@ -18,7 +18,7 @@ import ./sheet
 // As many as the chart has columns for.
 const history_size = 26
 
-// A key that's pressed this soon after the list of jumps changed was meant for the list before.
+// A key that's pressed this soon after the screen changed was meant for what it showed before.
 const time_to_notice = 1s
 
 // Another screen may be saving a decision of its own.
@@ -44,6 +44,10 @@ pub type App {
   pub readonly close_to: Path?,
   // The month that waits to be confirmed, while its box is open.
   pub readonly closing: Frozen<Closing>? = none,
+  // The box hasn't been drawn yet, and its month was too new to have been read before it opened.
+  pub closing_is_unseen: Bool = false,
+  // When the figures came into view, or last changed by anything but a key.
+  figures_changed_at: MonotonicTime,
   pub outline: Outline,
   pub readonly selected_jump: Size = 0,
   // What the headline would be if the selected jump were decided the other way.
@@ -90,6 +94,7 @@ pub fn App.open(files: Files, threshold: Threshold) -> App {
     prices_file: Watched(files.prices),
     decisions_file: Watched(files.decisions, missing_is_empty: true),
     close_to: files.close_to,
+    figures_changed_at: Clock.monotonic(),
     jumps_changed_at: Clock.monotonic(),
   }
 
@@ -118,6 +123,7 @@ pub fn App.refresh(edit self) {
 
 // This doesn't read the files again, so the box has the month that the screen was showing.
 pub fn App.begin_closing(edit self) {
+  is_new = Clock.monotonic() - @figures_changed_at < time_to_notice
   folder = @close_to else return @refuse_to_close("the option --close-to wasn't given")
   if @unreadable_file() is some(problem) { return @refuse_to_close(problem) }
   archive.check_is_free(folder) catch e { return @refuse_to_close(e.reason) }
@@ -125,7 +131,7 @@ pub fn App.begin_closing(edit self) {
     return @refuse_to_close(e.reason)
   }
 
-  (@closing, @notice) = (Frozen.of(month), none)
+  (@closing, @closing_is_unseen, @notice) = (Frozen.of(month), is_new, none)
 }
 
 pub fn App.cancel_closing(edit self) { @closing = none }
@@ -134,6 +140,15 @@ pub fn App.cancel_closing(edit self) { @closing = none }
 pub fn App.confirm_closing(edit self) {
   @refresh()
   (some(month), some(folder)) = (@closing, @close_to) else return
+  if @closing_is_unseen {
+    @notice = Notice {
+      text: "The figures have just changed. Check them, and press again.",
+      is_warning: true,
+    }
+
+    return
+  }
+
   @closing = none
   archive.save(folder, month.contents) catch e {
     if not e.is_untidy { return @refuse_to_close(e.reason) }
@@ -203,7 +218,10 @@ pub fn App.decide(edit self, verdict: Verdict) {
   var expected = copy @decisions.value
   expected.set(selected, verdict)
   if @read_decisions() is some(decisions) { @recompute(@survey, decisions) }
-  if @decisions.value != expected { @jumps_changed_at = Clock.monotonic() }
+  if @decisions.value != expected {
+    (@jumps_changed_at, @figures_changed_at) = (Clock.monotonic(), Clock.monotonic())
+  }
+
   if @index.waiting_count() > 0 { @select_jump(0) }
 }
 
@@ -236,8 +254,12 @@ fn App.reload(edit self) {
   (new_survey, new_decisions) = (survey else @survey, decisions else @decisions)
 
   // A blank or repeated line is no reason to close the box.
-  if @closing is not none and new_survey == @survey and new_decisions == @decisions { return }
+  was_closing = @closing is not none
+  if was_closing and new_survey == @survey and new_decisions == @decisions { return }
   @recompute(new_survey, new_decisions)
+
+  // A change that closes the box is announced, so the next c is an answer to it.
+  if not was_closing { @figures_changed_at = Clock.monotonic() }
 }
 
 // Returns none unless the file has changed and can be used.
@@ -289,6 +311,7 @@ pub fn App.jump_details(self) -> List<Text>? {
 
 pub fn App.resize(edit self, size: Window) {
   if size == @window { return }
+  if @window.is_too_small() { @figures_changed_at = Clock.monotonic() }
   was_hidden = @jump_details() is none
   @window = size
 

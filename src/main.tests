@@ -2,7 +2,9 @@
 import file_details
 import extra/tui
 import server/scenarios { HostProcess, becomes_true, run_command, start_command, write_file }
-import ./fixtures { basket_file, prices_header }
+import ./fixtures {
+  basket_file, first_basket, first_figures, first_prices, prices_header, second_basket,
+}
 
 const arguments = "basket.csv prices.csv decisions.json"
 
@@ -201,5 +203,87 @@ test "it may be started before the price file's folder exists" with scenarios {
     expect_on_screen(program, "no such file")
     write_file("may/prices.csv", "{prices_header}{two_jumps}")
     expect_on_screen(program, "2 waiting")
+  })
+}
+
+fn write_first_month(more_prices: Str = "") {
+  write_file("basket.csv", first_basket)
+  write_file("prices.csv", "{prices_header}{first_prices}{more_prices}")
+}
+
+test "a month that has been shown as closed survives a power cut" with scenarios {
+  scenarios.run(main, autostart: false, () => {
+    write_first_month()
+    program = start("--close-to 2027/may")
+    program.type_text("cy")
+    expect_on_screen(program, "Closed at +8.00%")
+    scenarios.power_loss()
+
+    expect scenarios.read_file("2027/may/figures.csv") == first_figures
+    expect scenarios.read_file("2027/may/basket.csv") == second_basket
+  })
+}
+
+test "of two screens that close at once, one saves and the other says why not" with scenarios {
+  scenarios.run(main, autostart: false, () => {
+    write_first_month()
+    programs = [start("--close-to may"), start("--close-to may")]
+    for key in ["c", "y"] {
+      for program in programs { program.type_text(key) }
+      scenarios.wait(1s)
+    }
+
+    for text in ["Closed at +8.00%", "Not closed: figures.csv is already"] {
+      expect programs.count(program => screen(program).contains(text)) == 1
+    }
+
+    expect scenarios.read_file("may/basket.csv") == second_basket
+  })
+}
+
+test "a signal in the middle of a save leaves both files or neither" with scenarios {
+  scenarios.run(main, autostart: false, () => {
+    write_first_month()
+    program = start("--close-to may")
+    scenarios.set_disk_fault(:slow(100ms))
+    program.type_text("cy")
+    scenarios.wait(50ms * each(1..16))
+    program.signal(:term)
+    expect program.wait_for_exit(10s) is not none
+
+    saved = (scenarios.read_file("may/figures.csv"), scenarios.read_file("may/basket.csv"))
+    expect saved is (none, none) or (saved.0 == first_figures and saved.1 == second_basket)
+  })
+}
+
+test "what's typed before the screen opens closes nothing" with scenarios {
+  scenarios.run(main, autostart: false, () => {
+    write_first_month()
+    program = start_command("{arguments} --close-to may", has_terminal: true)
+    program.type_text("policy")
+    scenarios.wait(2s)
+    expect scenarios.read_file("may/figures.csv") is none
+  })
+}
+
+test "nor do keys that are typed ahead of a new price, until y is pressed again" with scenarios {
+  is_slow = each(true, false)
+  scenarios.run(main, autostart: false, () => {
+    write_first_month()
+    program = start("--close-to may")
+    write_first_month("Tuna,Dock,8.00,1,kg\n")
+    if is_slow {
+      scenarios.main_host().edit_disk(disk => { _ = disk.stall("prices.csv") })
+    }
+
+    scenarios.wait(if is_slow { 3s } else { 600ms })
+    program.type_text("cy")
+    scenarios.main_host().edit_disk(disk => { _ = disk.stall(none) })
+    scenarios.wait(2s)
+    expect scenarios.read_file("may/figures.csv") is none
+    expect screen(program).contains("Headline +6.00%") and screen(program).contains("just changed")
+
+    program.type_text("y")
+    expect_on_screen(program, "Closed at +6.00%")
   })
 }
