@@ -1,5 +1,6 @@
 #!/usr/bin/env python3
-"""Runs $PROGRAM on far more prices than any island collects, and checks its headline."""
+"""Runs $PROGRAM on far more prices than any island collects, checks its headline, and closes."""
+import csv
 import fcntl
 import os
 import pty
@@ -10,6 +11,7 @@ import struct
 import subprocess
 import termios
 import time
+from decimal import Decimal
 
 ITEMS, SHOPS = 5_000, 20
 
@@ -33,7 +35,7 @@ with open("prices.csv", "w") as file:
 
 keyboard, terminal = pty.openpty()
 fcntl.ioctl(terminal, termios.TIOCSWINSZ, struct.pack("4H", 24, 80, 0, 0))
-command = [os.environ["PROGRAM"], "basket.csv", "prices.csv", "decisions.json"]
+command = [os.environ["PROGRAM"], "basket.csv", "prices.csv", "decisions.json", "--close-to", "next"]
 program = subprocess.Popen(command, stdin=terminal, stdout=terminal)
 
 
@@ -54,6 +56,19 @@ try:
     with open("prices.csv", "a") as file:
         file.write("\n".join(prices) + "\n")
     wait_for(f"100.00 {headline:>8} {headline:>8}")
+
+    time.sleep(1.5)  # Nor can figures that have only just changed be closed unseen.
+    os.write(keyboard, b"c")
+    wait_for("Headline")
+    os.write(keyboard, b"y")
+    wait_for("Closed")
+    with open("next/figures.csv") as file:
+        figures = list(csv.DictReader(file))
+    shops = [Decimal(line["points"]) for line in figures if line["kind"] == "shop"]
+    assert len(shops) == ITEMS * SHOPS and sum(shops) == Decimal(headline)
+    with open("next/basket.csv") as file:
+        weights = [float(line["weight"]) for line in csv.DictReader(file)]
+    assert len(weights) == ITEMS * SHOPS and abs(sum(weights) / spending_now - 1) < 1e-8
 
     with open("prices.csv", "a") as file:
         file.write("item,shop,size,cost,unit\n" + "\n".join(prices) + "\n")
