@@ -93,7 +93,7 @@ fn offer_to_close() {
 
 fn closing_dialog(edit app: App, month: Frozen<Closing>) {
   // Keys that were typed ahead are handled before this timer, which waits for the box to be drawn.
-  if app.closing_is_unseen and ui.every("drawn", 1ms) { app.closing_is_unseen = false }
+  if app.closing_is_unseen and ui.after("drawn", 1us) { app.closing_is_unseen = false }
 
   ui.dialog("closing", "Close the month?", () => {
     ui.label("Headline {signed(month.headline)}%", style: Style { bold: true, color: :cyan })
