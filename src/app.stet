@@ -63,6 +63,10 @@ pub type App {
   // What the screen draws is never out of date.
   claim identical(@index.value, Index(@basket.value, @survey.value, @decisions.value, @threshold))
   claim @headline_otherwise == otherwise(@index.value, @basket.value, @selected_jump)
+  // The box is only open on the month that the screen holds.
+  claim if @closing is some(shown) {
+    Closing(@basket.value, @survey.value, @index.value) returns month and shown.value == month
+  }
 
 pub fn App.open(files: Files, threshold: Threshold) -> App {
   // Any other mix-up fails below, since only an empty file could pass for both.
@@ -108,6 +112,9 @@ pub fn App.open(files: Files, threshold: Threshold) -> App {
 
 // The time is taken last, since the screen stands still while the files are read.
 pub fn App.refresh(edit self) {
+  // The box may close, but another month never takes its place.
+  claim @closing is none or identical(@closing, old @closing)
+
   (shown, decided, was_closing) = (@index, @decisions, @closing is not none)
   @reload()
   if @index.jumps != shown.jumps { @jumps_changed_at = Clock.monotonic() }
@@ -138,6 +145,20 @@ pub fn App.cancel_closing(edit self) { @closing = none }
 
 // The files may have changed since they were last read, and then refreshing closes the box.
 pub fn App.confirm_closing(edit self) {
+  claim before archive.save(_, contents) {
+    App.refresh called and old @closing is some(shown) and contents == shown.contents
+  }
+
+  // It's saved only if the files could be read just now, and still have that month.
+  claim if archive.save called {
+    @prices_file.problem is none
+      and @decisions_file.problem is none
+      and identical(@survey, old @survey)
+      and identical(@decisions, old @decisions)
+  }
+
+  claim never uses files except [files.read, archive.save]
+
   @refresh()
   (some(month), some(folder)) = (@closing, @close_to) else return
   if @closing_is_unseen {
@@ -184,6 +205,8 @@ pub fn App.decide(edit self, verdict: Verdict) {
   // And only while the window has room for all of it.
   claim if (old self).jump_details() is none { save_verdict never called }
   claim if old @window.columns < 60 or old @window.rows < 15 { save_verdict never called }
+
+  claim if old @closing is not none { save_verdict never called }
 
   claim never uses files except [files.read, save_verdict]
   claim identical(@survey, old @survey)

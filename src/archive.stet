@@ -25,6 +25,18 @@ pub fn check_is_free(folder: Path) {
 
 // Saves both files or neither. The basket comes last, so a crash can't leave it alone.
 pub fn save(folder: Path, contents: Contents) {
+  claim if succeeds { io.save_new.calls.size == 2 and io.save_new never failed }
+  claim if succeeds { io.remove never called }
+
+  // It only ever writes to a name that's free.
+  claim never uses files except [files.read, io.make_folders, io.lock, io.save_new, io.remove]
+
+  // Nothing but the figures is written until they're saved for good.
+  claim before io.save_new(_, text, _) {
+    text == contents.figures.bytes
+      or (text == contents.basket.bytes and io.save_new(data: contents.figures.bytes) returned _)
+  }
+
   _lock = make_and_lock(folder) catch e { fail NotSaved { reason: "{e.reason}" } }
   check_is_free(folder)
 

@@ -18,6 +18,19 @@ pub data Closing {
 pub data Refusal { reason: Text }
 
 pub fn Closing.new(basket: Basket, survey: Survey, index: Index) -> Closing {
+  claim if succeeds {
+    index.figures.has_prices and index.waiting_count() == 0 and not survey.has_unfinished_line
+  }
+
+  // The box and both files are of one month.
+  claim if succeeds {
+    result.headline == index.figures.headline()
+      and result.collected == index.figures.root.collected
+      and result.contents.figures == report.write(index.figures)
+      and carry.next_basket(basket, survey, index) returns text
+      and result.contents.basket == text
+  }
+
   if survey.has_unfinished_line { fail Refusal { reason: "the last price line is unfinished" } }
   if index.waiting_count() > 0 { fail Refusal { reason: "a jump is waiting for a verdict" } }
   if not index.figures.has_prices { fail Refusal { reason: "there's no estimate yet" } }

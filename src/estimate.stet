@@ -100,14 +100,26 @@ pub fn Estimate.new(tree: Node, collected: Collected) -> Estimate {
 // The average change of the node's prices, real or filled in.
 pub fn Estimate.change(self) -> Change { average(@impact, @weight) }
 
+// Whether the entry's shop is at or below the node, and has that change.
+pub spec fn has_shop(estimate: Estimate, entry: Size, change: Int) -> Bool {
+  (estimate.entry == entry and is_nearest(change, estimate.impact, estimate.weight))
+    or any part in estimate.parts { has_shop(part, entry, change) }
+}
+
 // Each shop's change, real or filled in, by its entry's position in the basket.
 pub fn Estimate.shop_changes(self) -> Map<Size, Change> {
+  claim every entry, change in result { has_shop(self, entry, change) }
+
   var changes = Map<Size, Change>()
   add_shop_changes(self, edit changes)
   changes
 }
 
 fn add_shop_changes(estimate: Estimate, edit changes: Map<Size, Change>) {
+  claim every entry, change in changes {
+    (old changes).get(entry) == change or has_shop(estimate, entry, change)
+  }
+
   if estimate.entry is some(entry) { changes[entry] = estimate.change() }
   for part in estimate.parts { add_shop_changes(part, edit changes) }
 }
