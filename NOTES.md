@@ -60,6 +60,9 @@
 - The new basket has each entry's names as its own line spelled them, and the figures have them as the tree does. Both files end their lines with LF, and have no byte-order mark.
 
 ### The window
+- The status line keeps a message for about four seconds, and for at least three after a slow save.
+- With `--close-to`, `c` is offered at the end of the status line whenever there's room, since the row of keys is full at 80 columns.
+- "Missing for N months" takes the place of the line below the list. If `~` would leave no room for a jump, it takes the space after the arrow.
 - The two lists take rows from the tree and the headline if the selected jump or missing price needs them, but never push out what the headline rests on.
 - A jump that still doesn't fit has a request for a larger window in place of its details, and `a` and `x` aren't offered.
 - The selected missing price is named below its list only if its line there is shortened.

@@ -26,7 +26,11 @@ const time_to_wait_for_turn = 2s
 
 pub data Files { basket: Path, prices: Path, decisions: Path, close_to: Path? = none }
 
-pub data Notice { text: Text, is_warning: Bool }
+pub data Notice { text: Text, is_warning: Bool, given_at: MonotonicTime }
+
+fn Notice.new(text: Str, is_warning: Bool) -> Notice {
+  Notice { text, is_warning, given_at: Clock.monotonic() }
+}
 
 pub data CantStart { message: LogLine }
 
@@ -162,10 +166,8 @@ pub fn App.confirm_closing(edit self) {
   @refresh()
   (some(month), some(folder)) = (@closing, @close_to) else return
   if @closing_is_unseen {
-    @notice = Notice {
-      text: "The figures have just changed. Check them, and press again.",
-      is_warning: true,
-    }
+    @notice =
+      Notice("The figures have just changed. Check them, and press again.", is_warning: true)
 
     return
   }
@@ -173,18 +175,18 @@ pub fn App.confirm_closing(edit self) {
   @closing = none
   archive.save(folder, month.contents) catch e {
     if not e.is_untidy { return @refuse_to_close(e.reason) }
-    @notice = Notice { text: "Not closed, but a file may be left: {e.reason}", is_warning: true }
+    @notice = Notice("Not closed, but a file may be left: {e.reason}", is_warning: true)
     return
   }
 
-  @notice = Notice {
-    text: "Closed at {figures.signed(month.headline)}%. The figures and the basket are saved.",
+  @notice = Notice(
+    "Closed at {figures.signed(month.headline)}%. The figures and the basket are saved.",
     is_warning: false,
-  }
+  )
 }
 
 fn App.refuse_to_close(edit self, reason: Str) {
-  (@closing, @notice) = (none, Notice { text: "Not closed: {reason}", is_warning: true })
+  (@closing, @notice) = (none, Notice("Not closed: {reason}", is_warning: true))
 }
 
 fn App.unreadable_file(self) -> Text? {
@@ -215,15 +217,12 @@ pub fn App.decide(edit self, verdict: Verdict) {
   if @closing is not none { return }
   jump = @jump() else return
   if @jump_details() is none {
-    @notice = Notice { text: "Please use a larger window to decide this jump.", is_warning: true }
+    @notice = Notice("Please use a larger window to decide this jump.", is_warning: true)
     return
   }
 
   if Clock.monotonic() - @jumps_changed_at < time_to_notice {
-    @notice = Notice {
-      text: "The list has just changed. Check it, and press again.",
-      is_warning: true,
-    }
+    @notice = Notice("The list has just changed. Check it, and press again.", is_warning: true)
 
     return
   }
@@ -231,11 +230,11 @@ pub fn App.decide(edit self, verdict: Verdict) {
   entry = @basket.entries[jump.entry]
   selected = Case(entry, jump.quote.price)
   save_verdict(@decisions_file, @prices_file.path, selected, verdict) catch e {
-    @notice = Notice { text: "Couldn't save the decision: {e}", is_warning: true }
+    @notice = Notice("Couldn't save the decision: {e}", is_warning: true)
     return
   }
 
-  @notice = Notice { text: "{entry.label()}: {verdict.name}", is_warning: false }
+  @notice = Notice("{entry.label()}: {verdict.name}", is_warning: false)
 
   // The prices aren't reloaded, so only another screen's verdict can change which jump is next.
   var expected = copy @decisions.value

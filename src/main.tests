@@ -287,3 +287,20 @@ test "nor do keys that are typed ahead of a new price, until y is pressed again"
     expect_on_screen(program, "Closed at +6.00%")
   })
 }
+
+test "however long a save takes, there's time to read how it went" with scenarios {
+  scenarios.run(main, autostart: false, () => {
+    write_first_month()
+    program = start("--close-to may")
+    program.type_text("c")
+    expect_on_screen(program, "Headline +8.00%")
+    scenarios.set_disk_fault(:slow(2s))
+    program.type_text("y")
+    scenarios.wait(5s)
+    scenarios.set_disk_fault(:ok)
+    expect becomes_true(60s, () => screen(program).contains("Closed at"))
+    scenarios.wait(2s)
+    expect screen(program).contains("Closed at")
+    expect becomes_true(6s, () => screen(program).contains("prices received"))
+  })
+}

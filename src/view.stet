@@ -10,6 +10,7 @@ import ./window { Window, smallest }
 
 const refresh_interval = 500ms
 const notice_time = 4s
+const least_notice_time = 3s
 
 const warning = Style { color: :red, bold: true }
 
@@ -118,8 +119,10 @@ fn status_line(edit app: App) {
   if app.notice is some(notice) {
     ui.label(notice.text, style: if notice.is_warning { warning } else { Style { bold: true } })
 
-    // The timer is named after the notice, so a new one gets its full time.
-    if ui.after(notice.text, notice_time) { app.notice = none }
+    // The timer is named after the notice, so a new one gets its full time. But it runs from the
+    // key, so a slow save can use it all up.
+    is_due = ui.every(notice.text, notice_time)
+    if is_due and Clock.monotonic() - notice.given_at >= least_notice_time { app.notice = none }
     return
   }
 
