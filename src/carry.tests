@@ -1,4 +1,3 @@
-import arrays
 import csv
 import ./fixtures {
   basket_header, carried_header, dear_tuna, first_basket, first_prices, month, second_basket,
@@ -100,9 +99,9 @@ test "a basket that opens is carried to one that opens, whatever its names" (
   start: u8,
 ) {
   first = ["", "\u{feff}", "\"", ",", "a\r", "=", "\u{a0}", "İ", "ẞ", "item"][start % 10]
-  [category, item, shop, unit] = arrays.map(names, name => "{first}{name.replace("\n", "")}x")
+  cells = names.map(name => "{first}{name.replace("\n", "")}x")
   var file = "{basket_header}Food,Rice,Bay,1,1,1,kg\n"
-  csv.add_exact_row(edit file, [category, item, shop, "1", "1", "1", unit], ',')
+  csv.add_exact_row(edit file, cells[..3] + ["1", "1", "1"] + cells[3..], ',')
   before = Basket.read(file) catch _ { return }
 
   after = Basket.read(carried(file, "Rice,Bay,1,1,kg\n"))
