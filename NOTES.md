@@ -1,7 +1,7 @@
 # Notes
 
 ## Open questions
-- **Is a billionth fine enough for "the full change"?** Closing uses the change that the index itself uses, which is kept to a billionth. So the last digits of a weight or a filled price in the hundreds or more can differ from a spreadsheet's: 1500, moved from 3.00 to 3.10, becomes 1550.000001.
+None.
 
 ## Rules that must always hold
 1. The category contributions on the screen add up exactly to the headline on the screen, and each category's parts add up to it.
@@ -17,15 +17,18 @@
 11. An estimate leaves no lasting error. In a month when every price counts, the months' changes compound to the direct change from the first basket, but for rounding.
 12. A saved basket always opens, and never passes off an estimate as a collected price.
 13. Even after a crash, the new basket exists only if both files are complete.
+14. `--decimals` changes only how figures are shown. Which prices count, my verdicts and next month's basket are the same with it as without it.
+15. The headline is never rounded twice, and is the same figure everywhere that it appears.
 
 ## Other rules
 ### Figures
 - The index is the arithmetic mean of the price changes, weighted by last month's spending (Laspeyres), at every level.
 - There's no headline until one price counts.
 - An item or a category that has any price keeps its whole weight when it's averaged to fill a neighbor's gap, so filling a gap never moves the group that it's filled from.
-- The headline is rounded to the nearest 0.01, with ties going away from 0. Contributions are rounded by largest remainder, so two equal ones may differ by 0.01. The collected share is rounded down.
-- Columns grow to fit the largest figure. If the tree is short of room, it leaves out `Weight %`, then `Real %`, then `Change %`, and keeps `Points`.
-- The chart has the headline's last 26 values since the screen was opened. A short screen leaves out the chart, then the large digits, then the last move, and keeps what the headline rests on.
+- The headline and the changes are rounded from the full figure to the nearest 0.01, or 0.1 with `--decimals 1`, with ties going away from 0. Zero has no sign.
+- Contributions, and the collected and filled-in points, are rounded from the full figures to the same decimals by largest remainder, so two equal ones may differ by 1 in the last decimal. The collected share is rounded down.
+- Columns grow to fit the largest figure, and have room for two decimals even if one is shown, so the same names and columns fit. If the tree is short of room, it leaves out `Weight %`, then `Real %`, then `Change %`, and keeps `Points`.
+- The chart has the headline's last 26 values since the screen was opened, as they were shown, so a change too small to show isn't a move. A short screen leaves out the chart, then the large digits, then the last move, and keeps what the headline rests on.
 
 ### Files
 - Names and units match whatever their case, and spaces around them are ignored.
