@@ -65,7 +65,10 @@ pub type App {
 }
   claim @survey.is_against(@basket.value)
   // What the screen draws is never out of date.
-  claim identical(@index.value, Index(@basket.value, @survey.value, @decisions.value, @threshold))
+  claim identical(
+    @index.value,
+    Index(@basket.value, @survey.value, @decisions.value, @threshold, 2),
+  )
   claim @headline_otherwise == otherwise(@index.value, @basket.value, @selected_jump)
   // The box is only open on the month that the screen holds.
   claim if @closing is some(shown) {
@@ -91,7 +94,7 @@ pub fn App.open(files: Files, threshold: Threshold) -> App {
     }
   }
 
-  index = Index(basket, Survey {}, Decisions(), threshold)
+  index = Index(basket, Survey {}, Decisions(), threshold, 2)
   var app = App {
     outline: Outline(index.figures.root),
     basket: Frozen.of(basket),
@@ -309,7 +312,7 @@ fn App.read_decisions(edit self) -> Frozen<Decisions>? {
 fn App.recompute(edit self, take survey: Frozen<Survey>, take decisions: Frozen<Decisions>) {
   proved require survey.is_against(@basket.value)
 
-  index = Index(@basket.value, survey.value, decisions.value, @threshold)
+  index = Index(@basket.value, survey.value, decisions.value, @threshold, 2)
   if index.figures.has_prices and @history.last() != index.figures.headline() {
     @history.push(index.figures.headline())
     if @history.size > history_size { _ = @history.remove(0) }

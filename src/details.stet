@@ -12,7 +12,9 @@ pub const jumps_panel_rows = 1
 // The other needs its heading, one line, a separator, and how that gap is filled.
 pub const gaps_panel_rows = 4
 
-pub fn change(jump: Jump) -> Text { "{signed(percent_change(jump.quote.change))}%" }
+pub fn change(jump: Jump) -> Text {
+  "{signed(percent_change(jump.quote.change, 1, decimals: 2))}%"
+}
 
 // Returns all that a verdict rests on, as rows, or none if the window has no room for it all.
 pub fn of_jump(entry: Entry, jump: Jump, promised: Percent?, window: Window) -> List<Text>? {

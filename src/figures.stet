@@ -10,6 +10,9 @@ pub type Percent = Decimal(2)
 // The change that the last digit of a Percent stands for.
 pub const last_digit = price.whole / 10_000
 
+// How many decimals the headline, the changes and the contributions are rounded to.
+pub type Decimals = Int where 1 <= it <= 2
+
 // One line of the tree.
 pub type Figure {
   pub readonly name: Text,
@@ -32,67 +35,102 @@ pub type Figures {
   pub readonly from_collected: Percent,
   pub readonly from_filled: Percent,
   pub readonly has_prices: Bool,
+  pub readonly decimals: Decimals,
   // The largest change or contribution of any line, which the screen has to make room for.
   pub readonly largest: Percent,
 }
   claim @from_collected.units + @from_filled.units == @root.contribution.units
 
+// Whether the value is `impact / weight`, rounded straight to the nearest with that many decimals.
+spec fn is_rounded_once(value: Percent, impact: Int, weight: Int, decimals: Decimals) -> Bool {
+  if decimals == 1 {
+    value.units % 10 == 0 and is_nearest(value.units / 10, impact, weight * 1_000_000)
+  } else {
+    is_nearest(value.units, impact, weight * 100_000)
+  }
+}
+
+// Whether the value is `impact / weight`, rounded either down or up to that many decimals.
+pub spec fn is_share(value: Percent, impact: Int, weight: Int, decimals: Decimals) -> Bool {
+  if decimals == 1 {
+    value.units % 10 == 0 and is_near(value.units / 10, impact, weight * 1_000_000)
+  } else {
+    is_near(value.units, impact, weight * 100_000)
+  }
+}
+
 // No line is left out, and each has its own estimate's numbers. A contribution is rounded down or
 // up, and no line overstates how much of it was collected.
-spec fn is_faithful(figure: Figure, estimate: Estimate, all_spending: Int) -> Bool {
+spec fn is_faithful(
+  figure: Figure,
+  estimate: Estimate,
+  all_spending: Int,
+  decimals: Decimals,
+) -> Bool {
   figure.name == estimate.name
     and figure.entry == estimate.entry
     and figure.filled_from == estimate.filled_from
     and is_nearest(figure.weight.units, estimate.weight * 10_000, all_spending)
     and is_rounded_down(figure.collected.units, estimate.collected_weight * 10_000, estimate.weight)
-    and is_nearest(figure.change.units, estimate.impact, estimate.weight * 100_000)
-    and is_near(figure.contribution.units, estimate.impact, all_spending * 100_000)
+    and is_rounded_once(figure.change, estimate.impact, estimate.weight, decimals)
+    and is_share(figure.contribution, estimate.impact, all_spending, decimals)
     and figure.parts.size == estimate.parts.size
     and every i in 0..figure.parts.size {
-      is_faithful(figure.parts[i], estimate.parts[i], all_spending)
+      is_faithful(figure.parts[i], estimate.parts[i], all_spending, decimals)
     }
 }
 
-pub fn Figures.new(estimate: Estimate) -> Figures {
-  spec exact_step = estimate.weight * 100_000
+pub fn Figures.new(estimate: Estimate, decimals: Decimals) -> Figures {
+  spec spending = estimate.weight
 
-  claim is_nearest(result.headline().units, estimate.impact, exact_step)
+  claim result.decimals == decimals
+  claim is_rounded_once(result.headline(), estimate.impact, spending, decimals)
   claim result.root.change == result.headline()
-  claim is_faithful(result.root, estimate, estimate.weight)
-  claim is_near(result.from_collected.units, estimate.collected_impact, exact_step)
-  claim is_near(result.from_filled.units, estimate.impact - estimate.collected_impact, exact_step)
+  claim is_faithful(result.root, estimate, spending, decimals)
+  claim is_share(result.from_collected, estimate.collected_impact, spending, decimals)
+  claim is_share(
+    result.from_filled,
+    estimate.impact - estimate.collected_impact,
+    spending,
+    decimals,
+  )
   claim result.has_prices == (estimate.collected_weight > 0)
 
-  step = i128(estimate.weight) * last_digit
-  headline = percent_change(estimate.impact, estimate.weight).units
+  step = impact_of_step(estimate.weight, decimals)
+  headline = nearest_steps(estimate.impact, estimate.weight, decimals)
   filled_impact = estimate.impact - estimate.collected_impact
   sources = apportion([estimate.collected_impact, filled_impact], step, headline)
-  root = figure(estimate, headline, step, estimate.weight)
+  root = figure(estimate, headline, estimate.weight, decimals)
   Figures {
     largest: largest_in(root),
     root,
-    from_collected: Percent.units(sources[0]),
-    from_filled: Percent.units(sources[1]),
+    from_collected: from_steps(sources[0], decimals),
+    from_filled: from_steps(sources[1], decimals),
     has_prices: estimate.collected_weight > 0,
+    decimals,
   }
 }
 
 pub fn Figures.headline(self) -> Percent { @root.contribution }
 
-// Each line shares its rounded contribution among its parts, from the top down.
-fn figure(estimate: Estimate, contribution: Int, step: i128, all_spending: Weight) -> Figure {
-  proved require step == all_spending * 100_000 and is_near(contribution, estimate.impact, step)
+// Each line shares its rounded contribution, in steps, among its parts, from the top down.
+fn figure(estimate: Estimate, steps: Int, all_spending: Weight, decimals: Decimals) -> Figure {
+  proved require is_near(steps, estimate.impact, impact_of_step(all_spending, decimals))
 
-  claim result.contribution.units == contribution and is_faithful(result, estimate, all_spending)
-  claim result.change == percent_change(estimate.impact, estimate.weight)
+  claim result.contribution == from_steps(steps, decimals)
+  claim result.change == percent_change(estimate.impact, estimate.weight, decimals)
+  claim is_faithful(result, estimate, all_spending, decimals)
 
   var parts = List<Figure>()
   if not estimate.parts.is_empty() {
-    shares = apportion(estimate.parts.map(part => part.impact), step, contribution)
+    step = impact_of_step(all_spending, decimals)
+    shares = apportion(estimate.parts.map(part => part.impact), step, steps)
     for i, part in estimate.parts {
-      invariant parts.size == i and parts.sum(each => each.contribution.units) == shares[..i].sum()
+      invariant parts.size == i
+      invariant parts.sum(each => each.contribution.units)
+        == shares[..i].sum() * step_size(decimals)
 
-      parts.push(figure(part, shares[i], step, all_spending))
+      parts.push(figure(part, shares[i], all_spending, decimals))
     }
   }
 
@@ -101,8 +139,8 @@ fn figure(estimate: Estimate, contribution: Int, step: i128, all_spending: Weigh
     entry: estimate.entry,
     weight: share(estimate.weight, all_spending, :half_up),
     collected: collected_share(estimate),
-    change: percent_change(estimate.impact, estimate.weight),
-    contribution: Percent.units(contribution),
+    change: percent_change(estimate.impact, estimate.weight, decimals),
+    contribution: from_steps(steps, decimals),
     filled_from: estimate.filled_from,
     parts,
   }
@@ -126,8 +164,25 @@ fn share(part: Int, all: Weight, rounding: Round) -> Percent {
   Percent.units(part.mul_div(10_000, all, rounding) else panic("a part is no more than the whole"))
 }
 
-pub fn percent_change(impact: i128, weight: Weight = 1) -> Percent {
-  Percent.units(Int(impact.div_round(i128(weight) * last_digit, :half_up) else never))
+pub fn percent_change(impact: i128, weight: Weight, decimals: Decimals) -> Percent {
+  from_steps(nearest_steps(impact, weight, decimals), decimals)
+}
+
+// A step is 1 in the last decimal that's shown. This is its size in hundredths.
+fn step_size(decimals: Decimals) -> Int {
+  if decimals == 1 { 10 } else { 1 }
+}
+
+fn impact_of_step(weight: Weight, decimals: Decimals) -> i128 {
+  i128(weight) * last_digit * step_size(decimals)
+}
+
+fn nearest_steps(impact: i128, weight: Weight, decimals: Decimals) -> Int {
+  Int(impact.div_round(impact_of_step(weight, decimals), :half_up) else never)
+}
+
+fn from_steps(steps: Int, decimals: Decimals) -> Percent {
+  Percent.units(steps * step_size(decimals))
 }
 
 // Returns text such as "+0.25", "-0.25" or "0.00".

@@ -2,10 +2,10 @@ import ./estimate { Collected }
 import ./fixtures { bus_fare, diesel, flour, rice_bay, rice_hill, small_basket, tuna }
 import ./price { Change }
 
-fn figures(changes: [(Size, Percent)]) -> Figures {
+fn figures(changes: [(Size, Percent)], decimals: Decimals = 2) -> Figures {
   var collected: Collected = List.filled(6, none)
   for (entry, by) in changes { collected[entry] = Change(by.units * last_digit) }
-  Figures(Estimate(small_basket().tree, collected))
+  Figures(Estimate(small_basket().tree, collected), decimals)
 }
 
 fn contributions(figure: Figure) -> List<Percent> { figure.parts.map(part => part.contribution) }
@@ -38,14 +38,30 @@ test "a headline that's halfway is rounded away from 0" {
   expect shown.headline().units == sign and shown.root.change == shown.headline()
 }
 
+test "to one decimal, a change is rounded once, and a tie goes away from 0" {
+  (billionths, rounded): (Int, Percent) =
+    each((3_499_999, 0.3), (3_500_000, 0.4), (2_500_000, 0.3), (499_999, 0), (500_000, 0.1))
+  sign = each(1, -1)
+  shown = Figures(Estimate(small_basket().tree, List.filled(6, Change(billionths * sign))), 1)
+  expect shown.headline() == rounded * sign
+  expect shown.root.parts.all(part => part.change == rounded * sign)
+}
+
+test "contributions of one decimal add up too" {
+  // Food and Transport each contribute exactly 0.06, and the headline is 0.12.
+  shown = figures([(rice_bay, 0.1), (flour, 0.1), (diesel, 0.15)], decimals: 1)
+  expect shown.headline() == 0.1 and contributions(shown.root) == [0.1, 0]
+  expect shown.from_collected == 0.1 and shown.from_filled == 0
+}
+
 test "a tiny gap keeps the collected share below 100%" {
   tree = basket.Node.group("All", [:shop("Bay", 0, 999_999), :shop("Hill", 1, 1)])
-  expect Figures(Estimate(tree, [0, none])).root.collected == 99.99
+  expect Figures(Estimate(tree, [0, none]), each(1, 2)).root.collected == 99.99
 }
 
 test "the largest weight and rise fit" {
   tree = basket.Node.group("All", [:shop("Bay", 0, Int.max_value() - 1), :shop("Hill", 1, 1)])
-  shown = Figures(Estimate(tree, [price.largest_rise, none]))
+  shown = Figures(Estimate(tree, [price.largest_rise, none]), each(1, 2))
   expect shown.headline() == 100_000_000
 }
 

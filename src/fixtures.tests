@@ -1,5 +1,6 @@
 // A small basket that several modules' tests share. Its weights add up to 100.
 import ./basket { Basket }
+import ./figures { Decimals }
 import ./index { Index }
 import ./review { Case, Decisions, Verdict }
 import ./survey { Survey }
@@ -87,13 +88,18 @@ pub const dear_tuna = "Rice,Bay,2.31,1,kg\nTuna,Dock,11.00,1,kg\n"
 pub data Month { basket: Basket, survey: Survey, index: Index }
 
 // Every jump gets the verdict, if there is one.
-pub fn month(basket_text: Str, prices: Str, verdict: Verdict? = none) -> Month {
+pub fn month(
+  basket_text: Str,
+  prices: Str,
+  verdict: Verdict? = none,
+  decimals: Decimals = 2,
+) -> Month {
   basket = Basket.read(basket_text)
   survey = Survey.read("{prices_header}{prices}", basket)
   var decisions = Decisions()
-  for jump in Index(basket, survey, decisions, 20).jumps {
+  for jump in Index(basket, survey, decisions, 20, decimals).jumps {
     decisions.set(Case(basket.entries[jump.entry], jump.quote.price), verdict else break)
   }
 
-  Month { index: Index(basket, survey, decisions, 20), basket, survey }
+  Month { index: Index(basket, survey, decisions, 20, decimals), basket, survey }
 }

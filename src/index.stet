@@ -1,10 +1,10 @@
 // The state of the index, worked out afresh from the basket, the prices and the decisions.
 import ./basket { Basket, Entry }
 import ./estimate { Collected, Estimate }
-import ./figures { Figure, Figures, Percent }
+import ./figures { Decimals, Figure, Figures, Percent, is_share }
 import ./price { Change, Price }
 import ./review { Case, Decisions, Standing, Threshold, Verdict, is_suspicious }
-import ./rounding { is_near, is_rounded_down }
+import ./rounding { is_rounded_down }
 import ./survey { Quote, Survey }
 import ./totals { real_impacts, real_weights, weights }
 
@@ -61,13 +61,14 @@ pub fn Index.new(
   survey: Survey,
   decisions: Decisions,
   threshold: Threshold,
+  decimals: Decimals,
 ) -> Index {
   proved require survey.is_against(basket)
 
   spec entries = basket.entries
 
   // The figures come from the accepted and the ordinary prices, and from nothing else.
-  claim identical(result.figures, figures_from(basket, result.collected))
+  claim identical(result.figures, figures_from(basket, result.collected, decimals))
   claim result.collected.size == entries.size
   claim every i in 0..entries.size {
     result.collected[i] == due_change(entries[i], survey.quotes.get(i), decisions, threshold)
@@ -95,7 +96,7 @@ pub fn Index.new(
 
   verdicts = find_verdicts(basket.entries, survey.quotes, decisions)
   collected = prices_that_count(basket.entries.size, survey.quotes, verdicts, threshold)
-  shown = figures_from(basket, collected)
+  shown = figures_from(basket, collected, decimals)
   jumps = list_jumps(basket.entries, survey.quotes, verdicts, threshold)
   gaps = list_gaps(basket.entries, survey.quotes, verdicts, shown.root)
   Index { figures: shown, jumps, gaps, collected }
@@ -110,7 +111,7 @@ pub fn Index.waiting_count(self) -> Size {
 pub fn Index.headline_otherwise(self, basket: Basket, jump: Jump) -> Percent? {
   var collected = copy @collected
   collected[jump.entry] = if collected[jump.entry] is none { jump.quote.change } else { none }
-  other = figures_from(basket, collected)
+  other = figures_from(basket, collected, @figures.decimals)
   if other.has_prices { other.headline() } else { none }
 }
 
@@ -121,19 +122,20 @@ pub fn keeps_its_promise(
   survey: Survey,
   decisions: Decisions,
   threshold: Threshold,
+  decimals: Decimals,
   position: Size,
 ) -> Bool {
   proved require survey.is_against(basket)
 
   claim result
 
-  before = Index(basket, survey, decisions, threshold)
+  before = Index(basket, survey, decisions, threshold, decimals)
   jump = before.jumps.get(position) else return true
   case = Case(basket.entries[jump.entry], jump.quote.price)
   verdict: Verdict = if jump.standing.counts() { :excluded } else { :accepted }
   var decided = copy decisions
   decided.set(case, verdict)
-  after = Index(basket, survey, decided, threshold)
+  after = Index(basket, survey, decided, threshold, decimals)
 
   // No two entries have the same names, so the verdict changes this entry and no other.
   spec other: Change? = if jump.standing.counts() { none } else { jump.quote.change }
@@ -183,21 +185,21 @@ fn prices_that_count(
   })
 }
 
-fn figures_from(basket: Basket, collected: Collected) -> Figures {
+fn figures_from(basket: Basket, collected: Collected, decimals: Decimals) -> Figures {
   spec spending = weights(basket.entries).sum()
   spec real_spending = real_weights(basket.entries, collected).sum()
   spec real_impact = real_impacts(basket.entries, collected).sum()
 
-  claim identical(result, Figures(Estimate(basket.tree, collected)))
+  claim identical(result, Figures(Estimate(basket.tree, collected), decimals))
 
   // What's shown as collected comes from the real prices alone, however the gaps are filled.
-  claim is_near(result.from_collected.units, real_impact, spending * 100_000)
+  claim is_share(result.from_collected, real_impact, spending, decimals)
   claim is_rounded_down(result.root.collected.units, real_spending * 10_000, spending)
   claim result.has_prices == (real_spending > 0)
 
   root = Estimate(basket.tree, collected)
   proof totals.each_entry_counts_once(basket, collected, root)
-  Figures(root)
+  Figures(root, decimals)
 }
 
 fn list_jumps(

@@ -4,7 +4,13 @@ import ./fixtures {
 import ./price { Price }
 
 fn index(lines: Str, decisions: Decisions = Decisions(), threshold: Threshold = 20) -> Index {
-  Index(small_basket(), Survey.read("{prices_header}{lines}", small_basket()), decisions, threshold)
+  Index(
+    small_basket(),
+    Survey.read("{prices_header}{lines}", small_basket()),
+    decisions,
+    threshold,
+    2,
+  )
 }
 
 // A verdict on rice at the Bay shop costing 3.00 a kilo, up from 2.00.

@@ -3,7 +3,7 @@ import csv
 import ./basket { Basket }
 import ./carry
 import ./estimate
-import ./figures { Figure, Percent }
+import ./figures { Decimals, Figure, Percent }
 import ./fixtures { Month, month }
 import ./index { Index }
 import ./price { Price }
@@ -103,21 +103,28 @@ fn points(shops: [Line], lines: [Line]) -> F64 {
   100.0 * shops.sum(shop => shop.weight * change(lines, shop.path)) / weight(lines, [])
 }
 
-fn expect_like_model(figure: Figure, lines: [Line], path: [Text]) {
+// Whether the figure has no more than that many decimals, and is off by less than so many of the
+// last.
+fn is_within(figure: Percent, exact: F64, decimals: Decimals, steps: F64) -> Bool {
+  figure.round(decimals, :down) == figure
+    and (F64(figure) - exact).abs() < steps * 0.1.powi(decimals) + slack
+}
+
+fn expect_like_model(figure: Figure, lines: [Line], path: [Text], decimals: Decimals) {
   share = weight(lines, path) / weight(lines, [])
   percent = 100.0 * change(lines, path)
   real = below(lines, path).filter(line => line.change is not none).sum(line => line.weight)
   expect (F64(figure.weight) - 100.0 * share).abs() < 0.005 + slack
-  expect (F64(figure.change) - percent).abs() < 0.005 + slack
-  expect (F64(figure.contribution) - percent * share).abs() < 0.01 + slack
+  expect is_within(figure.change, percent, decimals, 0.5)
+  expect is_within(figure.contribution, percent * share, decimals, 1.0)
   expect -slack < 100.0 * real / weight(lines, path) - F64(figure.collected) < 0.01 + slack
   expect figure.filled_from == if real > 0.0 { none } else { source(lines, path) }
-  for part in figure.parts { expect_like_model(part, lines, path + [part.name]) }
+  for part in figure.parts { expect_like_model(part, lines, path + [part.name], decimals) }
 }
 
 fn Package.cells(self) -> Text { "{@cents},{@grams},g" }
 
-fn real_month(goods: [Good]) -> Month {
+fn real_month(goods: [Good], decimals: Decimals = 2) -> Month {
   var basket_file = "category,item,shop,weight,price,size,unit\n"
   var prices_file = "item,shop,price,size,unit\n"
   for number, good in goods {
@@ -138,7 +145,7 @@ fn real_month(goods: [Good]) -> Month {
   }
 
   survey = Survey.read(prices_file, basket)
-  Month { index: Index(basket, survey, decisions, 20), basket, survey }
+  Month { index: Index(basket, survey, decisions, 20, decimals), basket, survey }
 }
 
 fn lines_of(goods: [Good]) -> List<Line> {
@@ -152,15 +159,16 @@ test "every line of the tree agrees with the model" (first: Good, others: List<G
   set_time_limit(120s)
   goods = [first] + others.first_items(20)
   lines = lines_of(goods)
-  figures = real_month(goods).index.figures
+  decimals = each(1, 2)
+  figures = real_month(goods, decimals).index.figures
   expect figures.headline() == figures.root.change
-  expect_like_model(figures.root, lines, [])
+  expect_like_model(figures.root, lines, [], decimals)
 
   real = lines.filter(line => line.change is not none)
   missing = lines.filter(line => line.change is none)
   expect figures.has_prices == not real.is_empty()
-  expect (F64(figures.from_collected) - points(real, lines)).abs() < 0.01 + slack
-  expect (F64(figures.from_filled) - points(missing, lines)).abs() < 0.01 + slack
+  expect is_within(figures.from_collected, points(real, lines), decimals, 1.0)
+  expect is_within(figures.from_filled, points(missing, lines), decimals, 1.0)
 }
 
 test "the lists of jumps and gaps agree with the model" (first: Good, others: List<Good>) {
@@ -219,6 +227,18 @@ test "next month's basket agrees with the model" (first: Good, others: List<Good
       expect entry.months_filled == 1
     }
   }
+}
+
+test "the decimals change no price that counts, no list, and nothing in next month's basket" (
+  first: Good,
+  others: List<Good>,
+) {
+  set_time_limit(120s)
+  goods = [first] + others.first_items(12)
+  (one, two) = (real_month(goods, 1), real_month(goods, 2))
+  expect one.index.collected == two.index.collected and one.index.jumps == two.index.jumps
+  expect one.index.gaps.map(gap => gap.entry) == two.index.gaps.map(gap => gap.entry)
+  expect one.carried() == two.carried()
 }
 
 // Each month has a package for some of the goods, and one verdict for all its jumps.

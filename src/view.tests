@@ -762,7 +762,7 @@ fn Screen.shows_whole_jump(self) -> Bool {
   entry = @state.basket.entries[jump.entry]
   promise = @state.headline_otherwise.map(other => "headline {signed(other)}%") else "no estimate"
   not @is_only_a_request() and @shows("Suspicious", [
-    "{entry.label()} {signed(figures.percent_change(jump.quote.change))}%",
+    "{entry.label()} {signed(figures.percent_change(jump.quote.change, 1, 2))}%",
     "{if entry.months_filled > 0 { "~" } else { "" }}{entry.last_month.label()} → {jump.quote.price.label()}",
     "If {if jump.standing.counts() { "excluded" } else { "accepted" }}: {promise}",
   ])
