@@ -6,6 +6,7 @@ import ./rounding { apportion, is_near, is_nearest, is_rounded_down }
 
 // A percentage, or a number of percentage points.
 pub type Percent = Decimal(2)
+type Tenths = Decimal(1)
 
 // The change that the last digit of a Percent stands for.
 pub const last_digit = price.whole / 10_000
@@ -183,6 +184,13 @@ fn nearest_steps(impact: i128, weight: Weight, decimals: Decimals) -> Int {
 
 fn from_steps(steps: Int, decimals: Decimals) -> Percent {
   Percent.units(steps * step_size(decimals))
+}
+
+// Returns text such as "0.25" or "-0.3". It never rounds, so nothing is rounded twice.
+pub fn plain(value: Percent, decimals: Decimals) -> Text {
+  require value.units % step_size(decimals) == 0
+
+  if decimals == 1 { "{Tenths.units(value.units / 10)}" } else { "{value}" }
 }
 
 // Returns text such as "+0.25", "-0.25" or "0.00".

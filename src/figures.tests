@@ -68,3 +68,8 @@ test "the largest weight and rise fit" {
 test "a sign is shown, except on 0" {
   expect signed(0.25) == "+0.25" and signed(-0.05) == "-0.05" and signed(0) == "0.00"
 }
+
+test "one decimal is written as it is" {
+  expect [Percent.units(30), -0.4, 0, -100].map(value => plain(value, 1))
+    == ["0.3", "-0.4", "0.0", "-100.0"]
+}

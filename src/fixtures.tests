@@ -82,6 +82,28 @@ pub const second_basket = """
 
   """
 
+// Other prices for the first basket, and their figures to one decimal.
+pub const mild_prices = "Rice,Bay,2.06,1,kg\nBus,Depot,1.01,1,trip\n"
+
+pub const mild_figures = """
+  kind,category,item,shop,weight,real,change,points,filled_from
+  headline,,,,100.00,70.00,2.2,2.2,
+  collected,,,,70.00,,,1.3,
+  filled,,,,30.00,,,0.9,
+  category,Food,,,60.00,50.00,3.0,1.8,
+  category,Food > Grains,,,40.00,75.00,3.0,1.2,
+  item,Food > Grains,Rice,,40.00,75.00,3.0,1.2,
+  shop,Food > Grains,Rice,Bay,30.00,100.00,3.0,0.9,
+  shop,Food > Grains,Rice,Hill,10.00,0.00,3.0,0.3,Rice
+  category,Food > Fish,,,20.00,0.00,3.0,0.6,Food
+  item,Food > Fish,Tuna,,20.00,0.00,3.0,0.6,Food
+  shop,Food > Fish,Tuna,Dock,20.00,0.00,3.0,0.6,Food
+  category,Transport,,,40.00,100.00,1.0,0.4,
+  item,Transport,Bus,,40.00,100.00,1.0,0.4,
+  shop,Transport,Bus,Depot,40.00,100.00,1.0,0.4,
+
+  """
+
 // For the second basket. Tuna is a jump.
 pub const dear_tuna = "Rice,Bay,2.31,1,kg\nTuna,Dock,11.00,1,kg\n"
 

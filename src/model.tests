@@ -293,10 +293,10 @@ test "once every price counts, the months compound to the direct change" (
 }
 
 // The figure's own line and those below it, without the kind, each with the path that it's at.
-fn opened(figure: Figure, path: [Text]) -> List<(List<Text>, List<Text>)> {
-  numbers = [figure.weight, figure.collected, figure.change, figure.contribution]
-  cells = numbers.map(number => "{number}") + [figure.filled_from else ""]
-  [(copy path, cells)] + figure.parts.flat_map(part => opened(part, path + [part.name]))
+fn opened(figure: Figure, path: [Text], decimals: Decimals) -> List<(List<Text>, List<Text>)> {
+  rounded = [figure.change, figure.contribution].map(number => F64(number).to_fixed(decimals))
+  cells = ["{figure.weight}", "{figure.collected}"] + rounded + [figure.filled_from else ""]
+  [(copy path, cells)] + figure.parts.flat_map(part => opened(part, path + [part.name], decimals))
 }
 
 test "the saved figures are the opened tree's, and add up to the headline" (
@@ -304,14 +304,15 @@ test "the saved figures are the opened tree's, and add up to the headline" (
   others: List<Good>,
 ) {
   set_time_limit(120s)
-  figures = real_month([first] + others.first_items(12)).index.figures
+  decimals = each(1, 2)
+  figures = real_month([first] + others.first_items(12), decimals).index.figures
   rows = csv.rows(report.write(figures), ',')
   saved = (rows[1..2] + rows[4..]).map(row => {
     names = row[1].split_text(" > ").map(name => Text(name)) + row[2..4]
     (names.filter(name => not name.is_empty()), copy row[4..])
   })
 
-  expect saved == opened(figures.root, [])
+  expect saved == opened(figures.root, [], decimals)
   for kinds in ["collected filled", "item", "shop"] {
     lines = rows.filter(row => kinds.contains(row[0]))
     expect lines.sum(row => Percent.read(row[7]) else panic("it's a figure")) == figures.headline()
