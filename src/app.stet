@@ -4,7 +4,7 @@ import io
 import system
 import ./basket { Basket }
 import ./closing { Closing }
-import ./figures { Percent }
+import ./figures { Decimals, Percent }
 import ./index { Index, Jump }
 import ./outline { Outline }
 import ./review { Case, Decisions, Threshold, Verdict }
@@ -38,10 +38,11 @@ pub data CantStart { message: LogLine }
 pub type App {
   pub readonly basket: Frozen<Basket>,
   pub readonly threshold: Threshold,
+  pub readonly decimals: Decimals,
   pub readonly survey: Frozen<Survey>,
   decisions: Frozen<Decisions>,
   pub readonly index: Frozen<Index>,
-  // The headline's latest values. No two in a row are the same.
+  // The headline's latest values, as they were shown. No two in a row are the same.
   pub readonly history: List<Percent> = [],
   pub readonly prices_file: Watched,
   pub readonly decisions_file: Watched,
@@ -67,7 +68,7 @@ pub type App {
   // What the screen draws is never out of date.
   claim identical(
     @index.value,
-    Index(@basket.value, @survey.value, @decisions.value, @threshold, 2),
+    Index(@basket.value, @survey.value, @decisions.value, @threshold, @decimals),
   )
   claim @headline_otherwise == otherwise(@index.value, @basket.value, @selected_jump)
   // The box is only open on the month that the screen holds.
@@ -75,7 +76,7 @@ pub type App {
     Closing(@basket.value, @survey.value, @index.value) returns month and shown.value == month
   }
 
-pub fn App.open(files: Files, threshold: Threshold) -> App {
+pub fn App.open(files: Files, threshold: Threshold, decimals: Decimals) -> App {
   // Any other mix-up fails below, since only an empty file could pass for both.
   is_shared = is_one_file(files.decisions, files.prices) catch e {
     fail CantStart { message: "can't look at a file: {e}" }
@@ -94,11 +95,12 @@ pub fn App.open(files: Files, threshold: Threshold) -> App {
     }
   }
 
-  index = Index(basket, Survey {}, Decisions(), threshold, 2)
+  index = Index(basket, Survey {}, Decisions(), threshold, decimals)
   var app = App {
     outline: Outline(index.figures.root),
     basket: Frozen.of(basket),
     threshold,
+    decimals,
     survey: Frozen.of(Survey {}),
     index: Frozen.of(index),
     decisions: Frozen.of(Decisions()),
@@ -182,10 +184,9 @@ pub fn App.confirm_closing(edit self) {
     return
   }
 
-  @notice = Notice(
-    "Closed at {figures.signed(month.headline)}%. The figures and the basket are saved.",
-    is_warning: false,
-  )
+  headline = figures.signed(month.headline, @decimals)
+  @notice =
+    Notice("Closed at {headline}%. The figures and the basket are saved.", is_warning: false)
 }
 
 fn App.refuse_to_close(edit self, reason: Str) {
@@ -312,7 +313,7 @@ fn App.read_decisions(edit self) -> Frozen<Decisions>? {
 fn App.recompute(edit self, take survey: Frozen<Survey>, take decisions: Frozen<Decisions>) {
   proved require survey.is_against(@basket.value)
 
-  index = Index(@basket.value, survey.value, decisions.value, @threshold, 2)
+  index = Index(@basket.value, survey.value, decisions.value, @threshold, @decimals)
   if index.figures.has_prices and @history.last() != index.figures.headline() {
     @history.push(index.figures.headline())
     if @history.size > history_size { _ = @history.remove(0) }
@@ -331,7 +332,7 @@ pub fn App.jump(self) -> Jump? { @index.jumps.get(@selected_jump) }
 // The rows that show the selected jump in full, if the window has room for them.
 pub fn App.jump_details(self) -> List<Text>? {
   jump = try @jump()
-  details.of_jump(@basket.entries[jump.entry], jump, @headline_otherwise, @window)
+  details.of_jump(@basket.entries[jump.entry], jump, @headline_otherwise, @decimals, @window)
 }
 
 pub fn App.resize(edit self, size: Window) {

@@ -2,7 +2,7 @@
 // which would cut it off without telling anyone.
 import extra/tui
 import ./basket { Entry }
-import ./figures { Percent, percent_change, signed }
+import ./figures { Decimals, Percent, percent_change, signed }
 import ./index { Jump }
 import ./window { Window }
 
@@ -12,15 +12,26 @@ pub const jumps_panel_rows = 1
 // The other needs its heading, one line, a separator, and how that gap is filled.
 pub const gaps_panel_rows = 4
 
+// It's read against the threshold, so it always has two decimals.
 pub fn change(jump: Jump) -> Text {
-  "{signed(percent_change(jump.quote.change, 1, decimals: 2))}%"
+  "{signed(percent_change(jump.quote.change, 1, decimals: 2), decimals: 2)}%"
 }
 
 // Returns all that a verdict rests on, as rows, or none if the window has no room for it all.
-pub fn of_jump(entry: Entry, jump: Jump, promised: Percent?, window: Window) -> List<Text>? {
+pub fn of_jump(
+  entry: Entry,
+  jump: Jump,
+  promised: Percent?,
+  decimals: Decimals,
+  window: Window,
+) -> List<Text>? {
   width = try window.list_width()
   condition = if jump.standing.counts() { "If excluded:" } else { "If accepted:" }
-  outcome = if promised is some(other) { "headline {signed(other)}%" } else { "no estimate" }
+  outcome = if promised is some(other) {
+    "headline {signed(other, decimals)}%"
+  } else {
+    "no estimate"
+  }
 
   // If the mark of an estimate would crowd the jump out, it gets the space after the arrow.
   (mark, arrows): (Str, [Str]) = if entry.months_filled > 0 {

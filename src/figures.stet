@@ -194,6 +194,6 @@ pub fn plain(value: Percent, decimals: Decimals) -> Text {
 }
 
 // Returns text such as "+0.25", "-0.25" or "0.00".
-pub fn signed(value: Percent) -> Text {
-  if value > 0 { "+{value}" } else { "{value}" }
+pub fn signed(value: Percent, decimals: Decimals) -> Text {
+  "{if value > 0 { "+" } else { "" }}{plain(value, decimals)}"
 }

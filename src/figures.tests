@@ -66,7 +66,8 @@ test "the largest weight and rise fit" {
 }
 
 test "a sign is shown, except on 0" {
-  expect signed(0.25) == "+0.25" and signed(-0.05) == "-0.05" and signed(0) == "0.00"
+  expect signed(0.25, 2) == "+0.25" and signed(-0.05, 2) == "-0.05" and signed(0, 2) == "0.00"
+  expect signed(0.3, 1) == "+0.3" and signed(-0.1, 1) == "-0.1" and signed(0, 1) == "0.0"
 }
 
 test "one decimal is written as it is" {

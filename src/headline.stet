@@ -1,7 +1,7 @@
 // The panel with the headline figure, how it has moved, and what it rests on.
 import extra/term_ui as ui
 import extra/tui { Style }
-import ./figures { Figures, Percent, signed }
+import ./figures { Decimals, Figures, Percent, signed }
 
 // The columns for "Collected 100.00% ", and the fewest for the points after that.
 const source_width = 18
@@ -34,7 +34,10 @@ table large(char: Char) -> [Str; 3] {
 
 // `history` has the headline's latest values, the oldest first.
 pub fn show(shown: Figures, history: [Percent]) {
-  widest = max(signed(shown.from_collected).size, signed(shown.from_filled).size)
+  widest = max(
+    signed(shown.from_collected, shown.decimals).size,
+    signed(shown.from_filled, shown.decimals).size,
+  )
   width = source_width + max(least_points_width, widest)
   ui.panel("Inflation this month", width: :fixed(width + 4), height: :fill, padding: (1, 0), () => {
     if not shown.has_prices {
@@ -42,8 +45,8 @@ pub fn show(shown: Figures, history: [Percent]) {
     }
 
     ui.with_size((_, height) => {
-      large_text("{signed(shown.headline())}%", width, height)
-      movement(history, height)
+      large_text("{signed(shown.headline(), shown.decimals)}%", width, height)
+      movement(history, shown.decimals, height)
       ui.spacer()
       coverage(shown, width)
     })
@@ -60,11 +63,11 @@ fn large_text(text: Str, width: Size, height: Size) {
   for row in rows { ui.label(row, style: style, align: :center) }
 }
 
-fn movement(history: [Percent], height: Size) {
+fn movement(history: [Percent], decimals: Decimals, height: Size) {
   if height < rows_for_movement { return }
   [before, now] = history.last_items(2) else return
   arrow = if now > before { "▲" } else { "▼" }
-  ui.label("{arrow} from {signed(before)}%", align: :center)
+  ui.label("{arrow} from {signed(before, decimals)}%", align: :center)
   if height < rows_for_chart { return }
 
   // The chart starts a little below the lowest value, so that every value has a bar.
@@ -81,9 +84,11 @@ fn coverage(shown: Figures, width: Size) {
     tui.Run { text: "█".repeat(solid), style: collected_style },
     tui.Run { text: "░".repeat(width - solid), style: filled_style },
   ])
+  real_points = signed(shown.from_collected, shown.decimals)
+  filled_points = signed(shown.from_filled, shown.decimals)
   source_line("Rests on", "Weight", "Points", width, Style { dim: true })
-  source_line("Collected", "{collected}%", signed(shown.from_collected), width, collected_style)
-  source_line("Filled in", "{100 - collected}%", signed(shown.from_filled), width, filled_style)
+  source_line("Collected", "{collected}%", real_points, width, collected_style)
+  source_line("Filled in", "{100 - collected}%", filled_points, width, filled_style)
 }
 
 fn source_line(name: Str, weight: Str, points: Str, width: Size, style: Style) {

@@ -4,7 +4,7 @@ import extra/tui { Style }
 import ./app { App }
 import ./basket { Entry }
 import ./details { gaps_panel_rows, jumps_panel_rows }
-import ./figures { signed }
+import ./figures { Decimals, signed }
 import ./headline { collected_style, filled_style }
 import ./index { Gap, Jump }
 import ./review { Standing }
@@ -88,7 +88,7 @@ pub fn gaps_panel(edit app: App) {
     selected = app.index.gaps[app.selected_gap]
     separator_with_months(app.basket.entries[selected.entry])
     for row in gap_details(app) else [] { ui.label(row) }
-    ui.label(filling(selected), style: filled_style)
+    ui.label(filling(selected, app.decimals), style: filled_style)
   })
 }
 
@@ -115,7 +115,7 @@ fn gap_label(app: App, gap: Gap) -> Text {
   "{if gap.was_excluded { "✗ " } else { "" }}{app.basket.entries[gap.entry].label()}"
 }
 
-fn filling(gap: Gap) -> Text {
+fn filling(gap: Gap, decimals: Decimals) -> Text {
   source = gap.figure.filled_from else return "There's nothing to fill it from yet"
-  "Filled as {signed(gap.figure.change)}% from {source}"
+  "Filled as {signed(gap.figure.change, decimals)}% from {source}"
 }

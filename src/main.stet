@@ -1,4 +1,4 @@
-// price-index BASKET PRICES DECISIONS [--close-to FOLDER]
+// price-index BASKET PRICES DECISIONS [--close-to FOLDER] [--decimals N]
 //
 // Shows a running estimate of the month's inflation.
 import cli
@@ -7,6 +7,7 @@ import screen_io { ScreenIo }
 import terminal
 import extra/term_ui as ui
 import ./app { App, Files }
+import ./figures { Decimals }
 import ./review { Threshold }
 import ./view
 
@@ -17,6 +18,7 @@ data Options {
   decisions: cli.File,        // where accepted and excluded jumps are saved
   threshold: Threshold = 20,  // hold a price that rises or falls by more than this
   close_to: cli.File?,        // let c save this month's figures and next month's basket here
+  decimals: Decimals = 2,     // show the headline, changes and points to this many decimals
 }
 
 Options is cli.Cli {
@@ -24,7 +26,8 @@ Options is cli.Cli {
   prices as "PRICES",
   decisions as "DECISIONS",
   threshold as "--threshold PERCENT",
-  close_to as "--close-to FOLDER"
+  close_to as "--close-to FOLDER",
+  decimals as "--decimals N"
 }
 
 // Nothing is written but a verdict, or a month that's closed.
@@ -55,7 +58,7 @@ fn main() -> u8 {
     close_to: options.close_to?.path(),
   }
 
-  var app = App.open(files, options.threshold) catch e {
+  var app = App.open(files, options.threshold, options.decimals) catch e {
     return io.report(1, "price-index: {e.message}")
   }
 

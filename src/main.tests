@@ -3,7 +3,7 @@ import file_details
 import extra/tui
 import server/scenarios { HostProcess, becomes_true, run_command, start_command, write_file }
 import ./fixtures {
-  basket_file, first_basket, first_figures, first_prices, prices_header, second_basket,
+  basket_file, first_basket, first_figures, first_prices, mild_prices, prices_header, second_basket,
 }
 
 const arguments = "basket.csv prices.csv decisions.json"
@@ -46,6 +46,30 @@ test "the threshold can be raised" with scenarios {
     write_files("Rice,Bay,3,1,kg\n")
     expect_on_screen(start("--threshold 50"), "+50.00 +50.00")
     expect run_command("{arguments} --threshold=-1").exit_code == 2
+  })
+}
+
+test "--decimals 1 shows one decimal, and --decimals 2 is as without it" with scenarios {
+  scenarios.run(main, autostart: false, () => {
+    write_file("basket.csv", first_basket)
+    write_file("prices.csv", "{prices_header}{mild_prices}")
+    expect_on_screen(start("--decimals 1"), "All items 70.00 +2.2 +2.2 │")
+
+    (two, usual) = (start("--decimals 2"), start())
+    expect_on_screen(two, "All items 70.00 +2.20 +2.20 │")
+    expect two.terminal_output() == usual.terminal_output()
+  })
+}
+
+test "any other number of decimals stops it, and the help has the option" with scenarios {
+  scenarios.run(main, autostart: false, () => {
+    write_files("")
+    for value in ["0", "3", "1.5", "one"] {
+      result = run_command("{arguments} --decimals {value}")
+      expect result.exit_code == 2 and result.stderr.contains("--decimals")
+    }
+
+    expect run_command("--help").stdout.contains("--decimals N")
   })
 }
 

@@ -97,7 +97,11 @@ fn closing_dialog(edit app: App, month: Frozen<Closing>) {
   if app.closing_is_unseen and ui.after("drawn", 1us) { app.closing_is_unseen = false }
 
   ui.dialog("closing", "Close the month?", () => {
-    ui.label("Headline {signed(month.headline)}%", style: Style { bold: true, color: :cyan })
+    ui.label("Headline {signed(month.headline, app.decimals)}%", style: Style {
+      bold: true,
+      color: :cyan,
+    })
+
     ui.label("{month.collected}% collected", style: headline.collected_style)
     ui.label(
       "{month.filled_count.with_noun("price", "prices")} filled in",
@@ -191,8 +195,8 @@ fn tree_panel(edit app: App) {
 // Only a rise can need more than the least width, since no fall is wider than "~-100.00".
 fn TreeColumn.width(self, shown: Figures) -> Size {
   match self {
-    :change => max(@least_width, "~{signed(shown.largest)}".size)
-    :points => max(@least_width, signed(shown.largest).size)
+    :change => max(@least_width, "~{signed(shown.largest, shown.decimals)}".size)
+    :points => max(@least_width, signed(shown.largest, shown.decimals).size)
     :label | :weight | :collected => @least_width
   }
 }
@@ -218,8 +222,8 @@ fn tree_cell(app: App, row: Size, column: TreeColumn) {
     :weight => "{figure.weight}"
     :collected => "{figure.collected}"
     :change | :points if not figures.has_prices => "-"
-    :change => "{if is_filled { "~" } else { "" }}{signed(figure.change)}"
-    :points => signed(figure.contribution)
+    :change => "{if is_filled { "~" } else { "" }}{signed(figure.change, figures.decimals)}"
+    :points => signed(figure.contribution, figures.decimals)
   }
 
   style = Style { bold: row == 0, color: if is_filled { :yellow } else { :usual } }

@@ -1,10 +1,10 @@
 // A Session runs the view with no terminal, on a fake disk.
 import system { FakeDisk }
 import tasks
-import ./figures { Percent }
+import ./figures { Decimals, Percent }
 import ./fixtures {
   basket_file, basket_header, carried_header, dear_tuna, first_basket, first_figures, first_prices,
-  prices_header, second_basket,
+  mild_figures, mild_prices, prices_header, second_basket,
 }
 import ./price
 import ./review
@@ -24,6 +24,7 @@ fn Screen.new(
   size: (Int, Int) = (110, 30),
   basket: Str = basket_file,
   close_to: Path? = none,
+  decimals: Decimals = 2,
 ) -> Screen {
   Fs.files["basket.csv"] = copy basket.bytes
   Fs.files["prices.csv"] = concat([prices_header, prices])
@@ -34,7 +35,7 @@ fn Screen.new(
     close_to,
   }
 
-  var screen = Screen { state: App.open(files, 20), session: ui.Session.new(size) }
+  var screen = Screen { state: App.open(files, 20, decimals), session: ui.Session.new(size) }
   screen.press("")
   screen.wait(1s)  // Keys are refused until there's been time to read the screen.
   screen
@@ -514,10 +515,10 @@ const large_digits = [
 
 // The headline is in plain text if it's too wide for the large digits.
 fn Screen.has_headline(self, value: Percent) -> Bool {
-  drawn = @panel("Inflation")
-  drawn[0].trim() == "{signed(value)}%" or [0, 1, 2].all(row => {
+  (drawn, text) = (@panel("Inflation"), signed(value, @state.decimals))
+  drawn[0].trim() == "{text}%" or [0, 1, 2].all(row => {
     strokes = large_digits[row].chars.map(char => "{char}")
-    wanted = signed(value).bytes.map(char => match "0123456789+-".find(char) {
+    wanted = text.bytes.map(char => match "0123456789+-".find(char) {
       some(at) => strokes[3 * at..3 * at + 3].join("")
       none => if row == 2 { "•" } else { " " }
     })
@@ -629,7 +630,8 @@ test "the figures on the screen add up, and each promise is kept, whatever happe
   steps: List<Step>,
 ) {
   set_time_limit(120s)
-  var screen = Screen(if starts_with_jumps { two_jumps } else { "" }, (columns, 40))
+  var screen =
+    Screen(if starts_with_jumps { two_jumps } else { "" }, (columns, 40), decimals: each(1, 2))
   for step in steps.first_items(25) {
     screen.take_step(step)
     screen.expect_sums()
@@ -637,7 +639,8 @@ test "the figures on the screen add up, and each promise is kept, whatever happe
 }
 
 test "the opened tree adds up at every width, however wide its figures are" {
-  var screen = Screen("Diesel,Depot,1.57,1,l\nFlour,Bay,1.03,1,kg\n", (80, 36))
+  var screen =
+    Screen("Diesel,Depot,1.57,1,l\nFlour,Bay,1.03,1,kg\n", (80, 36), decimals: each(1, 2))
   screen.take_step(:report(0, 300, each(Package.all)))
   screen.take_step(:decide(:accepted, true))
   screen.take_step(:open_everything)
@@ -648,7 +651,7 @@ test "the opened tree adds up at every width, however wide its figures are" {
 }
 
 test "the headline and what it rests on are there at every height" {
-  var screen = Screen("{two_jumps}nonsense\n")
+  var screen = Screen("{two_jumps}nonsense\n", decimals: each(1, 2))
   screen.take_step(:report(1, 200, :usual))
   screen.take_step(:report(0, 300, each(Package.all)))
   screen.take_step(:decide(:accepted, true))
@@ -760,9 +763,10 @@ fn screen_with(goods: [Good], size: (Int, Int), months_filled: Size = 0) -> Scre
 fn Screen.shows_whole_jump(self) -> Bool {
   jump = @state.jump() else panic("there's a jump")
   entry = @state.basket.entries[jump.entry]
-  promise = @state.headline_otherwise.map(other => "headline {signed(other)}%") else "no estimate"
+  promise = @state.headline_otherwise.map(other => "headline {signed(other, @state.decimals)}%")
+    else "no estimate"
   not @is_only_a_request() and @shows("Suspicious", [
-    "{entry.label()} {signed(figures.percent_change(jump.quote.change, 1, 2))}%",
+    "{entry.label()} {signed(figures.percent_change(jump.quote.change, 1, 2), 2)}%",
     "{if entry.months_filled > 0 { "~" } else { "" }}{entry.last_month.label()} → {jump.quote.price.label()}",
     "If {if jump.standing.counts() { "excluded" } else { "accepted" }}: {promise}",
   ])
@@ -1027,4 +1031,105 @@ test "the offer to close pushes nothing out at 80 by 24" {
   prices = "{two_jumps}nonsense\n{each("", "Tuna,Bay,8")}"
   (plain, offered) = (Screen(prices, (80, 24)), closable(prices, basket_file))
   expect offered.text.replace("c close the month ", "") == plain.text
+}
+
+fn to_one_decimal(prices: Str, basket: Str = first_basket, size: (Int, Int) = (80, 24)) -> Screen {
+  Screen(prices, size, basket, close_to: "may", decimals: 1)
+}
+
+const one_kilo = "{basket_header}Food,Rice,Bay,1,1000,1,kg\n"
+
+fn kilo_for(cost: Str) -> Text { "Rice,Bay,{cost},1,kg\n" }
+
+test "with one decimal, the weights and the collected shares keep two" {
+  var screen = to_one_decimal(mild_prices)
+  for text in [
+    "│ ╻ ╺━┓ ╺━┓ │",
+    "│ ╺╋╸┏━┛ ┏━┛ │",
+    "│ ╹ ┗━╸•┗━╸ % │",
+    "▸ Food 50.00 +3.0 +1.8 │",
+    "▸ Transport 100.00 +1.0 +0.4 │",
+    "Collected 70.00% +1.3 │",
+    "Filled in 30.00% +0.9 │",
+    "Tuna, Dock 20.00",
+    "Filled as +3.0% from Food",
+  ] {
+    expect screen.text.contains(text)
+  }
+
+  expect screen.shows("Suspicious", ["more than 20.00%"])
+  screen.resize((60, 15))
+  expect screen.panel("Inflation")[0].trim() == "+2.2%"
+}
+
+test "the box, the message and the saved figures have one decimal, and the basket is as ever" {
+  var screen = to_one_decimal(mild_prices)
+  screen.press("c")
+  expect screen.text.contains("Headline +2.2%") and screen.text.contains("70.00% collected")
+  screen.press("y")
+  expect screen.status().contains("Closed at +2.2%.") and closed_file("figures.csv") == mild_figures
+
+  saved = closed_file("basket.csv") else ""
+  expect saved.contains("\nFood > Grains,Rice,Hill,10.3,2.575,1,kg,1\n")
+  Fs.files.clear()
+  var usual = closable(mild_prices)
+  usual.press("cy")
+  expect closed_file("basket.csv") == saved
+}
+
+test "a jump keeps two decimals, and its verdict holds with either" {
+  (tuna, dearer) = ("Tuna,Dock,10.00,1,kg\n", "? Tuna, Dock +25.00%")
+  var screen = to_one_decimal(mild_prices)
+  screen.receive(tuna)
+  expect screen.shows("Suspicious", [dearer, "If accepted: headline +6.6%"])
+
+  screen.wait(1s)
+  screen.press("a")
+  expect screen.headline() == 6.6 and screen.text.contains("▲ from +2.2%")
+  expect screen.text.contains("▸ Food 83.33 +10.3 +6.2 │")
+  expect screen.shows("Suspicious", ["If excluded: headline +2.2%"])
+
+  restarted = closable("{mild_prices}{tuna}")
+  expect restarted.text.contains("✓ Tuna, Dock") and restarted.text.contains("+6.60 +6.60")
+}
+
+test "the headline is rounded once, to the same figure everywhere" {
+  (cost, figure) =
+    each(("1003.49", "+0.3"), ("1003.50", "+0.4"), ("996.50", "-0.4"), ("999.60", "0.0"))
+  var screen = to_one_decimal(kilo_for(cost), one_kilo)
+  expect screen.headline() == percent(figure)
+  expect screen.text.contains("All items 100.00 {figure} {figure} │")
+  screen.press("c")
+  expect screen.text.contains("Headline {figure}%")
+  screen.press("y")
+  expect screen.status().contains("Closed at {figure}%.")
+
+  cell = figure.trim_prefix("+")
+  expect (closed_file("figures.csv") else "").contains(
+    "\nheadline,,,,100.00,100.00,{cell},{cell},\n"
+  )
+  weight = price.Number.read(cost).map(number => number.div(1000, :down).text()) else ""
+  expect closed_file("basket.csv")
+    == "{carried_header}Food,Rice,Bay,{weight.without_trailing_zeros()},{cost},1,kg,0\n"
+}
+
+test "the threshold goes by the full change, and not by the one that's shown" {
+  waits = to_one_decimal(kilo_for("1200.40"), one_kilo)
+  expect waits.shows("Suspicious", ["? Rice, Bay +20.04%", "If accepted: headline +20.0%"])
+  expect waits.headline() == none
+
+  counts = to_one_decimal(kilo_for("1200.00"), one_kilo)
+  expect counts.headline() == 20 and counts.text.contains("0 waiting")
+}
+
+test "a change too small to show isn't a move" {
+  var screen = to_one_decimal(kilo_for("1003.10"), one_kilo)
+  before = screen.panel("Inflation")
+  screen.receive(kilo_for("1003.40"))
+  expect screen.headline() == 0.3 and screen.panel("Inflation") == before
+  expect not screen.text.contains("from")
+
+  screen.receive(kilo_for("1004.60"))
+  expect screen.headline() == 0.5 and screen.text.contains("▲ from +0.3%")
+  expect screen.state.history == [0.3, 0.5]
 }
