@@ -67,6 +67,7 @@ None.
 - With `--close-to`, `c` is offered at the end of the status line whenever there's room, since the row of keys is full at 80 columns.
 - "Missing for N months" takes the place of the line below the list. If `~` would leave no room for a jump, it takes the space after the arrow.
 - The two lists take rows from the tree and the headline if the selected jump or missing price needs them, but never push out what the headline rests on.
+- With one decimal, a jump's promised headline is shorter, so in a narrow window its details may take a row less.
 - A jump that still doesn't fit has a request for a larger window in place of its details, and `a` and `x` aren't offered.
 - The selected missing price is named below its list only if its line there is shortened.
 - The files are still followed while the window is too small. Once it's enlarged, the same lines are open and selected, and the focus is in the tree.

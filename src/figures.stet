@@ -37,8 +37,10 @@ pub type Figures {
   pub readonly from_filled: Percent,
   pub readonly has_prices: Bool,
   pub readonly decimals: Decimals,
-  // The largest change or contribution of any line, which the screen has to make room for.
-  pub readonly largest: Percent,
+  // The screen makes room for these. They always have two decimals, since with narrower figures the
+  // tree might take another column, and cut the names short.
+  pub readonly largest_change: Percent,
+  pub readonly largest_source: Percent,
 }
   claim @from_collected.units + @from_filled.units == @root.contribution.units
 
@@ -97,22 +99,32 @@ pub fn Figures.new(estimate: Estimate, decimals: Decimals) -> Figures {
   )
   claim result.has_prices == (estimate.collected_weight > 0)
 
-  step = impact_of_step(estimate.weight, decimals)
   headline = nearest_steps(estimate.impact, estimate.weight, decimals)
-  filled_impact = estimate.impact - estimate.collected_impact
-  sources = apportion([estimate.collected_impact, filled_impact], step, headline)
-  root = figure(estimate, headline, estimate.weight, decimals)
+  (from_collected, from_filled) = sources(estimate, decimals)
+  (wide_collected, wide_filled) = sources(estimate, decimals: 2)
   Figures {
-    largest: largest_in(root),
-    root,
-    from_collected: from_steps(sources[0], decimals),
-    from_filled: from_steps(sources[1], decimals),
+    root: figure(estimate, headline, estimate.weight, decimals),
+    from_collected,
+    from_filled,
     has_prices: estimate.collected_weight > 0,
     decimals,
+    largest_change: largest_change(estimate),
+    largest_source: max(wide_collected, wide_filled),
   }
 }
 
 pub fn Figures.headline(self) -> Percent { @root.contribution }
+
+// Splits the headline into the points from collected prices, and those from filled ones.
+fn sources(estimate: Estimate, decimals: Decimals) -> (Percent, Percent) {
+  steps = apportion(
+    [estimate.collected_impact, estimate.impact - estimate.collected_impact],
+    impact_of_step(estimate.weight, decimals),
+    nearest_steps(estimate.impact, estimate.weight, decimals),
+  )
+
+  (from_steps(steps[0], decimals), from_steps(steps[1], decimals))
+}
 
 // Each line shares its rounded contribution, in steps, among its parts, from the top down.
 fn figure(estimate: Estimate, steps: Int, all_spending: Weight, decimals: Decimals) -> Figure {
@@ -147,9 +159,9 @@ fn figure(estimate: Estimate, steps: Int, all_spending: Weight, decimals: Decima
   }
 }
 
-fn largest_in(line: Figure) -> Percent {
-  var largest = max(line.change, line.contribution)
-  for part in line.parts { largest = max(largest, largest_in(part)) }
+fn largest_change(line: Estimate) -> Percent {
+  var largest = percent_change(line.impact, line.weight, decimals: 2)
+  for part in line.parts { largest = max(largest, largest_change(part)) }
   largest
 }
 

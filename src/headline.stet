@@ -34,10 +34,7 @@ table large(char: Char) -> [Str; 3] {
 
 // `history` has the headline's latest values, the oldest first.
 pub fn show(shown: Figures, history: [Percent]) {
-  widest = max(
-    signed(shown.from_collected, shown.decimals).size,
-    signed(shown.from_filled, shown.decimals).size,
-  )
+  widest = signed(shown.largest_source, decimals: 2).size
   width = source_width + max(least_points_width, widest)
   ui.panel("Inflation this month", width: :fixed(width + 4), height: :fill, padding: (1, 0), () => {
     if not shown.has_prices {

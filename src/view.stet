@@ -192,11 +192,12 @@ fn tree_panel(edit app: App) {
   })
 }
 
-// Only a rise can need more than the least width, since no fall is wider than "~-100.00".
+// Only a rise can need more than the least width, since no fall is wider than "~-100.00". No
+// contribution has more digits than the largest change.
 fn TreeColumn.width(self, shown: Figures) -> Size {
   match self {
-    :change => max(@least_width, "~{signed(shown.largest, shown.decimals)}".size)
-    :points => max(@least_width, signed(shown.largest, shown.decimals).size)
+    :change => max(@least_width, "~{signed(shown.largest_change, decimals: 2)}".size)
+    :points => max(@least_width, signed(shown.largest_change, decimals: 2).size)
     :label | :weight | :collected => @least_width
   }
 }

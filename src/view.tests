@@ -746,7 +746,12 @@ fn Name.text(self, initial: Str) -> Text {
 }
 
 // Each of the goods is a jump at one shop, and is missing at another.
-fn screen_with(goods: [Good], size: (Int, Int), months_filled: Size = 0) -> Screen {
+fn screen_with(
+  goods: [Good],
+  size: (Int, Int),
+  months_filled: Size = 0,
+  decimals: Decimals = 2,
+) -> Screen {
   var basket = Text(carried_header), prices = ""
   for number, good in goods {
     (item, cost) = (good.item.text("{number}"), "1".repeat(good.digits - 1))
@@ -757,7 +762,7 @@ fn screen_with(goods: [Good], size: (Int, Int), months_filled: Size = 0) -> Scre
     prices.add("{item},{good.shop.text("A")},7{cost}.50,{good.package.size},l\n")
   }
 
-  Screen(prices, size, basket)
+  Screen(prices, size, basket, decimals: decimals)
 }
 
 fn Screen.shows_whole_jump(self) -> Bool {
@@ -782,7 +787,7 @@ test "a key saves a verdict exactly when the whole jump is on the screen" (
   rounds: List<(AnyColumns, AnyRows, Bool)>,
 ) {
   set_time_limit(120s)
-  var screen = screen_with(goods, (80, 24))
+  var screen = screen_with(goods, (80, 24), decimals: each(1, 2))
   screen.press("\t")
   for (columns, rows, goes_down) in rounds.first_items(6) {
     screen.resize((columns, rows))
@@ -815,7 +820,7 @@ test "from 80 by 24 up, names of 60 letters fit" (
     digits: 6,
   }
 
-  var screen = screen_with([sixty, sixty, sixty], (80, 24), months_filled % 3)
+  var screen = screen_with([sixty, sixty, sixty], (80, 24), months_filled % 3, each(1, 2))
   screen.press("x\t\t")
   for size in [(80, 24), (80 + Int(more_columns), 24 + Int(more_rows) % 20)] {
     screen.resize(size)
@@ -1132,4 +1137,19 @@ test "a change too small to show isn't a move" {
   screen.receive(kilo_for("1004.60"))
   expect screen.headline() == 0.5 and screen.text.contains("▲ from +0.3%")
   expect screen.state.history == [0.3, 0.5]
+}
+
+// Some of these rises gain a digit when they're rounded to one decimal, and some don't.
+test "with one decimal, the tree has the same columns, and the same room for names" {
+  set_time_limit(120s)
+  cost = each("3", "21.9992", "22", "201.9992", "401.9984", "2000", "2001.9992", "2000002")
+  var one = Screen(kilo_for(cost), (80, 24), decimals: 1)
+  one.press("a")
+  var two = Screen(kilo_for(cost), (80, 24))
+  for columns in 60..=110 {
+    one.resize((columns, 24))
+    two.resize((columns, 24))
+    expect one.panel("Contributions")[0] == two.panel("Contributions")[0]
+    one.expect_sums()
+  }
 }
