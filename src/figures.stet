@@ -2,7 +2,7 @@
 import ./basket { Weight }
 import ./estimate { Estimate }
 import ./price
-import ./rounding { apportion, is_near, is_nearest, is_rounded_down }
+import ./rounding { apportion, is_near, is_nearest, is_nearest_away, is_rounded_down }
 
 // A percentage, or a number of percentage points.
 pub type Percent = Decimal(2)
@@ -47,9 +47,9 @@ pub type Figures {
 // Whether the value is `impact / weight`, rounded straight to the nearest with that many decimals.
 spec fn is_rounded_once(value: Percent, impact: Int, weight: Int, decimals: Decimals) -> Bool {
   if decimals == 1 {
-    value.units % 10 == 0 and is_nearest(value.units / 10, impact, weight * 1_000_000)
+    value.units % 10 == 0 and is_nearest_away(value.units / 10, impact, weight * 1_000_000)
   } else {
-    is_nearest(value.units, impact, weight * 100_000)
+    is_nearest_away(value.units, impact, weight * 100_000)
   }
 }
 

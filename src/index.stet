@@ -144,6 +144,23 @@ pub fn keeps_its_promise(
     == if after.figures.has_prices { after.figures.headline() } else { none }
 }
 
+// The decimals change neither the prices that count nor the list of jumps. This is only here
+// for its claim.
+pub fn ignores_decimals(
+  basket: Basket,
+  survey: Survey,
+  decisions: Decisions,
+  threshold: Threshold,
+) -> Bool {
+  proved require survey.is_against(basket)
+
+  claim result
+
+  one = Index(basket, survey, decisions, threshold, decimals: 1)
+  two = Index(basket, survey, decisions, threshold, decimals: 2)
+  one.collected == two.collected and one.jumps == two.jumps
+}
+
 fn find_verdicts(
   entries: [Entry],
   quotes: Map<Size, Quote>,

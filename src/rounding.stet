@@ -10,6 +10,16 @@ pub spec fn is_nearest(rounded: Int, exact: Int, step: Int) -> Bool {
   2 * (rounded * step - exact).abs() <= step
 }
 
+// The same, but a tie goes away from 0.
+pub spec fn is_nearest_away(rounded: Int, exact: Int, step: Int) -> Bool {
+  is_nearest(rounded, exact, step)
+    and if exact >= 0 {
+      2 * (exact - rounded * step) < step
+    } else {
+      2 * (rounded * step - exact) < step
+    }
+}
+
 pub spec fn is_rounded_down(rounded: Int, exact: Int, step: Int) -> Bool {
   rounded * step <= exact < (rounded + 1) * step
 }
