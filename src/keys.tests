@@ -1,7 +1,8 @@
-// A person reacts to the screen as it was a moment ago. These tests run the real main twice with
-// the same keys, once in peace, and once with the files changing just before the keys are pressed.
+// A person reacts to the screen as it was a moment ago. These tests run the real main, with the
+// files changing just before the keys are pressed.
 import server/scenarios { HostProcess, read_file, start_command, write_file }
-import ./fixtures { basket_file, prices_header, small_basket }
+import ./desk { Desk, decisions, is_closed }
+import ./fixtures { basket_file, mild_prices, prices_header, small_basket }
 import ./main
 import ./price { Price }
 import ./review { Case, Decisions, Verdict }
@@ -120,5 +121,42 @@ test "keys save what they would have saved a second earlier, or stop short of it
       for case, verdict in outcome.verdicts { both.set(case, verdict) }
       saved("hurry.json") == both
     })
+  })
+}
+
+const list_has_changed = "The list has just changed. Check it, and press again."
+
+fn tuna_for(cost: Str) -> Text { "Tuna,Dock,{cost},1,kg\n" }
+
+test "on a slow disk, a is refused just after a correction, and works later" with scenarios {
+  scenarios.run(main.main, autostart: false, () => {
+    var screen = Desk("{mild_prices}{tuna_for("10.00")}", delay: 700ms)
+    screen.append(tuna_for("100.00"))
+    screen.wait_for("→ 100.00")
+    screen.wait(each(200ms, 600ms, 900ms))
+    screen.press("a")
+    screen.wait(3s)
+    expect decisions().verdicts.is_empty()
+    expect screen.has_headline("+2.20") and screen.text.contains(list_has_changed)
+
+    screen.wait(2s)
+    screen.press("a")
+    screen.wait_for("+231.60 +231.60")
+  })
+}
+
+test "so are c and y together, and the box stays open for a later y" with scenarios {
+  scenarios.run(main.main, autostart: false, () => {
+    var screen = Desk(mild_prices, delay: 1200ms)
+    screen.append(tuna_for("9.50"))
+    screen.wait_for("+5.35 +5.35")
+    screen.wait(500ms)
+    screen.press("cy")
+    screen.wait(5s)
+    expect not is_closed() and screen.text.contains("Close the month?")
+
+    screen.press("y")
+    screen.wait_for("Closed at +5.35%")
+    expect is_closed()
   })
 }
