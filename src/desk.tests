@@ -48,6 +48,11 @@ fn Desk.hold_up_disk(self) {
   scenarios.main_host().edit_disk(disk => { _ = disk.stall(Text(file)) })
 }
 
+pub fn Desk.speed_up(edit self) {
+  @delay = none
+  scenarios.main_host().edit_disk(disk => { _ = disk.stall(none) })
+}
+
 fn Desk.look(edit self) {
   output = @program.terminal_output()
   if output.size == @bytes_drawn { return }

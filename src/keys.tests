@@ -160,3 +160,51 @@ test "so are c and y together, and the box stays open for a later y" with scenar
     expect is_closed()
   })
 }
+
+type Delay = Int where 200 <= it <= 3000
+type Haste = Int where 0 <= it <= 900
+
+// What keys can save, the price that it's about, and how the screen shows that price.
+table Deed | keys: Str | cost: Str | shown: Str {
+  accept   | "a"       | "100.00"  | "→ 100.00"
+  exclude  | "x"       | "100.00"  | "→ 100.00"
+  close    | "cy"      | "9.50"    | "+5.35 +5.35"
+}
+
+fn has_saved() -> Bool { is_closed() or not decisions().verdicts.is_empty() }
+
+test "however slow the disk, keys save nothing within a second of a change, and do later" (
+  deed: Deed,
+  delay: Delay,
+  haste: Haste,
+  recovers: Bool,
+) with scenarios {
+  set_time_limit(120s)
+  scenarios.run(main.main, autostart: false, () => {
+    var screen = Desk("{mild_prices}{tuna_for("10.00")}", delay: 1ms * delay)
+    screen.append(tuna_for(deed.cost))
+    screen.wait_for(deed.shown)
+    screen.wait(1ms * haste)
+    screen.press(deed.keys)
+    screen.wait(1s)
+    if recovers { screen.speed_up() }
+    screen.wait(7s)
+    expect not has_saved()
+
+    screen.press(deed.keys)
+    screen.wait(15s)
+    expect has_saved()
+  })
+}
+
+test "nor do they close a month that has never been drawn" with scenarios {
+  scenarios.run(main.main, autostart: false, () => {
+    var screen = Desk(mild_prices, delay: each(none, 1200ms))
+    screen.press("c")
+    screen.wait_for("Headline +2.20%")
+    screen.append(tuna_for("9.50"))
+    screen.press("ycy")
+    screen.wait(10s)
+    expect not is_closed() and screen.text.contains("Headline +5.35%")
+  })
+}
