@@ -12,7 +12,7 @@ None.
 6. My decisions survive a restart, and each applies only to the prices that I saw.
 7. A half-written or faulty line never becomes a price, and the surveyors' file is never changed.
 8. No line below a broken header becomes a price before the next good header, unless the broken one ends with the header in force.
-9. A verdict is saved only for a jump that I could read in full on the screen.
+9. A verdict is saved only for a jump that I could read in full on the screen, and had time to, however slow the files are to read.
 10. What's saved at closing is the month that I confirmed on the screen, and its contributions add up exactly to its headline. Closing never changes an existing file.
 11. An estimate leaves no lasting error. In a month when every price counts, the months' changes compound to the direct change from the first basket, but for rounding.
 12. A saved basket always opens, and never passes off an estimate as a collected price.
@@ -50,13 +50,14 @@ None.
 - A verdict counts only once it's saved. Screens that share a decisions file see each other's verdicts, and the later of two on one jump wins. A damaged decisions file is never overwritten, and the program won't start with one. Nor is a verdict saved over the price file, if one file is named for both.
 - The decisions file is made at the first verdict. If it then goes missing, its verdicts stand and new ones are refused until it's back. To start afresh, empty it, or remove it and restart.
 - For one second after the list of jumps appears, a price or another screen's verdict changes it, or a larger window brings the selected jump into view, `a` and `x` are refused, since they were probably meant for another jump.
+- That second, like the one for closing, runs from when the change is drawn to when the key is pressed. If it ends while the files are being read, a key that's pressed before that reading ends is refused too, since there's no telling when it came.
 - Jumps that wait are listed first, by weight times change. Missing prices are listed by weight. They include the excluded ones, which need collecting again, but not those that wait.
 - Where `months_filled` is above 0, a jump has `~` before last month's price, and the selected missing price says "Missing for N months", counting this one.
 
 ### Closing
 - It's refused without `--close-to`, without an estimate, while a jump waits, while the prices or decisions can't be read or the last price line is unfinished, if either file exists, or if the new basket wouldn't open.
 - `y` reads the prices and the decisions once more. The box closes unsaved if a price, a verdict or the rejected lines have changed, or a file can't be read. No verdict can be given while it's open.
-- A `y` that's typed before the box is drawn is refused if the figures had come into view, or been changed by a price or another screen, less than a second before `c`. The box stays open. A change that closed the box doesn't count, since the screen said so.
+- A `y` that's typed before the box is drawn is refused if the figures had come into view, or been changed by a price or another screen, less than a second before `c`. The box stays open. A change that closed the box doesn't count once the screen has said so.
 - The count of prices filled in includes the excluded ones.
 - A failed save leaves neither file, though a folder that it made stays. If the disk won't let a file be taken back, the status line says so. A crash can leave `figures.csv` alone, which has to be removed before closing again.
 - A price that counts is carried as reported. Any other is last month's, moved by the change that filled it, and its `months_filled` goes up by one. Every weight is moved by its entry's change. Results are rounded to the nearest millionth, with halves going up.

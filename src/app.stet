@@ -8,6 +8,7 @@ import ./figures { Decimals, Percent }
 import ./index { Index, Jump }
 import ./outline { Outline }
 import ./review { Case, Decisions, Threshold, Verdict }
+import ./sight { Sight }
 import ./survey { Survey }
 import ./watched { Watched }
 import ./window { Window }
@@ -20,6 +21,9 @@ const history_size = 26
 
 // A key that's pressed this soon after the screen changed was meant for what it showed before.
 const time_to_notice = 1s
+
+// The box for closing only has to be drawn.
+const time_to_glance = 1ms
 
 // Another screen may be saving a decision of its own.
 const time_to_wait_for_turn = 2s
@@ -49,20 +53,21 @@ pub type App {
   pub readonly close_to: Path?,
   // The month that waits to be confirmed, while its box is open.
   pub readonly closing: Frozen<Closing>? = none,
-  // The box hasn't been drawn yet, and its month was too new to have been read before it opened.
-  pub closing_is_unseen: Bool = false,
-  // When the figures came into view, or last changed by anything but a key.
-  figures_changed_at: MonotonicTime,
+  // This restarts when the box opens on figures that were too new to read, or a change closes it.
+  pub closing_sight: Sight = Sight(time_to_glance),
+  // This restarts when the figures come into view, or change by anything but a key.
+  pub figures_sight: Sight = Sight(time_to_notice),
   pub outline: Outline,
   pub readonly selected_jump: Size = 0,
   // What the headline would be if the selected jump were decided the other way.
   pub readonly headline_otherwise: Percent? = none,
-  // When the list of jumps came into view, or last changed by anything but a key.
-  jumps_changed_at: MonotonicTime,
+  // This restarts when the list of jumps comes into view, or changes by anything but a key.
+  pub jump_sight: Sight = Sight(time_to_notice),
   pub readonly window: Window = Window { columns: 0, rows: 0 },
   pub notice: Notice? = none,
   pub selected_gap: Size = 0,
   pub shows_rejected: Bool = false,
+  pub is_refresh_due: Bool = false,
 }
   claim @survey.is_against(@basket.value)
   // What the screen draws is never out of date.
@@ -107,8 +112,6 @@ pub fn App.open(files: Files, threshold: Threshold, decimals: Decimals) -> App {
     prices_file: Watched(files.prices),
     decisions_file: Watched(files.decisions, missing_is_empty: true),
     close_to: files.close_to,
-    figures_changed_at: Clock.monotonic(),
-    jumps_changed_at: Clock.monotonic(),
   }
 
   app.refresh()
@@ -119,14 +122,13 @@ pub fn App.open(files: Files, threshold: Threshold, decimals: Decimals) -> App {
   app
 }
 
-// The time is taken last, since the screen stands still while the files are read.
 pub fn App.refresh(edit self) {
   // The box may close, but another month never takes its place.
   claim @closing is none or identical(@closing, old @closing)
 
   (shown, decided, was_closing) = (@index, @decisions, @closing is not none)
   @reload()
-  if @index.jumps != shown.jumps { @jumps_changed_at = Clock.monotonic() }
+  if @index.jumps != shown.jumps { @jump_sight.restart() }
 
   if not was_closing { return }
   if @unreadable_file() is some(problem) { return @refuse_to_close(problem) }
@@ -139,7 +141,6 @@ pub fn App.refresh(edit self) {
 
 // This doesn't read the files again, so the box has the month that the screen was showing.
 pub fn App.begin_closing(edit self) {
-  is_new = Clock.monotonic() - @figures_changed_at < time_to_notice
   folder = @close_to else return @refuse_to_close("the option --close-to wasn't given")
   if @unreadable_file() is some(problem) { return @refuse_to_close(problem) }
   archive.check_is_free(folder) catch e { return @refuse_to_close(e.reason) }
@@ -147,7 +148,8 @@ pub fn App.begin_closing(edit self) {
     return @refuse_to_close(e.reason)
   }
 
-  (@closing, @closing_is_unseen, @notice) = (Frozen.of(month), is_new, none)
+  (@closing, @notice) = (Frozen.of(month), none)
+  if not @figures_sight.is_noticed() { @closing_sight.restart() }
 }
 
 pub fn App.cancel_closing(edit self) { @closing = none }
@@ -166,17 +168,18 @@ pub fn App.confirm_closing(edit self) {
       and identical(@decisions, old @decisions)
   }
 
+  claim if not (old @closing_sight).is_noticed() { archive.save never called }
   claim never uses files except [files.read, archive.save]
 
-  @refresh()
-  (some(month), some(folder)) = (@closing, @close_to) else return
-  if @closing_is_unseen {
+  if not @closing_sight.is_noticed() {
     @notice =
       Notice("The figures have just changed. Check them, and press again.", is_warning: true)
 
     return
   }
 
+  @refresh()
+  (some(month), some(folder)) = (@closing, @close_to) else return
   @closing = none
   archive.save(folder, month.contents) catch e {
     if not e.is_untidy { return @refuse_to_close(e.reason) }
@@ -213,6 +216,7 @@ pub fn App.decide(edit self, verdict: Verdict) {
   claim if old @window.columns < 60 or old @window.rows < 15 { save_verdict never called }
 
   claim if old @closing is not none { save_verdict never called }
+  claim if not (old @jump_sight).is_noticed() { save_verdict never called }
 
   claim never uses files except [files.read, save_verdict]
   claim identical(@survey, old @survey)
@@ -225,7 +229,7 @@ pub fn App.decide(edit self, verdict: Verdict) {
     return
   }
 
-  if Clock.monotonic() - @jumps_changed_at < time_to_notice {
+  if not @jump_sight.is_noticed() {
     @notice = Notice("The list has just changed. Check it, and press again.", is_warning: true)
 
     return
@@ -245,7 +249,8 @@ pub fn App.decide(edit self, verdict: Verdict) {
   expected.set(selected, verdict)
   if @read_decisions() is some(decisions) { @recompute(@survey, decisions) }
   if @decisions.value != expected {
-    (@jumps_changed_at, @figures_changed_at) = (Clock.monotonic(), Clock.monotonic())
+    @jump_sight.restart()
+    @figures_sight.restart()
   }
 
   if @index.waiting_count() > 0 { @select_jump(0) }
@@ -284,8 +289,8 @@ fn App.reload(edit self) {
   if was_closing and new_survey == @survey and new_decisions == @decisions { return }
   @recompute(new_survey, new_decisions)
 
-  // A change that closes the box is announced, so the next c is an answer to it.
-  if not was_closing { @figures_changed_at = Clock.monotonic() }
+  // A change that closes the box is announced, so once that's drawn, c is an answer to it.
+  if was_closing { @closing_sight.restart() } else { @figures_sight.restart() }
 }
 
 // Returns none unless the file has changed and can be used.
@@ -337,13 +342,14 @@ pub fn App.jump_details(self) -> List<Text>? {
 
 pub fn App.resize(edit self, size: Window) {
   if size == @window { return }
-  if @window.is_too_small() { @figures_changed_at = Clock.monotonic() }
+  if @window.is_too_small() { @figures_sight.restart() }
   was_hidden = @jump_details() is none
   @window = size
 
   // A jump that comes into view takes time to read, and any request for room has been met.
   if was_hidden and @jump_details() is not none {
-    (@jumps_changed_at, @notice) = (Clock.monotonic(), none)
+    @jump_sight.restart()
+    @notice = none
   }
 }
 

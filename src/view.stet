@@ -6,6 +6,7 @@ import ./closing { Closing }
 import ./figures { Figure, Figures, signed }
 import ./headline
 import ./lists
+import ./sight
 import ./window { Window, smallest }
 
 const refresh_interval = 500ms
@@ -24,12 +25,21 @@ table TreeColumn | title: Str | least_width: Size | room_for_names: Size {
 }
 
 pub fn show(edit app: App) {
-  if ui.every("refresh", refresh_interval) { app.refresh() }
+  // However slow the files are, the keys get a turn between one reading and the next.
+  if ui.every("refresh", refresh_interval) { app.is_refresh_due = true }
+  if app.is_refresh_due and ui.after("pause", sight.pause) {
+    app.is_refresh_due = false
+    app.refresh()
+  }
 
   ui.with_size((columns, rows) => {
     app.resize(Window { columns, rows })
     if app.window.is_too_small() { ask_for_room() } else { whole_screen(edit app) }
   })
+
+  app.jump_sight.keep_time("jump")
+  app.figures_sight.keep_time("figures")
+  app.closing_sight.keep_time("closing")
 }
 
 fn ask_for_room() {
@@ -93,9 +103,6 @@ fn offer_to_close() {
 }
 
 fn closing_dialog(edit app: App, month: Frozen<Closing>) {
-  // Keys that were typed ahead are handled before this timer, which waits for the box to be drawn.
-  if app.closing_is_unseen and ui.after("drawn", 1us) { app.closing_is_unseen = false }
-
   ui.dialog("closing", "Close the month?", () => {
     ui.label("Headline {signed(month.headline, app.decimals)}%", style: Style {
       bold: true,

@@ -49,10 +49,16 @@ fn Screen.press(edit self, keys: Str) {
   @text = @drawn.words().list().join(" ")
 }
 
+// Fires each timer when it's due, and goes on until the pauses that follow them are over.
 fn Screen.wait(edit self, time: Duration) {
-  _ = tasks.sleep(time)
-  @session.advance(time)
-  @press("")
+  var remaining = time + 2 * sight.pause
+  while remaining > 0s {
+    step = min(@session.next_timeout() else remaining, remaining)
+    _ = tasks.sleep(step)
+    @session.advance(step)
+    @press("")
+    remaining -= step
+  }
 }
 
 fn Screen.resize(edit self, size: (Int, Int)) {
