@@ -714,6 +714,42 @@ test "a jump can't be decided while the rejected lines cover it" {
   expect not Fs.files.has("decisions.json")
 }
 
+const list_has_changed = "The list has just changed. Check it, and press again."
+
+fn tuna_and_a_faulty_line() -> Screen { closable("{mild_prices}Tuna,Dock,10.00,1,kg\noops\n") }
+
+test "nor just after they're closed, if the list changed behind them" {
+  (news, headline): (Str, Percent) = each(
+    ("Tuna,Dock,100.00,1,kg\n", 231.6),
+    ("Tuna,Dock,8.10,1,kg\nBus,Depot,10.10,1,trip\n", 365.45),
+  )
+  var screen = tuna_and_a_faulty_line()
+  screen.press("r")
+  screen.receive(news)
+  screen.wait(2s)
+  if each(true, false) {
+    screen.press(escape)
+    screen.wait(200ms)
+    screen.press("a")
+  } else {
+    screen.press("ra")
+  }
+
+  expect not Fs.files.has("decisions.json")
+  expect screen.headline() == 2.2 and screen.status().contains(list_has_changed)
+  screen.wait(2s)
+  screen.press("a")
+  expect screen.headline() == headline
+}
+
+test "a jump that was read before they covered it can be decided at once" {
+  var screen = tuna_and_a_faulty_line()
+  screen.press("r")
+  screen.receive("Rice,Hill,2.575,1,kg\n")
+  screen.press("ra")
+  expect screen.headline() == 6.6
+}
+
 test "a missing price is named in full at every length around its column's" {
   name = Name { length: each(22..30), word_length: 5, alphabet: :latin }
   good = Good { item: name, shop: Name { ..name, length: 1 }, digits: 1, package: :usual }
