@@ -5,7 +5,7 @@ import ./fixtures { first_basket, prices_header }
 import ./review { Decisions }
 
 // How often the screen is looked at.
-pub const tick = 50ms
+const tick = 50ms
 
 pub type Desk {
   program: HostProcess,
@@ -13,15 +13,19 @@ pub type Desk {
   bytes_drawn: Size = 0,
   // With single spaces.
   pub readonly text: Text = "",
-  pub readonly now: Duration = 0s,
+  now: Duration = 0s,
+  // The two prices of the jump that's on the screen, and since when they've been there.
+  showing: (Text, Duration)? = none,
+  // Those of the last jump that was shown, if it has been there for a second on end.
+  pub readonly has_read: Text? = none,
   prices: Text,
   // About how long it takes to read the files, or none if that takes no time.
   delay: Duration?,
 }
 
 // Leaves a few seconds to read the screen.
-pub fn Desk.new(prices: Str, delay: Duration? = none) -> Desk {
-  write_file("basket.csv", first_basket)
+pub fn Desk.new(prices: Str, delay: Duration? = none, basket: Str = first_basket) -> Desk {
+  write_file("basket.csv", basket)
   write_file("prices.csv", "{prices_header}{prices}")
   write_file("decisions.json", "")
   program = start_command("basket.csv prices.csv decisions.json --close-to may", has_terminal: true)
@@ -37,6 +41,7 @@ pub fn Desk.wait(edit self, time: Duration) {
     @now += tick
     @hold_up_disk()
     @look()
+    @read_jump()
   }
 }
 
@@ -60,6 +65,26 @@ fn Desk.look(edit self) {
   (@bytes_drawn, @text) = (output.size, @pane.frame(0).text().words().list().join(" "))
 }
 
+fn Desk.read_jump(edit self) {
+  prices = @shown_prices() else {
+    @showing = none
+    return
+  }
+
+  if @has_read != prices { @has_read = none }
+  if @showing is some((before, since)) and before == prices {
+    // They may have been drawn up to a tick before they were seen.
+    if @now - since >= 1s - tick { @has_read = prices }
+  } else {
+    @showing = (prices, @now)
+  }
+}
+
+fn Desk.shown_prices(self) -> Text? {
+  cell = try @text.split_text("│").first_where(cell => cell.contains(" → "))
+  Text(cell.trim())
+}
+
 pub fn Desk.wait_for(edit self, text: Str) {
   deadline = @now + 15s
   while not @text.contains(text) and @now < deadline { @wait(tick) }
@@ -67,6 +92,8 @@ pub fn Desk.wait_for(edit self, text: Str) {
 }
 
 pub fn Desk.press(self, keys: Str) { @program.type_text(keys) }
+
+pub fn Desk.resize(self, columns: Int, rows: Int) { @program.resize(columns, rows) }
 
 pub fn Desk.append(edit self, lines: Str) {
   @prices.add(lines)

@@ -39,13 +39,13 @@ fn Report.case(self) -> Case {
   Case(entry, Price { ..entry.last_month, cost })
 }
 
-fn write_prices(reports: [Report]) {
-  lines = reports.map(report => {
-    Case { entry, this_month, .. } = report.case()
-    "{entry.item},{entry.shop},{this_month.cost},{this_month.size},{this_month.unit}\n"
-  })
+fn Report.line(self) -> Text {
+  Case { entry, this_month, .. } = @case()
+  "{entry.item},{entry.shop},{this_month.cost},{this_month.size},{this_month.unit}\n"
+}
 
-  write_file("prices.csv", "{prices_header}{lines.join("")}")
+fn write_prices(reports: [Report]) {
+  write_file("prices.csv", "{prices_header}{reports.map(report => report.line()).join("")}")
 }
 
 // Leaves the focus on the jumps, with time to read them.
@@ -206,5 +206,56 @@ test "nor do they close a month that has never been drawn" with scenarios {
     screen.press("ycy")
     screen.wait(10s)
     expect not is_closed() and screen.text.contains("Headline +5.35%")
+  })
+}
+
+type Cover = nothing | rejected_lines | small_window
+
+// A price arrives, and the jump is hidden for a while, from before that or from just after it.
+data Round {
+  news: Report,
+  cover: Cover,
+  hidden_after: Haste?,
+  hidden_for: Delay,
+  keys_after: Haste,
+  accepts: Bool,
+}
+
+fn set_hidden(screen: Desk, cover: Cover, is_hidden: Bool) {
+  match cover {
+    :nothing => {}
+    :rejected_lines => screen.press("r")
+    :small_window => if is_hidden { screen.resize(60, 15) } else { screen.resize(80, 24) }
+  }
+}
+
+test "a verdict is saved only if its jump had been on the screen for a second before the key" (
+  delay: Delay?,
+  rounds: [Round; 4],
+) with scenarios {
+  set_time_limit(120s)
+  scenarios.run(main.main, autostart: false, () => {
+    jumps = [0, 3].map(entry => Report { entry, cost: :doubled }.line())
+    var screen = Desk("{jumps.join("")}oops\n", delay.map(ms => 1ms * ms), basket_file)
+    screen.press("\t")
+
+    // No two entries had the same price last month, so the two prices tell the jumps apart.
+    var earned = Set<(Text, Verdict)>()
+    for round in rounds {
+      screen.append(round.news.line())
+      if round.hidden_after is some(ms) { screen.wait(1ms * ms) }
+      set_hidden(screen, round.cover, true)
+      screen.wait(1ms * round.hidden_for)
+      set_hidden(screen, round.cover, false)
+      screen.wait(1ms * round.keys_after)
+
+      verdict: Verdict = if round.accepts { :accepted } else { :excluded }
+      if screen.has_read is some(prices) { earned.add((prices, verdict)) }
+      screen.press(if round.accepts { "a" } else { "x" })
+      screen.wait(3s + 3ms * (delay else 0))
+      for case, saved in decisions().verdicts {
+        expect earned.has(("{case.last_month.label()} → {case.this_month.label()}", saved))
+      }
+    }
   })
 }
