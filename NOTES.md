@@ -51,6 +51,7 @@ None.
 - The decisions file is made at the first verdict. If it then goes missing, its verdicts stand and new ones are refused until it's back. To start afresh, empty it, or remove it and restart.
 - For one second after the list of jumps appears, a price or another screen's verdict changes it, or a larger window brings the selected jump into view, `a` and `x` are refused, since they were probably meant for another jump.
 - That second, like the one for closing, runs from when the change is drawn to when the key is pressed. If it ends while the files are being read, a key that's pressed before that reading ends is refused too, since there's no telling when it came.
+- If the rejected lines or the box for closing cover a jump before its second is over, or it changes behind them, the second starts again once they're closed. The same goes for figures behind the rejected lines.
 - Jumps that wait are listed first, by weight times change. Missing prices are listed by weight. They include the excluded ones, which need collecting again, but not those that wait.
 - Where `months_filled` is above 0, a jump has `~` before last month's price, and the selected missing price says "Missing for N months", counting this one.
 

@@ -30,8 +30,16 @@ pub fn Sight.restart(edit self) {
   (@stage, @restarts) = (:undrawn, @restarts + 1)
 }
 
-// The view has to call this each time that it runs.
-pub fn Sight.keep_time(edit self, name: Str) {
+// The view has to call this each time that it runs. If it's hidden before its time is up, that
+// starts again once it's back in view.
+pub fn Sight.keep_time(edit self, name: Str, is_in_view: Bool) {
+  claim is_in_view or @is_noticed() == (old self).is_noticed()
+
+  if not is_in_view {
+    if @stage is :drawn | :catching_up { @restart() }
+    return
+  }
+
   (time, next): (Duration, Stage) = match @stage {
     :undrawn => (1us, :drawn)
     :drawn => (@time_to_notice, :catching_up)

@@ -37,9 +37,11 @@ pub fn show(edit app: App) {
     if app.window.is_too_small() { ask_for_room() } else { whole_screen(edit app) }
   })
 
-  app.jump_sight.keep_time("jump")
-  app.figures_sight.keep_time("figures")
-  app.closing_sight.keep_time("closing")
+  shows_figures = not app.window.is_too_small() and not app.shows_rejected
+  shows_jump = shows_figures and app.closing is none and app.jump_details() is not none
+  app.jump_sight.keep_time("jump", shows_jump)
+  app.figures_sight.keep_time("figures", shows_figures)
+  app.closing_sight.keep_time("closing", shows_figures)
 }
 
 fn ask_for_room() {

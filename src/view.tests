@@ -719,9 +719,9 @@ const list_has_changed = "The list has just changed. Check it, and press again."
 fn tuna_and_a_faulty_line() -> Screen { closable("{mild_prices}Tuna,Dock,10.00,1,kg\noops\n") }
 
 test "nor just after they're closed, if the list changed behind them" {
-  (news, headline): (Str, Percent) = each(
-    ("Tuna,Dock,100.00,1,kg\n", 231.6),
-    ("Tuna,Dock,8.10,1,kg\nBus,Depot,10.10,1,trip\n", 365.45),
+  (news, before, after): (Str, Percent, Percent) = each(
+    ("Tuna,Dock,100.00,1,kg\n", 2.2, 231.6),
+    ("Tuna,Dock,8.10,1,kg\nBus,Depot,10.10,1,trip\n", 2.42, 365.45),
   )
   var screen = tuna_and_a_faulty_line()
   screen.press("r")
@@ -736,10 +736,10 @@ test "nor just after they're closed, if the list changed behind them" {
   }
 
   expect not Fs.files.has("decisions.json")
-  expect screen.headline() == 2.2 and screen.status().contains(list_has_changed)
+  expect screen.headline() == before and screen.status().contains(list_has_changed)
   screen.wait(2s)
   screen.press("a")
-  expect screen.headline() == headline
+  expect screen.headline() == after
 }
 
 test "a jump that was read before they covered it can be decided at once" {
@@ -972,6 +972,27 @@ test "no verdict can be given while the box is open" {
   saved = Fs.files["decisions.json"]
   screen.press("a\ta")
   expect screen.has_box() and Fs.files["decisions.json"] == saved
+}
+
+test "nor just after it's canceled, if it opened before the jump could be read" {
+  var screen = closable("{mild_prices}Tuna,Dock,10.00,1,kg\n", size: (80, 15))
+  screen.press("a")
+  screen.receive("Tuna,Dock,8.00,1,kg\n")
+  screen.receive("Tuna,Dock,10.00,1,kg\n")
+  screen.press("c")
+  screen.wait(2s)
+  expect screen.has_box()
+  for key in [escape, "x"] { screen.press(key) }
+  expect screen.status().contains(list_has_changed) and screen.text.contains("✓ Tuna")
+}
+
+test "figures that changed behind the rejected lines aren't closed unseen" {
+  var screen = closable()
+  screen.press("r")
+  screen.receive("Tuna,Dock,8.00,1,kg\n")
+  screen.wait(2s)
+  screen.press("rcy")
+  expect screen.has_box() and not Fs.is_folder("may")
 }
 
 test "Escape cancels, and so does a new price" {
