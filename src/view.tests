@@ -286,6 +286,24 @@ test "a accepts and x excludes, and each moves on to the next jump" {
   expect screen.text.contains("3 of 6 prices received")
 }
 
+test "a double tap decides one jump, and a change of mind on the last one needs no wait" {
+  var screen = closable("Rice,Bay,2.06,1,kg\nBus,Depot,1.30,1,trip\nTuna,Dock,10.00,1,kg\n")
+  if each(true, false) {
+    screen.press("aa")
+  } else {
+    screen.press("a")
+    screen.wait(100ms)
+    screen.press("a")
+  }
+
+  expect screen.text.contains("✓ Bus, Depot") and screen.text.contains("? Tuna, Dock")
+  expect screen.headline() == 13.8 and screen.status().contains(list_has_changed)
+
+  screen.wait(2s)
+  screen.press("ax")
+  expect screen.text.contains("✗ Tuna, Dock") and screen.state.history == [3, 13.8, 18.2, 13.8]
+}
+
 test "a verdict can be reversed" {
   var screen = Screen(two_jumps)
   screen.press("ax\t{up}")
