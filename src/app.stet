@@ -9,7 +9,7 @@ import ./index { Index, Jump }
 import ./outline { Outline }
 import ./review { Case, Decisions, Threshold, Verdict }
 import ./sight { Sight }
-import ./survey { Survey }
+import ./survey { Quote, Survey }
 import ./watched { Watched }
 import ./window { Window }
 import ./archive
@@ -54,15 +54,15 @@ pub type App {
   // The month that waits to be confirmed, while its box is open.
   pub readonly closing: Frozen<Closing>? = none,
   // This restarts when the box opens on figures that were too new to read, or a change closes it.
-  pub closing_sight: Sight = Sight(time_to_glance),
+  closing_sight: Sight = Sight(time_to_glance),
   // This restarts when the figures come into view, or change by anything but a key.
-  pub figures_sight: Sight = Sight(time_to_notice),
+  figures_sight: Sight = Sight(time_to_notice),
   pub outline: Outline,
   pub readonly selected_jump: Size = 0,
   // What the headline would be if the selected jump were decided the other way.
   pub readonly headline_otherwise: Percent? = none,
   // This restarts when the list of jumps comes into view, or changes by anything but a key.
-  pub jump_sight: Sight = Sight(time_to_notice),
+  jump_sight: Sight = Sight(time_to_notice),
   pub readonly window: Window = Window { columns: 0, rows: 0 },
   pub notice: Notice? = none,
   pub selected_gap: Size = 0,
@@ -79,6 +79,12 @@ pub type App {
   // The box is only open on the month that the screen holds.
   claim if @closing is some(shown) {
     Closing(@basket.value, @survey.value, @index.value) returns month and shown.value == month
+  }
+  // However another jump or another price comes to be selected, it hasn't been read yet.
+  claim every method {
+    if @jump_sight.is_noticed() {
+      price_at(@index.value, @selected_jump) == price_at((old @index).value, old @selected_jump)
+    }
   }
 
 pub fn App.open(files: Files, threshold: Threshold, decimals: Decimals) -> App {
@@ -353,6 +359,15 @@ pub fn App.resize(edit self, size: Window) {
   }
 }
 
+// The view has to call this each time that it runs.
+pub fn App.keep_time(edit self) {
+  shows_figures = not @window.is_too_small() and not @shows_rejected
+  shows_jump = shows_figures and @closing is none and @jump_details() is not none
+  @jump_sight.keep_time("jump", shows_jump)
+  @figures_sight.keep_time("figures", shows_figures)
+  @closing_sight.keep_time("closing", shows_figures)
+}
+
 pub fn App.select_jump(edit self, position: Size) {
   if position == @selected_jump { return }
   @selected_jump = position
@@ -361,4 +376,9 @@ pub fn App.select_jump(edit self, position: Size) {
 
 fn otherwise(index: Index, basket: Basket, position: Size) -> Percent? {
   index.headline_otherwise(basket, try index.jumps.get(position))
+}
+
+// A jump's entry and its price, whatever its standing.
+fn price_at(index: Index, position: Size) -> (Size, Quote)? {
+  index.jumps.get(position).map(jump => (jump.entry, jump.quote))
 }

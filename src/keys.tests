@@ -211,15 +211,11 @@ test "nor do they close a month that has never been drawn" with scenarios {
 
 type Cover = nothing | rejected_lines | small_window
 
+// Each key comes after a wait.
+type Presses = List<(Haste, Key)> where it.size <= 4
+
 // A price arrives, and the jump is hidden for a while, from before that or from just after it.
-data Round {
-  news: Report,
-  cover: Cover,
-  hidden_after: Haste?,
-  hidden_for: Delay,
-  keys_after: Haste,
-  accepts: Bool,
-}
+data Round { news: Report, cover: Cover, hidden_after: Haste?, hidden_for: Delay, keys: Presses }
 
 fn set_hidden(screen: Desk, cover: Cover, is_hidden: Bool) {
   match cover {
@@ -247,11 +243,15 @@ test "a verdict is saved only if its jump had been on the screen for a second be
       set_hidden(screen, round.cover, true)
       screen.wait(1ms * round.hidden_for)
       set_hidden(screen, round.cover, false)
-      screen.wait(1ms * round.keys_after)
+      for (haste, key) in round.keys {
+        screen.wait(1ms * haste)
+        if screen.has_read is some(prices) and key is :accept | :exclude {
+          earned.add((prices, if key is :accept { :accepted } else { :excluded }))
+        }
 
-      verdict: Verdict = if round.accepts { :accepted } else { :excluded }
-      if screen.has_read is some(prices) { earned.add((prices, verdict)) }
-      screen.press(if round.accepts { "a" } else { "x" })
+        screen.press(key.bytes)
+      }
+
       screen.wait(3s + 3ms * (delay else 0))
       for case, saved in decisions().verdicts {
         expect earned.has(("{case.last_month.label()} → {case.this_month.label()}", saved))

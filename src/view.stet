@@ -37,11 +37,7 @@ pub fn show(edit app: App) {
     if app.window.is_too_small() { ask_for_room() } else { whole_screen(edit app) }
   })
 
-  shows_figures = not app.window.is_too_small() and not app.shows_rejected
-  shows_jump = shows_figures and app.closing is none and app.jump_details() is not none
-  app.jump_sight.keep_time("jump", shows_jump)
-  app.figures_sight.keep_time("figures", shows_figures)
-  app.closing_sight.keep_time("closing", shows_figures)
+  app.keep_time()
 }
 
 fn ask_for_room() {
