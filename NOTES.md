@@ -1,7 +1,7 @@
 # Notes
 
 ## Open questions
-None.
+- Should `a` and `x` also wait a second after I select another jump myself, with an arrow or a click? For now they do. The ticket names only a verdict that moves the selection, but it asks for time to read a jump "however it came into view", and a jump's prices show only once it's selected.
 
 ## Rules that must always hold
 1. The category contributions on the screen add up exactly to the headline on the screen, and each category's parts add up to it.
@@ -12,7 +12,7 @@ None.
 6. My decisions survive a restart, and each applies only to the prices that I saw.
 7. A half-written or faulty line never becomes a price, and the surveyors' file is never changed.
 8. No line below a broken header becomes a price before the next good header, unless the broken one ends with the header in force.
-9. A verdict is saved only for a jump that I could read in full on the screen, and had time to, however slow the files are to read.
+9. A verdict is saved only for a jump that I could read in full on the screen, and had time to, however it came into view, and however slow the files are to read.
 10. What's saved at closing is the month that I confirmed on the screen, and its contributions add up exactly to its headline. Closing never changes an existing file.
 11. An estimate leaves no lasting error. In a month when every price counts, the months' changes compound to the direct change from the first basket, but for rounding.
 12. A saved basket always opens, and never passes off an estimate as a collected price.
@@ -49,7 +49,7 @@ None.
 - A verdict is for one item and shop, with last month's and this month's price, size and unit. If any of those changes, the price is judged afresh. A verdict holds whatever the threshold is.
 - A verdict counts only once it's saved. Screens that share a decisions file see each other's verdicts, and the later of two on one jump wins. A damaged decisions file is never overwritten, and the program won't start with one. Nor is a verdict saved over the price file, if one file is named for both.
 - The decisions file is made at the first verdict. If it then goes missing, its verdicts stand and new ones are refused until it's back. To start afresh, empty it, or remove it and restart.
-- For one second after the list of jumps appears, a price or another screen's verdict changes it, or a larger window brings the selected jump into view, `a` and `x` are refused, since they were probably meant for another jump.
+- For one second after the list of jumps appears, a price or another screen's verdict changes it, the selection moves to another jump, or a larger window brings the selected jump into view, `a` and `x` are refused, since they were probably meant for another jump. If my verdict leaves the same jump selected, I can change my mind at once.
 - That second, like the one for closing, runs from when the change is drawn to when the key is pressed. If it ends while the files are being read, a key that's pressed before that reading ends is refused too, since there's no telling when it came.
 - If the rejected lines or the box for closing cover a jump before its second is over, or it changes behind them, the second starts again once they're closed. The same goes for figures behind the rejected lines.
 - Jumps that wait are listed first, by weight times change. Missing prices are listed by weight. They include the excluded ones, which need collecting again, but not those that wait.

@@ -61,7 +61,7 @@ pub type App {
   pub readonly selected_jump: Size = 0,
   // What the headline would be if the selected jump were decided the other way.
   pub readonly headline_otherwise: Percent? = none,
-  // This restarts when the list of jumps comes into view, or changes by anything but a key.
+  // This restarts when another jump comes into view, or the list changes by anything but a key.
   jump_sight: Sight = Sight(time_to_notice),
   pub readonly window: Window = Window { columns: 0, rows: 0 },
   pub notice: Notice? = none,
@@ -331,9 +331,10 @@ fn App.recompute(edit self, take survey: Frozen<Survey>, take decisions: Frozen<
   }
 
   // The selection stays with its price as the list changes, unless a jump ends a quiet spell.
-  (selected, was_waiting) = (@jump(), @index.waiting_count() > 0)
-  same = index.jumps.find_where(jump => jump.entry == selected?.entry)
+  (selected, was_waiting) = (price_at(@index.value, @selected_jump), @index.waiting_count() > 0)
+  same = index.jumps.find_where(jump => jump.entry == selected?.0)
   @selected_jump = if not was_waiting and index.waiting_count() > 0 { 0 } else { same else 0 }
+  if price_at(index, @selected_jump) != selected { @jump_sight.restart() }
   @headline_otherwise = otherwise(index, @basket.value, @selected_jump)
   (@survey, @decisions, @index, @closing) = (survey, decisions, Frozen.of(index), none)
 }
@@ -371,6 +372,7 @@ pub fn App.keep_time(edit self) {
 pub fn App.select_jump(edit self, position: Size) {
   if position == @selected_jump { return }
   @selected_jump = position
+  @jump_sight.restart()
   @headline_otherwise = otherwise(@index.value, @basket.value, position)
 }
 

@@ -65,7 +65,7 @@ fn outcomes_in_peace(reports: [Report], keys: Keys) -> List<Decisions> {
   var outcomes = [Decisions()].list()
   for key in keys {
     program.type_text(key.bytes)
-    scenarios.wait(300ms)  // A save takes time.
+    scenarios.wait(1500ms)  // A save takes time, and so does reading the next jump.
     outcomes.push(saved("peace.json"))
     expect key is :up | :down or outcomes.last() != Decisions()
   }

@@ -115,7 +115,9 @@ test "a decision that has been shown survives a power cut" with scenarios {
   scenarios.run(main, autostart: false, () => {
     write_files(two_jumps)
     program = start()
-    program.type_text("ax")
+    program.type_text("a")
+    scenarios.wait(2s)
+    program.type_text("x")
     expect_on_screen(program, "0 waiting")
     scenarios.power_loss()
 
@@ -128,8 +130,10 @@ test "two screens that decide at once keep both decisions" with scenarios {
   scenarios.run(main, autostart: false, () => {
     write_files(two_jumps)
     (first, second) = (start(), start())
+    second.type_text("\t\x1b[B")
+    scenarios.wait(2s)
     first.type_text("a")
-    second.type_text("\t\x1b[Bx")
+    second.type_text("x")
     for program in [first, second] {
       expect_on_screen(program, "✓ Rice, Bay")
       expect_on_screen(program, "✗ Flour, Bay")

@@ -61,6 +61,14 @@ fn Screen.wait(edit self, time: Duration) {
   }
 }
 
+// Leaves time to read the screen after each.
+fn Screen.press_slowly(edit self, keys: [Str]) {
+  for key in keys {
+    @press(key)
+    @wait(1s)
+  }
+}
+
 fn Screen.resize(edit self, size: (Int, Int)) {
   @session.resize(size)
   @press("")
@@ -278,6 +286,7 @@ test "a accepts and x excludes, and each moves on to the next jump" {
   expect screen.text.contains("✓ Rice, Bay") and screen.text.contains("Rice, Bay: accepted")
   expect screen.text.contains("+30.00 +30.00") and screen.text.contains("1 waiting")
 
+  screen.wait(1s)
   screen.press("x")
   expect screen.text.contains("✗ Flour, Bay -50.00%") and screen.text.contains("0 waiting")
   expect screen.text.contains("+30.00 +30.00")
@@ -304,9 +313,20 @@ test "a double tap decides one jump, and a change of mind on the last one needs 
   expect screen.text.contains("✗ Tuna, Dock") and screen.state.history == [3, 13.8, 18.2, 13.8]
 }
 
+test "a jump that an arrow has only just selected can't be decided yet" {
+  var screen = Screen(two_jumps)
+  screen.press("\t{down}x")
+  expect not Fs.files.has("decisions.json") and screen.status().contains(list_has_changed)
+
+  // It's the last one, so this arrow brings nothing new into view.
+  screen.wait(1s)
+  screen.press("{down}x")
+  expect screen.text.contains("✗ Flour, Bay")
+}
+
 test "a verdict can be reversed" {
   var screen = Screen(two_jumps)
-  screen.press("ax\t{up}")
+  screen.press_slowly(["a", "x", "\t{up}"])
   expect screen.text.contains("If excluded: headline 0.00%")
   screen.press("x")
   expect screen.text.contains("✗ Rice, Bay +50.00%") and screen.state.index.figures.headline() == 0
@@ -701,7 +721,8 @@ test "a screen of any size can be quit, and only a large one takes verdicts" {
   var screen = Screen("{two_jumps}nonsense\n", size)
   screen.receive("Tuna,Bay,8000000,1,kg\n")
   screen.wait(1s)
-  screen.press("aaa{down}{right}rq")
+  screen.press_slowly(["a", "a", "a"])
+  screen.press("{down}{right}rq")
   expect screen.session.has_quit()
   expect screen.state.index.waiting_count() == if size == (200, 60) { 0 } else { 3 }
 }
