@@ -213,6 +213,46 @@ test "a line that ends with the header in force, or has just two names, is rejec
   expect screen.rejected_lines() == [2]
 }
 
+test "a basket as the price file gives no estimate, and can't be closed" {
+  basket = each(first_basket, second_basket)
+  Fs.files["basket.csv"] = concat([basket])
+  Fs.files["copy.csv"] = concat([basket])
+  prices: Path = if each(true, false) { "basket.csv" } else { "copy.csv" }
+  files = app.Files { basket: "basket.csv", prices, decisions: "decisions.json", close_to: "may" }
+  var screen = Screen { state: App.open(files, 20, 2), session: ui.Session.new((80, 24)) }
+  screen.wait(2s)
+  expect screen.headline() == none
+  expect screen.status().contains("price file isn't being followed: line 1: it's a basket's header")
+
+  screen.press("c")
+  screen.expect_unsaved("the prices can't be read: line 1: it's a basket's header")
+}
+
+test "a basket that's appended is rejected, up to the next good header" {
+  var screen = closable(mild_prices)
+  screen.receive(first_basket)
+  expect screen.headline() == 2.2 and screen.text.contains("Collected 70.00%")
+  expect screen.status().contains("5 lines rejected")
+  screen.press("r")
+  expect screen.text.contains("line 4: it's a basket's header")
+  expect screen.text.contains(
+    "line 8: it isn't a collected price, below a basket's header on line 4"
+  )
+
+  screen.press("r")
+  screen.receive("{prices_header}Tuna,Dock,9.50,1,kg\n")
+  expect screen.headline() == 5.35 and screen.rejected_lines() == [4, 5, 6, 7, 8]
+}
+
+test "a header with only one of category and weight is a good one" {
+  (column, cell) = each(("category", "Food"), ("weight", "30"))
+  var screen = closable("")
+  lines = mild_prices.lines().map(line => "{cell},{line}\n")
+  Fs.files["prices.csv"] = concat([column, ",", prices_header, lines.join("")])
+  screen.wait(refresh_interval)
+  expect screen.headline() == 2.2 and screen.rejected_lines() == []
+}
+
 test "the headline is in large digits, above what it rests on" {
   screen = Screen("Rice,Bay,2.1,1,kg\nDiesel,Depot,1.568,1,l\n")
   for row in ["╻ ╺━┓ ╺━┓┏━┓", "╺╋╸┏━┛ ┏━┛┃ ┃", "╹ ┗━╸•┗━╸┗━┛ %"] {
