@@ -1,3 +1,4 @@
+import random
 import ./fixtures { diesel, prices_header, rice_bay, small_basket }
 
 fn read(lines: Str) -> Survey { Survey.read("{prices_header}{lines}", small_basket()) }
@@ -67,6 +68,8 @@ table Order   | names: Str {
   size_first  | "item,shop,size,price,unit"
   price_first | "price,size,unit,shop,item"
   with_a_note | "item,shop,size,price,unit,note"
+  categorized | "item,shop,price,size,unit,category"
+  weighed     | "item,shop,price,size,unit,weight"
 }
 
 type Name = Int where 0 <= it <= 4
@@ -169,5 +172,64 @@ test "whichever headers are broken, a price is read as it was meant, or rejected
     wanted = delivery.rejected[fault.line]
     expect wanted.all(word => words.has(word))
     expect columns.all(column => words.has(column) == wanted.has(column))
+  }
+}
+
+// A basket as a spreadsheet might save it, with its columns in any order.
+data Export {
+  seed: Int,
+  extra_columns: [Bool; 3],
+  is_upper_case: Bool,
+  has_byte_order_mark: Bool,
+  entries: List<u8>,
+}
+
+fn Export.lines(self) -> List<Text> {
+  var names = "category,item,shop,weight,price,size,unit".split(',').map(name => Text(name))
+  for at, name in ["months_filled", "note", "price"] {
+    if @extra_columns[at] { names.push(name) }
+  }
+
+  var rng = random.new(@seed)
+  rng.shuffle(edit names)
+  header = if @is_upper_case { names.join(", ").upper_ascii() } else { names.join(",") }
+  var lines: List<Text> = ["{if @has_byte_order_mark { "\u{feff}" } else { "" }}{header}\n"]
+  for number in @entries {
+    entry = small_basket().entries[number % 6]
+    cells = names.map(name => match name {
+      "item" => entry.item
+      "shop" => entry.shop
+      "unit" => entry.last_month.unit
+      else => "1"
+    })
+
+    lines.push("{cells.join(",")}\n")
+  }
+
+  lines
+}
+
+test "wherever a basket is put among the batches, it changes no price, and is all rejected" (
+  before: List<Batch>,
+  export: Export,
+  after: List<Batch>,
+) {
+  var delivery = Delivery {}
+  for batch in before { delivery.add(batch) }
+  lines = export.lines()
+  first = delivery.lines.size + 1
+  delivery.lines.append(lines)
+  (delivery.in_force, delivery.broken_at) = (none, first)
+  for batch in after { delivery.add(batch) }
+
+  survey = Survey.read(delivery.lines.join(""), small_basket())
+  expect Map.of_pairs(survey.quotes.map((entry, quote) => (entry, quote.price))) == delivery.prices
+  for line in first..first + lines.size {
+    expect survey.rejected.any(fault => fault.line == line and fault.reason.contains("basket's"))
+  }
+
+  expect Survey.read((lines + delivery.lines).join(""), small_basket()) fails Fault {
+    line: 1,
+    reason: "it's a basket's header",
   }
 }
