@@ -2,6 +2,7 @@
 
 ## Open questions
 - Should `a` and `x` also wait a second after I select another jump myself, with an arrow or a click? For now they do. The ticket names only a verdict that moves the selection, but it asks for time to read a jump "however it came into view", and a jump's prices show only once it's selected.
+- Should a basket's header be recognized when it's joined to an unfinished line? It then loses its first name, so it's read as any other joined header, and the lines below are rejected. But if the unfinished line has no comma, they count: by the ticket's rule, `Tunacategory` is as good an extra column as `subcategory`.
 
 ## Rules that must always hold
 1. The category contributions on the screen add up exactly to the headline on the screen, and each category's parts add up to it.
@@ -19,6 +20,7 @@
 13. Even after a crash, the new basket exists only if both files are complete.
 14. `--decimals` changes only how figures are shown. Which prices count, my verdicts and next month's basket are the same with it as without it.
 15. The headline is never rounded twice, and is the same figure everywhere that it appears.
+16. No line under a basket's header ever counts as a collected price.
 
 ## Other rules
 ### Figures
@@ -37,9 +39,9 @@
 - The basket is read once, at the start. Any faulty line in it stops the program, as does an item that's in two categories, or twice in one shop.
 - The prices and the decisions are read again twice a second, so they can't be pipes or devices. If one can't be read, or the prices' header is wrong, the figures stay as they were and the status line says why. The program may be started before the price file exists.
 - A price line counts only once it ends in a line break, and a cell can't span lines. Blank lines are skipped.
-- A line that names every column is a header for the lines below it, so files can be joined end to end. If it names one twice, those lines are rejected. A header that starts with an extra column keeps all five names when it's joined to a line, so that line's price is lost, and the lines below are rejected for their number of cells.
+- A line that names every column, and isn't a basket's header, is a header for the lines below it, so files can be joined end to end. If it names one twice, those lines are rejected. A header that starts with an extra column keeps all five names when it's joined to a line, so that line's price is lost, and the lines below are rejected for their number of cells.
 - A header that isn't valid CSV isn't a broken header, but only one rejected line.
-- Only the price file has broken headers. A name that's in one twice counts once. "Letter for letter" includes case, spaces and quotes, but not a byte-order mark or the kind of line break. Below several broken headers, a line's reason names the nearest.
+- Only the price file has broken headers. A name that's in one twice counts once. "Letter for letter" includes case, spaces and quotes, but not a byte-order mark or the kind of line break. Below several broken headers or baskets' headers, a line's reason names the nearest.
 - A price line is rejected if it's malformed or over 1 MiB, isn't in the basket, has a unit that can't be converted, or is over a million times last month's. An earlier price for that item and shop then stands.
 
 ### Jumps and missing prices

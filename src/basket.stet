@@ -7,7 +7,7 @@ import ./sheet { Fault, Row }
 // The tree is walked recursively, so its depth needs a limit. Real ones have about five levels.
 const max_levels = 50
 
-const columns: [Str] = ["category", "item", "shop", "weight", "price", "size", "unit"]
+pub const columns: [Str] = ["category", "item", "shop", "weight", "price", "size", "unit"]
 
 // Spending, in millionths of whatever the file counts it in.
 pub type Weight = Int where it > 0

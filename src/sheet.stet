@@ -9,6 +9,12 @@ pub data Fault { line: Size, reason: Text }
 
 pub data Sheet { rows: List<Row> = [], faults: List<Fault> = [] }
 
+// Another kind of file, which has all of the columns that were asked for among its own.
+pub data Lookalike { name: Str, columns: [Str] }
+
+// The header below which nothing is read, and why not.
+data Barrier { header: Text, reason: Text }
+
 pub fn Row.fault(self, reason: Str) -> Fault { Fault { line: @line, reason } }
 
 pub fn Fault.describe(self) -> Text { "line {@line}: {@reason}" }
@@ -18,17 +24,24 @@ pub fn Fault.describe(self) -> Text { "line {@line}: {@reason}" }
 //
 // A later line that has `least_names` of the columns' names or more, but not all, is a broken
 // header. Nothing is read from there to the next good one, since the order of its cells is unknown.
+// The same goes for a header with all of the `lookalike`'s columns, which is unusable as the first.
 //
 // The cells of the `optional` columns come last, and are empty below a header that lacks them.
-pub fn read(bytes: [u8], columns: [Str], least_names: Size? = none, optional: [Str] = []) -> Sheet {
+pub fn read(
+  bytes: [u8],
+  columns: [Str],
+  least_names: Size? = none,
+  lookalike: Lookalike? = none,
+  optional: [Str] = [],
+) -> Sheet {
   var sheet = Sheet {}, header = List<Text>(), positions: List<Size?>? = none
-  var header_text = bytes[..0], broken_at: Size? = none
+  var header_text = bytes[..0], barrier: Barrier? = none
   for index, text in bytes.split('\n').list() {
     line = index + 1
     cells = read_cells(text) catch reason {
       fault = Fault { line, reason: "{reason.message()}" }
       if header.is_empty() { fail fault }
-      sheet.reject(fault, broken_at)
+      sheet.reject(fault, barrier)
       continue
     }
 
@@ -37,24 +50,37 @@ pub fn read(bytes: [u8], columns: [Str], least_names: Size? = none, optional: [S
     // Files that are joined end to end each bring a header, and may order their columns
     // differently.
     names = columns.count(column => has_column(cells, column))
-    if header.is_empty() or names == columns.size {
+    if lookalike is some(other) and other.columns.all(column => has_column(cells, column)) {
+      fault = Fault { line, reason: "it's {other.name}'s header" }
+      if header.is_empty() { fail fault }
+      sheet.reject(fault, barrier)
+      barrier = Barrier {
+        header: "{other.name}'s header on line {line}",
+        reason: "it can't be used",
+      }
+    } else if header.is_empty() or names == columns.size {
       positions = find_columns(cells, columns, optional, line) catch fault {
         if header.is_empty() { fail fault }
-        sheet.reject(fault, broken_at)
+        sheet.reject(fault, barrier)
         none
       }
 
       (header, header_text) = (cells, letters(text))
-      if positions is not none { broken_at = none }
+      if positions is not none { barrier = none }
     } else if least_names is some(enough) and names >= enough {
       lacking = columns.filter(column => not has_column(cells, column))
-      sheet.reject(no_column(lacking.join(" or "), line), broken_at)
+      sheet.reject(no_column(lacking.join(" or "), line), barrier)
 
       // If it only repeats the header in force after a lost line break, the order is still known.
-      is_repeat = broken_at is none and letters(text).ends_with(header_text)
-      if not is_repeat { broken_at = line }
-    } else if broken_at is not none {
-      sheet.reject(Fault { line, reason: "its columns are unknown" }, broken_at)
+      is_repeat = barrier is none and letters(text).ends_with(header_text)
+      if not is_repeat {
+        barrier = Barrier {
+          header: "the broken header on line {line}",
+          reason: "its columns are unknown",
+        }
+      }
+    } else if barrier is some(above) {
+      sheet.reject(Fault { line, reason: above.reason }, barrier)
     } else if cells.size != header.size {
       reason = "it has {cells.size.with_noun("cell", "cells")}, and the header has {header.size}"
       sheet.faults.push(Fault { line, reason })
@@ -69,8 +95,8 @@ pub fn read(bytes: [u8], columns: [Str], least_names: Size? = none, optional: [S
   sheet
 }
 
-fn Sheet.reject(edit self, take fault: Fault, broken_at: Size?) {
-  if broken_at is some(line) { fault.reason.add(", below the broken header on line {line}") }
+fn Sheet.reject(edit self, take fault: Fault, barrier: Barrier?) {
+  if barrier is some(above) { fault.reason.add(", below {above.header}") }
   @faults.push(fault)
 }
 

@@ -235,9 +235,7 @@ test "a basket that's appended is rejected, up to the next good header" {
   expect screen.status().contains("5 lines rejected")
   screen.press("r")
   expect screen.text.contains("line 4: it's a basket's header")
-  expect screen.text.contains(
-    "line 8: it isn't a collected price, below a basket's header on line 4"
-  )
+  expect screen.text.contains("line 8: it can't be used, below a basket's header on line 4")
 
   screen.press("r")
   screen.receive("{prices_header}Tuna,Dock,9.50,1,kg\n")
