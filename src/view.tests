@@ -316,6 +316,23 @@ test "a missing price is listed with its estimate until it comes" {
   expect screen.text.contains("Filled as +2.00% from All items")
 }
 
+test "the shortest windows list the selected missing price, and keep the headline" {
+  size = each((60, 15), (80, 15), (130, 15), (60, 16))
+  var screen = closable(mild_prices, size: size)
+  expect screen.shows("Missing", ["Tuna, Dock 20.00"])
+  expect screen.headline() == 2.2
+  screen.expect_split(2.2)
+  screen.press("\t{down}")
+  expect screen.shows("Missing", ["Rice, Hill 10.00"])
+
+  screen.receive("Tuna,Dock,10.00,1,kg\n")
+  expect screen.shows("Missing", ["Rice, Hill 10.00"])
+  screen.expect_split(2.2)
+  screen.wait(1s)
+  screen.press("a")
+  expect screen.headline() == if size == (60, 15) { 2.2 } else { 6.6 }
+}
+
 const two_jumps = "Rice,Bay,3,1,kg\nFlour,Bay,0.5,1,kg\nDiesel,Depot,1.6,1,l\n"
 
 test "a accepts and x excludes, and each moves on to the next jump" {
