@@ -941,6 +941,46 @@ test "a key saves a verdict exactly when the whole jump is on the screen" (
   }
 }
 
+// The name may be shortened, but it starts with a digit of its own.
+fn Screen.expect_gap_listed(self) {
+  gap = @state.index.gaps[@state.selected_gap]
+  initial = @state.basket.entries[gap.entry].item[..1]
+  expect @panel("Missing").any(row => {
+    row.trim_prefix("✗ ").starts_with(initial) and row.contains(" {gap.figure.weight}")
+  })
+
+  if @headline() is some(total) { @expect_split(total) }
+}
+
+table Extra | lines: Str {
+  nothing   | ""
+  faulty    | "nonsense\n"
+  cut_short | "nonsense\nRice"
+}
+
+test "every window that shows the figures lists the selected missing price, with its weight" (
+  goods: [Good; 3],
+  has_jumps: Bool,
+  months_filled: u8,
+  extra: Extra,
+  keys: List<u8>,
+  more_columns: u8,
+) {
+  set_time_limit(120s)
+  var screen = screen_with(goods, (80, 24), months_filled % 3)
+  if not has_jumps { Fs.files["prices.csv"] = concat([prices_header]) }
+  screen.receive(extra.lines)
+  for key in keys.first_items(6) { screen.press_slowly([["\t", down, "a", "x"][key % 4]]) }
+
+  // The keys' row wraps below 74 columns.
+  for columns in [60, 73, 74, 60 + Int(more_columns)] {
+    for rows in 15..=24 {
+      screen.resize((columns, rows))
+      screen.expect_gap_listed()
+    }
+  }
+}
+
 test "from 80 by 24 up, names of 60 letters fit" (
   good: Good,
   more_columns: u8,
