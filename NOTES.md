@@ -21,6 +21,7 @@
 14. `--decimals` changes only how figures are shown. Which prices count, my verdicts and next month's basket are the same with it as without it.
 15. The headline is never rounded twice, and is the same figure everywhere that it appears.
 16. No line under a basket's header ever counts as a collected price.
+17. If a price is missing, every window that shows the figures lists one.
 
 ## Other rules
 ### Figures
@@ -73,5 +74,5 @@
 - The two lists take rows from the tree and the headline if the selected jump or missing price needs them, but never push out what the headline rests on.
 - With one decimal, a jump's promised headline is shorter, so in a narrow window its details may take a row less.
 - A jump that still doesn't fit has a request for a larger window in place of its details, and `a` and `x` aren't offered.
-- The selected missing price is named below its list only if its line there is shortened.
+- The selected missing price is always listed with its weight. It's named below its list only if its line there is shortened, and the window has room.
 - The files are still followed while the window is too small. Once it's enlarged, the same lines are open and selected, and the focus is in the tree.

@@ -23,10 +23,12 @@ table appearance(standing: Standing) -> (Str, Style) {
   :excluded              => ("✗", Style { dim: true })
 }
 
-// The height that gives both panels room for their details.
+// The height that gives both panels room for their details, and a missing price room for its line.
+// Even the smallest window has that, since its keys only wrap when a jump's details fit.
 pub fn height(app: App) -> Size {
   for_jump = app.jump_details().map(rows => jumps_panel_rows + rows.size) else 0
-  for_gap = gap_details(app).map(rows => gaps_panel_rows + rows.size) else 0
+  name_rows = gap_details(app).map(rows => rows.size) else 0
+  for_gap = if app.index.gaps.is_empty() { 0 } else { gaps_panel_rows + name_rows }
   app.window.lists_height(max(for_jump, for_gap))
 }
 

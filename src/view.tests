@@ -329,8 +329,10 @@ test "the shortest windows list the selected missing price, and keep the headlin
   expect screen.shows("Missing", ["Rice, Hill 10.00"])
   screen.expect_split(2.2)
   screen.wait(1s)
+
+  // At 60 columns, Tuna's details need 17 rows.
   screen.press("a")
-  expect screen.headline() == if size == (60, 15) { 2.2 } else { 6.6 }
+  expect screen.headline() == if size.0 == 60 { 2.2 } else { 6.6 }
 }
 
 const two_jumps = "Rice,Bay,3,1,kg\nFlour,Bay,0.5,1,kg\nDiesel,Depot,1.6,1,l\n"
