@@ -259,3 +259,22 @@ test "a verdict is saved only if its jump had been on the screen for a second be
     }
   })
 }
+
+test "c and y are still hasty if they wait for a slow save, and then a slow reading" (
+  delay: Delay,
+  first: Haste,
+  second: Haste,
+) with scenarios {
+  set_time_limit(120s)
+  scenarios.run(main.main, autostart: false, () => {
+    var screen = Desk("{mild_prices}{tuna_for("10.00")}", delay: 1ms * delay)
+    screen.append("Rice,Hill,2.90,1,kg\n")
+    screen.wait_for("Every price has come in")
+    screen.wait(1ms * min(first, second))
+    screen.press("a")
+    screen.wait(1ms * (first - second).abs())
+    screen.press("cy")
+    screen.wait(15s)
+    expect not is_closed() and screen.text.contains("Close the month?")
+  })
+}
