@@ -1,27 +1,20 @@
 # Notes
 
 ## Open questions
-- Should `a` and `x` also wait a second after I select another jump myself, with an arrow or a click? For now they do. The ticket names only a verdict that moves the selection, but it asks for time to read a jump "however it came into view", and a jump's prices show only once it's selected.
-- Should a basket's header be recognized when it's joined to an unfinished line? It then loses its first name, so it's read as any other joined header, and the lines below are rejected. But if the unfinished line has no comma, they count: by the ticket's rule, `Tunacategory` is as good an extra column as `subcategory`.
+There are none.
 
 ## Rules that must always hold
-1. The category contributions on the screen add up exactly to the headline on the screen, and each category's parts add up to it.
+1. The category contributions add up exactly to the headline, on the screen and in the saved figures, and each category's parts add up to it.
 2. Prices are compared per unit, so a smaller package at the same price is an increase.
-3. A real price replaces its estimate completely.
+3. A real price replaces its estimate completely, so an estimate leaves no lasting error. In a month when every price counts, the months' changes compound to the direct change from the first basket, but for rounding.
 4. A suspicious jump stays out of the figure until I accept it, and a price that I exclude stays out.
-5. A gap is filled from the most similar goods that have prices, and is never shown as collected.
-6. My decisions survive a restart, and each applies only to the prices that I saw.
-7. A half-written or faulty line never becomes a price, and the surveyors' file is never changed.
-8. No line below a broken header becomes a price before the next good header, unless the broken one ends with the header in force.
-9. A verdict is saved only for a jump that I could read in full on the screen, and had time to, however it came into view, and however slow the files are to read.
-10. What's saved at closing is the month that I confirmed on the screen, and its contributions add up exactly to its headline. Closing never changes an existing file.
-11. An estimate leaves no lasting error. In a month when every price counts, the months' changes compound to the direct change from the first basket, but for rounding.
-12. A saved basket always opens, and never passes off an estimate as a collected price.
-13. Even after a crash, the new basket exists only if both files are complete.
-14. `--decimals` changes only how figures are shown. Which prices count, my verdicts and next month's basket are the same with it as without it.
-15. The headline is never rounded twice, and is the same figure everywhere that it appears.
-16. No line under a basket's header ever counts as a collected price.
-17. If a price is missing, every window that shows the figures lists one.
+5. A gap is filled from the most similar goods that have prices, and is never shown or saved as collected.
+6. A verdict is saved only for a jump that I could read in full on the screen, and had time to, however it came into view, and however slow the files are to read. It applies only to the prices that I saw, and survives a restart.
+7. A line never becomes a price if it's half-written or faulty, or is below a broken header or a basket's header with no good header between them. The one exception is a broken header that ends with the header in force, which is rejected alone.
+8. The surveyors' file is never changed, and closing never changes an existing file.
+9. What's saved at closing is the month that I confirmed on the screen. The new basket always opens, and even after a crash, it exists only if both files are complete.
+10. The headline is never rounded twice, and is the same figure everywhere that it appears. `--decimals` changes only how figures are shown, and not which prices count, my verdicts or next month's basket.
+11. If a price is missing, every window that shows the figures lists one.
 
 ## Other rules
 ### Figures
