@@ -1,8 +1,7 @@
 import csv
-import ./fixtures {
-  basket_header, carried_header, dear_tuna, first_basket, first_prices, month, second_basket,
-}
+import ./fixtures { basket_header, carried_header, month }
 import ./review { Verdict }
+import ./village
 
 fn carried(basket_file: Str, prices: Str, verdict: Verdict? = none) -> Text {
   this = month(basket_file, prices, verdict)
@@ -14,15 +13,15 @@ fn carried_lines(lines: Str, prices: Str) -> Text {
 }
 
 test "prices that count are carried as reported, and the others move as they were filled" {
-  expect carried(first_basket, first_prices) == second_basket
+  expect carried(village.basket_file, village.steep_prices) == village.next_basket_file
 }
 
 test "real prices undo the estimates of the month before" {
   prices = "Rice,Bay,2.20,1,kg\nRice,Hill,2.50,1,kg\nTuna,Dock,8.00,1,kg\nBus,Depot,1.05,1,trip\n"
-  expect month(first_basket, first_prices).index.figures.headline() == 8
-  expect month(second_basket, prices).index.figures.headline() == -2.78
-  expect month(first_basket, prices).index.figures.headline() == 5
-  expect carried(second_basket, prices).lines()[1..] == [
+  expect month(village.basket_file, village.steep_prices).index.figures.headline() == 8
+  expect month(village.next_basket_file, prices).index.figures.headline() == -2.78
+  expect month(village.basket_file, prices).index.figures.headline() == 5
+  expect carried(village.next_basket_file, prices).lines()[1..] == [
     "Food > Grains,Rice,Bay,33,2.20,1,kg,0",
     "Food > Grains,Rice,Hill,10,2.50,1,kg,0",
     "Food > Fish,Tuna,Dock,20,8.00,1,kg,0",
@@ -31,9 +30,9 @@ test "real prices undo the estimates of the month before" {
 }
 
 test "an excluded price is filled in, and an accepted one is carried" {
-  expect carried(second_basket, dear_tuna, :excluded).lines()[3]
+  expect carried(village.next_basket_file, village.next_prices, :excluded).lines()[3]
     == "Food > Fish,Tuna,Dock,23.1,9.24,1,kg,2"
-  expect carried(second_basket, dear_tuna, :accepted).lines()[1..] == [
+  expect carried(village.next_basket_file, village.next_prices, :accepted).lines()[1..] == [
     "Food > Grains,Rice,Bay,34.65,2.31,1,kg,0",
     "Food > Grains,Rice,Hill,11.55,2.8875,1,kg,2",
     "Food > Fish,Tuna,Dock,27.5,11.00,1,kg,0",

@@ -1,8 +1,9 @@
 // Runs the real main on a simulated machine, and watches its screen as time passes.
 import extra/tui
 import server/scenarios { HostProcess, read_file, start_command, write_file }
-import ./fixtures { first_basket, prices_header }
+import ./fixtures { prices_header }
 import ./review { Decisions }
+import ./village
 
 // How often the screen is looked at.
 const tick = 50ms
@@ -24,7 +25,7 @@ pub type Desk {
 }
 
 // Leaves a few seconds to read the screen.
-pub fn Desk.new(prices: Str, delay: Duration? = none, basket: Str = first_basket) -> Desk {
+pub fn Desk.new(prices: Str, delay: Duration? = none, basket: Str = village.basket_file) -> Desk {
   write_file("basket.csv", basket)
   write_file("prices.csv", "{prices_header}{prices}")
   write_file("decisions.json", "")

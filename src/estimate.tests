@@ -1,11 +1,11 @@
-import ./fixtures { bus_fare, diesel, flour, rice_bay, rice_hill, small_basket, tuna }
+import ./town { bus_fare, diesel, flour, rice_bay, rice_hill, tuna }
 
 const percent = price.whole / 100
 
 fn estimate(percents: [(Size, Int)]) -> Estimate {
   var collected: Collected = List.filled(6, none)
   for (entry, n) in percents { collected[entry] = Change(n * percent) }
-  Estimate(small_basket().tree, collected)
+  Estimate(town.read_basket().tree, collected)
 }
 
 fn Estimate.shops(self) -> List<Estimate> {
@@ -52,6 +52,6 @@ test "no estimate is outside the range of the collected changes" (changes: [Chan
   known = changes.filter_map(change => change)
   low = known.min() else return
   high = known.max() else return
-  shops = Estimate(small_basket().tree, copy changes[..]).shops()
+  shops = Estimate(town.read_basket().tree, copy changes[..]).shops()
   expect shops.all(shop => low <= shop.change() <= high)
 }

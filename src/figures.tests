@@ -1,11 +1,11 @@
 import ./estimate { Collected }
-import ./fixtures { bus_fare, diesel, flour, rice_bay, rice_hill, small_basket, tuna }
 import ./price { Change }
+import ./town { bus_fare, diesel, flour, rice_bay, rice_hill, tuna }
 
 fn figures(changes: [(Size, Percent)], decimals: Decimals = 2) -> Figures {
   var collected: Collected = List.filled(6, none)
   for (entry, by) in changes { collected[entry] = Change(by.units * last_digit) }
-  Figures(Estimate(small_basket().tree, collected), decimals)
+  Figures(Estimate(town.read_basket().tree, collected), decimals)
 }
 
 fn contributions(figure: Figure) -> List<Percent> { figure.parts.map(part => part.contribution) }
@@ -42,7 +42,7 @@ test "to one decimal, a change is rounded once, and a tie goes away from 0" {
   (billionths, rounded): (Int, Percent) =
     each((3_499_999, 0.3), (3_500_000, 0.4), (2_500_000, 0.3), (499_999, 0), (500_000, 0.1))
   sign = each(1, -1)
-  shown = Figures(Estimate(small_basket().tree, List.filled(6, Change(billionths * sign))), 1)
+  shown = Figures(Estimate(town.read_basket().tree, List.filled(6, Change(billionths * sign))), 1)
   expect shown.headline() == rounded * sign
   expect shown.root.parts.all(part => part.change == rounded * sign)
 }

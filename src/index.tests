@@ -1,12 +1,11 @@
-import ./fixtures {
-  bus_fare, diesel, flour, prices_header, rice_bay, rice_hill, small_basket, tuna,
-}
+import ./fixtures { prices_header }
 import ./price { Price }
+import ./town { bus_fare, diesel, flour, rice_bay, rice_hill, tuna }
 
 fn index(lines: Str, decisions: Decisions = Decisions(), threshold: Threshold = 20) -> Index {
   Index(
-    small_basket(),
-    Survey.read("{prices_header}{lines}", small_basket()),
+    town.read_basket(),
+    Survey.read("{prices_header}{lines}", town.read_basket()),
     decisions,
     threshold,
     2,
@@ -16,7 +15,7 @@ fn index(lines: Str, decisions: Decisions = Decisions(), threshold: Threshold = 
 // A verdict on rice at the Bay shop costing 3.00 a kilo, up from 2.00.
 fn on_dear_rice(verdict: Verdict) -> Decisions {
   var decisions = Decisions()
-  decisions.set(Case(small_basket().entries[rice_bay], Price.read("3", "1", "kg")), verdict)
+  decisions.set(Case(town.read_basket().entries[rice_bay], Price.read("3", "1", "kg")), verdict)
   decisions
 }
 

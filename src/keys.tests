@@ -2,10 +2,12 @@
 // files changing just before the keys are pressed.
 import server/scenarios { HostProcess, read_file, start_command, write_file }
 import ./desk { Desk, decisions, is_closed }
-import ./fixtures { basket_file, mild_prices, prices_header, small_basket }
+import ./fixtures { list_has_changed, prices_header }
 import ./main
 import ./price { Price }
 import ./review { Case, Decisions, Verdict }
+import ./town
+import ./village
 
 type Entry = Int where 0 <= it <= 3
 
@@ -34,7 +36,7 @@ type News = report(Report) | verdict(Entry, Verdict)
 type Timing = at_once | after_a_refresh | nearly_a_second | slow_disk
 
 fn Report.case(self) -> Case {
-  entry = small_basket().entries[@entry]
+  entry = town.read_basket().entries[@entry]
   cost = price.Number.units(entry.last_month.cost.units * @cost.times_last_month)
   Case(entry, Price { ..entry.last_month, cost })
 }
@@ -99,7 +101,7 @@ test "keys save what they would have saved a second earlier, or stop short of it
 ) with scenarios {
   set_time_limit(120s)
   scenarios.run(main.main, autostart: false, () => {
-    write_file("basket.csv", basket_file)
+    write_file("basket.csv", town.basket_file)
     reports = List.filled_by(4, entry => {
       Report { entry, cost: if entry == 3 { :doubled } else { costs[entry] } }
     })
@@ -124,13 +126,11 @@ test "keys save what they would have saved a second earlier, or stop short of it
   })
 }
 
-const list_has_changed = "The list has just changed. Check it, and press again."
-
 fn tuna_for(cost: Str) -> Text { "Tuna,Dock,{cost},1,kg\n" }
 
 test "on a slow disk, a is refused just after a correction, and works later" with scenarios {
   scenarios.run(main.main, autostart: false, () => {
-    var screen = Desk("{mild_prices}{tuna_for("10.00")}", delay: 700ms)
+    var screen = Desk("{village.mild_prices}{tuna_for("10.00")}", delay: 700ms)
     screen.append(tuna_for("100.00"))
     screen.wait_for("→ 100.00")
     screen.wait(each(200ms, 600ms, 900ms))
@@ -147,7 +147,7 @@ test "on a slow disk, a is refused just after a correction, and works later" wit
 
 test "so are c and y together, and the box stays open for a later y" with scenarios {
   scenarios.run(main.main, autostart: false, () => {
-    var screen = Desk(mild_prices, delay: 1200ms)
+    var screen = Desk(village.mild_prices, delay: 1200ms)
     screen.append(tuna_for("9.50"))
     screen.wait_for("+5.35 +5.35")
     screen.wait(500ms)
@@ -181,7 +181,7 @@ test "however slow the disk, keys save nothing within a second of a change, and 
 ) with scenarios {
   set_time_limit(120s)
   scenarios.run(main.main, autostart: false, () => {
-    var screen = Desk("{mild_prices}{tuna_for("10.00")}", delay: 1ms * delay)
+    var screen = Desk("{village.mild_prices}{tuna_for("10.00")}", delay: 1ms * delay)
     screen.append(tuna_for(deed.cost))
     screen.wait_for(deed.shown)
     screen.wait(1ms * haste)
@@ -199,7 +199,7 @@ test "however slow the disk, keys save nothing within a second of a change, and 
 
 test "nor do they close a month that has never been drawn" with scenarios {
   scenarios.run(main.main, autostart: false, () => {
-    var screen = Desk(mild_prices, delay: each(none, 1200ms))
+    var screen = Desk(village.mild_prices, delay: each(none, 1200ms))
     screen.press("c")
     screen.wait_for("Headline +2.20%")
     screen.append(tuna_for("9.50"))
@@ -232,7 +232,7 @@ test "a verdict is saved only if its jump had been on the screen for a second be
   set_time_limit(120s)
   scenarios.run(main.main, autostart: false, () => {
     jumps = [0, 3].map(entry => Report { entry, cost: :doubled }.line())
-    var screen = Desk("{jumps.join("")}oops\n", delay.map(ms => 1ms * ms), basket_file)
+    var screen = Desk("{jumps.join("")}oops\n", delay.map(ms => 1ms * ms), town.basket_file)
     screen.press("\t")
 
     // No two entries had the same price last month, so the two prices tell the jumps apart.
@@ -267,7 +267,7 @@ test "c and y are still hasty if they wait for a slow save, and then a slow read
 ) with scenarios {
   set_time_limit(120s)
   scenarios.run(main.main, autostart: false, () => {
-    var screen = Desk("{mild_prices}{tuna_for("10.00")}", delay: 1ms * delay)
+    var screen = Desk("{village.mild_prices}{tuna_for("10.00")}", delay: 1ms * delay)
     screen.append("Rice,Hill,2.90,1,kg\n")
     screen.wait_for("Every price has come in")
     screen.wait(1ms * min(first, second))

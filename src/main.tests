@@ -2,9 +2,9 @@
 import file_details
 import extra/tui
 import server/scenarios { HostProcess, becomes_true, run_command, start_command, write_file }
-import ./fixtures {
-  basket_file, first_basket, first_figures, first_prices, mild_prices, prices_header, second_basket,
-}
+import ./fixtures { prices_header }
+import ./town
+import ./village
 
 const arguments = "basket.csv prices.csv decisions.json"
 
@@ -19,7 +19,7 @@ fn expect_on_screen(program: HostProcess, text: Str) {
 }
 
 fn write_files(prices: Str) {
-  write_file("basket.csv", basket_file)
+  write_file("basket.csv", town.basket_file)
   write_file("prices.csv", "{prices_header}{prices}")
 }
 
@@ -51,8 +51,8 @@ test "the threshold can be raised" with scenarios {
 
 test "--decimals 1 shows one decimal, and --decimals 2 is as without it" with scenarios {
   scenarios.run(main, autostart: false, () => {
-    write_file("basket.csv", first_basket)
-    write_file("prices.csv", "{prices_header}{mild_prices}")
+    write_file("basket.csv", village.basket_file)
+    write_file("prices.csv", "{prices_header}{village.mild_prices}")
     expect_on_screen(start("--decimals 1"), "All items 70.00 +2.2 +2.2 │")
 
     (two, usual) = (start("--decimals 2"), start())
@@ -80,7 +80,7 @@ test "it says why it can't start" with scenarios {
     write_files("")
     expect run_command(arguments).stderr.contains("can't use the terminal")
 
-    write_file("basket.csv", "{basket_file}\nFood,Salt,Bay,1,2,1,")
+    write_file("basket.csv", "{town.basket_file}\nFood,Salt,Bay,1,2,1,")
     result = run_command(arguments)
     expect result.exit_code == 1
     expect result.stderr == "price-index: in the basket, line 8: the unit is missing\n"
@@ -109,11 +109,9 @@ test "it won't start without the decisions that were saved" with scenarios {
   })
 }
 
-const two_jumps = "Rice,Bay,3,1,kg\nFlour,Bay,0.5,1,kg\n"
-
 test "a decision that has been shown survives a power cut" with scenarios {
   scenarios.run(main, autostart: false, () => {
-    write_files(two_jumps)
+    write_files(town.two_jumps)
     program = start()
     program.type_text("a")
     scenarios.wait(2s)
@@ -128,7 +126,7 @@ test "a decision that has been shown survives a power cut" with scenarios {
 
 test "two screens that decide at once keep both decisions" with scenarios {
   scenarios.run(main, autostart: false, () => {
-    write_files(two_jumps)
+    write_files(town.two_jumps)
     (first, second) = (start(), start())
     second.type_text("\t\x1b[B")
     scenarios.wait(2s)
@@ -143,7 +141,7 @@ test "two screens that decide at once keep both decisions" with scenarios {
 
 test "what's typed before the screen opens decides nothing" with scenarios {
   scenarios.run(main, autostart: false, () => {
-    write_files(two_jumps)
+    write_files(town.two_jumps)
     program = start_command(arguments, has_terminal: true)
     program.type_text("tail")
     scenarios.wait(2s)
@@ -153,10 +151,10 @@ test "what's typed before the screen opens decides nothing" with scenarios {
 
 test "nor does a key that's pressed while a slow disk holds up a correction" with scenarios {
   scenarios.run(main, autostart: false, () => {
-    write_files(two_jumps)
+    write_files(town.two_jumps)
     program = start()
 
-    write_files("{two_jumps}Rice,Bay,300,1,kg\n")
+    write_files("{town.two_jumps}Rice,Bay,300,1,kg\n")
     scenarios.main_host().edit_disk(disk => { _ = disk.stall("prices.csv") })
     scenarios.wait(3s)
     expect screen(program).contains("? Rice, Bay +50.00%")
@@ -170,7 +168,7 @@ test "nor does a key that's pressed while a slow disk holds up a correction" wit
 test "nor one that's pressed in a small window, and held up until that's enlarged" with scenarios {
   (columns, rows) = each((59, 24), (60, 15))
   scenarios.run(main, autostart: false, () => {
-    write_files(two_jumps)
+    write_files(town.two_jumps)
     program = start()
     program.resize(columns, rows)
     scenarios.main_host().edit_disk(disk => { _ = disk.stall("prices.csv") })
@@ -189,7 +187,7 @@ test "nor one that's pressed in a small window, and held up until that's enlarge
 
 test "the decisions can't be saved over the price file" with scenarios {
   scenarios.run(main, autostart: false, () => {
-    write_file("basket.csv", basket_file)
+    write_file("basket.csv", town.basket_file)
     write_file("prices.csv", "")
     result = run_command("basket.csv prices.csv ./prices.csv")
     expect result.exit_code == 1 and result.stderr.contains("a file of their own")
@@ -198,7 +196,7 @@ test "the decisions can't be saved over the price file" with scenarios {
 
 test "nor in the place of one that isn't there yet" with scenarios {
   scenarios.run(main, autostart: false, () => {
-    write_file("basket.csv", basket_file)
+    write_file("basket.csv", town.basket_file)
     result = run_command("basket.csv prices.csv ./prices.csv")
     expect result.exit_code == 1 and result.stderr.contains("a file of their own")
   })
@@ -206,14 +204,14 @@ test "nor in the place of one that isn't there yet" with scenarios {
 
 test "nor over one that appears later behind a link, and is being rewritten" with scenarios {
   scenarios.run(main, autostart: false, () => {
-    write_file("basket.csv", basket_file)
+    write_file("basket.csv", town.basket_file)
     scenarios.main_host().edit_disk(disk => with Fs, Disk, FileInfo, FileControl = edit disk {
       file_details.make_symlink("prices.csv", "decisions.json")
     })
 
     program = start_command(arguments, has_terminal: true)
     expect_on_screen(program, "no such file")
-    write_file("prices.csv", "{prices_header}{two_jumps}")
+    write_file("prices.csv", "{prices_header}{town.two_jumps}")
     expect_on_screen(program, "2 waiting")
     scenarios.wait(2s)
 
@@ -226,17 +224,17 @@ test "nor over one that appears later behind a link, and is being rewritten" wit
 
 test "it may be started before the price file's folder exists" with scenarios {
   scenarios.run(main, autostart: false, () => {
-    write_file("basket.csv", basket_file)
+    write_file("basket.csv", town.basket_file)
     program = start_command("basket.csv may/prices.csv decisions.json", has_terminal: true)
     expect_on_screen(program, "no such file")
-    write_file("may/prices.csv", "{prices_header}{two_jumps}")
+    write_file("may/prices.csv", "{prices_header}{town.two_jumps}")
     expect_on_screen(program, "2 waiting")
   })
 }
 
 fn write_first_month(more_prices: Str = "") {
-  write_file("basket.csv", first_basket)
-  write_file("prices.csv", "{prices_header}{first_prices}{more_prices}")
+  write_file("basket.csv", village.basket_file)
+  write_file("prices.csv", "{prices_header}{village.steep_prices}{more_prices}")
 }
 
 test "a month that has been shown as closed survives a power cut" with scenarios {
@@ -247,8 +245,8 @@ test "a month that has been shown as closed survives a power cut" with scenarios
     expect_on_screen(program, "Closed at +8.00%")
     scenarios.power_loss()
 
-    expect scenarios.read_file("2027/may/figures.csv") == first_figures
-    expect scenarios.read_file("2027/may/basket.csv") == second_basket
+    expect scenarios.read_file("2027/may/figures.csv") == village.steep_figures
+    expect scenarios.read_file("2027/may/basket.csv") == village.next_basket_file
   })
 }
 
@@ -265,7 +263,7 @@ test "of two screens that close at once, one saves and the other says why not" w
       expect programs.count(program => screen(program).contains(text)) == 1
     }
 
-    expect scenarios.read_file("may/basket.csv") == second_basket
+    expect scenarios.read_file("may/basket.csv") == village.next_basket_file
   })
 }
 
@@ -280,7 +278,8 @@ test "a signal in the middle of a save leaves both files or neither" with scenar
     expect program.wait_for_exit(10s) is not none
 
     saved = (scenarios.read_file("may/figures.csv"), scenarios.read_file("may/basket.csv"))
-    expect saved is (none, none) or (saved.0 == first_figures and saved.1 == second_basket)
+    expect saved is (none, none)
+      or (saved.0 == village.steep_figures and saved.1 == village.next_basket_file)
   })
 }
 

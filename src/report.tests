@@ -1,13 +1,14 @@
-import ./fixtures {
-  basket_header, first_basket, first_figures, first_prices, mild_figures, mild_prices, month,
-}
+import ./fixtures { basket_header, month }
+import ./village
 
 test "the headline and what it rests on come first, and then the whole tree" {
-  expect write(month(first_basket, first_prices).index.figures) == first_figures
+  expect write(month(village.basket_file, village.steep_prices).index.figures)
+    == village.steep_figures
 }
 
 test "with one decimal, the weights and the collected shares keep two" {
-  expect write(month(first_basket, mild_prices, decimals: 1).index.figures) == mild_figures
+  expect write(month(village.basket_file, village.mild_prices, decimals: 1).index.figures)
+    == village.mild_figures
 }
 
 test "a fall keeps its sign, names are quoted, and an item may share a category's name" {

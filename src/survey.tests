@@ -1,7 +1,8 @@
 import random
-import ./fixtures { diesel, prices_header, rice_bay, small_basket }
+import ./fixtures { prices_header }
+import ./town { diesel, rice_bay }
 
-fn read(lines: Str) -> Survey { Survey.read("{prices_header}{lines}", small_basket()) }
+fn read(lines: Str) -> Survey { Survey.read("{prices_header}{lines}", town.read_basket()) }
 
 fn Survey.changes(self) -> List<(Size, Int)> {
   @quotes.map((entry, quote) => (entry, quote.change))
@@ -30,7 +31,7 @@ test "a faulty line is rejected, and an earlier price stands" {
 test "nothing is read from a half-written line" {
   file = "item,shop,size,unit,price\nRice,Bay,1,kg,2.20\n"
   written = each(0..file.size)
-  survey = Survey.read(file[..written], small_basket())
+  survey = Survey.read(file[..written], town.read_basket())
   expect survey.quotes.is_empty() and survey.rejected.is_empty()
   expect survey.has_unfinished_line == (written > 0 and file[written - 1] != '\n')
 }
@@ -41,7 +42,7 @@ test "a batch that's added with its columns in another order isn't misread" {
 }
 
 test "a file with other columns is refused" {
-  expect Survey.read("item,price\n", small_basket()) fails Fault { line: 1, .. }
+  expect Survey.read("item,price\n", town.read_basket()) fails Fault { line: 1, .. }
 }
 
 test "a broken header's names are matched as in any header, and each counts once" {
@@ -53,7 +54,7 @@ test "a broken header's names are matched as in any header, and each counts once
 test "a byte-order mark is no letter of the header in force" {
   (first, second) = (each("", "\u{feff}"), each("", "\u{feff}"))
   file = "{first}{prices_header}Rice,Hill,2{second}{prices_header}Rice,Bay,2,1,kg\n"
-  expect Survey.read(file, small_basket()).changes() == [(rice_bay, 0)]
+  expect Survey.read(file, town.read_basket()).changes() == [(rice_bay, 0)]
 }
 
 test "neither a joined header nor one with a name twice ends the gap" {
@@ -144,7 +145,7 @@ fn Delivery.reject(edit self, take words: List<Text>) {
 }
 
 fn Delivery.report(edit self, order: Order, position: Size, cost: Int) -> Text {
-  entry = small_basket().entries[position]
+  entry = town.read_basket().entries[position]
   unit = entry.last_month.unit
   if @broken_at is none { @prices[position] = Price.read("{cost}", "1", unit) }
   cells = order.names.split(',').map(name => match name {
@@ -163,7 +164,7 @@ test "whichever headers are broken, a price is read as it was meant, or rejected
 ) {
   var delivery = Delivery {}
   for batch in batches { delivery.add(batch) }
-  survey = Survey.read(delivery.lines.join(""), small_basket())
+  survey = Survey.read(delivery.lines.join(""), town.read_basket())
 
   expect Map.of_pairs(survey.quotes.map((entry, quote) => (entry, quote.price))) == delivery.prices
   expect survey.rejected.map(fault => fault.line) == delivery.rejected.keys()
@@ -195,7 +196,7 @@ fn Export.lines(self) -> List<Text> {
   header = if @is_upper_case { names.join(", ").upper_ascii() } else { names.join(",") }
   var lines: List<Text> = ["{if @has_byte_order_mark { "\u{feff}" } else { "" }}{header}\n"]
   for number in @entries {
-    entry = small_basket().entries[number % 6]
+    entry = town.read_basket().entries[number % 6]
     cells = names.map(name => match name {
       "item" => entry.item
       "shop" => entry.shop
@@ -222,13 +223,13 @@ test "wherever a basket is put among the batches, it changes no price, and is al
   (delivery.in_force, delivery.broken_at) = (none, first)
   for batch in after { delivery.add(batch) }
 
-  survey = Survey.read(delivery.lines.join(""), small_basket())
+  survey = Survey.read(delivery.lines.join(""), town.read_basket())
   expect Map.of_pairs(survey.quotes.map((entry, quote) => (entry, quote.price))) == delivery.prices
   for line in first..first + lines.size {
     expect survey.rejected.any(fault => fault.line == line and fault.reason.contains("basket's"))
   }
 
-  expect Survey.read((lines + delivery.lines).join(""), small_basket()) fails Fault {
+  expect Survey.read((lines + delivery.lines).join(""), town.read_basket()) fails Fault {
     line: 1,
     reason: "it's a basket's header",
   }

@@ -2,12 +2,11 @@
 import system { FakeDisk }
 import tasks
 import ./figures { Decimals, Percent }
-import ./fixtures {
-  basket_file, basket_header, carried_header, dear_tuna, first_basket, first_figures, first_prices,
-  mild_figures, mild_prices, prices_header, second_basket,
-}
+import ./fixtures { basket_header, carried_header, list_has_changed, prices_header }
 import ./price
 import ./review
+import ./town
+import ./village
 
 with Fs, Disk, FileInfo, FileControl = FakeDisk.new()
 
@@ -22,7 +21,7 @@ type Screen { state: App, session: ui.Session, text: Text = "", drawn: Text = ""
 fn Screen.new(
   prices: Str,
   size: (Int, Int) = (110, 30),
-  basket: Str = basket_file,
+  basket: Str = town.basket_file,
   close_to: Path? = none,
   decimals: Decimals = 2,
 ) -> Screen {
@@ -214,7 +213,7 @@ test "a line that ends with the header in force, or has just two names, is rejec
 }
 
 test "a basket as the price file gives no estimate, and can't be closed" {
-  basket = each(first_basket, second_basket)
+  basket = each(village.basket_file, village.next_basket_file)
   Fs.files["basket.csv"] = concat([basket])
   Fs.files["copy.csv"] = concat([basket])
   prices: Path = if each(true, false) { "basket.csv" } else { "copy.csv" }
@@ -229,8 +228,8 @@ test "a basket as the price file gives no estimate, and can't be closed" {
 }
 
 test "a basket that's appended is rejected, up to the next good header" {
-  var screen = closable(mild_prices)
-  screen.receive(first_basket)
+  var screen = closable(village.mild_prices)
+  screen.receive(village.basket_file)
   expect screen.headline() == 2.2 and screen.text.contains("Collected 70.00%")
   expect screen.status().contains("5 lines rejected")
   screen.press("r")
@@ -245,7 +244,7 @@ test "a basket that's appended is rejected, up to the next good header" {
 test "a header with only one of category and weight is a good one" {
   (column, cell) = each(("category", "Food"), ("weight", "30"))
   var screen = closable("")
-  lines = mild_prices.lines().map(line => "{cell},{line}\n")
+  lines = village.mild_prices.lines().map(line => "{cell},{line}\n")
   Fs.files["prices.csv"] = concat([column, ",", prices_header, lines.join("")])
   screen.wait(refresh_interval)
   expect screen.headline() == 2.2 and screen.rejected_lines() == []
@@ -280,7 +279,7 @@ test "a short screen still says what the headline rests on, once it has moved" {
 
 test "the verdicts in the decisions file are applied" {
   var screen = Screen("Rice,Bay,3,1,kg\n")
-  Fs.files["decisions.json"] = concat([fixtures.dear_rice_accepted])
+  Fs.files["decisions.json"] = concat([town.dear_rice_accepted])
   screen.wait(refresh_interval)
   expect screen.text.contains("+50.00 +50.00")
 
@@ -318,7 +317,7 @@ test "a missing price is listed with its estimate until it comes" {
 
 test "the shortest windows list the selected missing price, and keep the headline" {
   size = each((60, 15), (80, 15), (130, 15), (60, 16))
-  var screen = closable(mild_prices, size: size)
+  var screen = closable(village.mild_prices, size: size)
   expect screen.shows("Missing", ["Tuna, Dock 20.00"])
   expect screen.headline() == 2.2
   screen.expect_split(2.2)
@@ -335,10 +334,8 @@ test "the shortest windows list the selected missing price, and keep the headlin
   expect screen.headline() == if size.0 == 60 { 2.2 } else { 6.6 }
 }
 
-const two_jumps = "Rice,Bay,3,1,kg\nFlour,Bay,0.5,1,kg\nDiesel,Depot,1.6,1,l\n"
-
 test "a accepts and x excludes, and each moves on to the next jump" {
-  var screen = Screen(two_jumps)
+  var screen = Screen(town.jumps_and_diesel)
   screen.press("a")
   expect screen.text.contains("✓ Rice, Bay") and screen.text.contains("Rice, Bay: accepted")
   expect screen.text.contains("+30.00 +30.00") and screen.text.contains("1 waiting")
@@ -371,7 +368,7 @@ test "a double tap decides one jump, and a change of mind on the last one needs 
 }
 
 test "a jump that an arrow has only just selected can't be decided yet" {
-  var screen = Screen(two_jumps)
+  var screen = Screen(town.jumps_and_diesel)
   screen.press("\t{down}x")
   expect not Fs.files.has("decisions.json") and screen.status().contains(list_has_changed)
 
@@ -382,7 +379,7 @@ test "a jump that an arrow has only just selected can't be decided yet" {
 }
 
 test "a verdict can be reversed" {
-  var screen = Screen(two_jumps)
+  var screen = Screen(town.jumps_and_diesel)
   screen.press_slowly(["a", "x", "\t{up}"])
   expect screen.text.contains("If excluded: headline 0.00%")
   screen.press("x")
@@ -390,7 +387,7 @@ test "a verdict can be reversed" {
 }
 
 test "a key doesn't decide a price that changed just before it" {
-  var screen = Screen(two_jumps)
+  var screen = Screen(town.jumps_and_diesel)
   screen.receive("Rice,Bay,{each("30", "2")},1,kg\n")
   screen.press("a")
   expect screen.text.contains("has just changed") and not Fs.files.has("decisions.json")
@@ -401,14 +398,14 @@ test "a key doesn't decide a price that changed just before it" {
 }
 
 test "nor does the next key decide a jump that has only just joined the list" {
-  var screen = Screen(two_jumps)
+  var screen = Screen(town.jumps_and_diesel)
   screen.receive("Tuna,Bay,800,1,kg\n")
   screen.press("aa")
   expect screen.text.contains("? Tuna, Bay +9900.00%")
 }
 
 test "a key for a jump that has just left the list doesn't reverse another verdict" {
-  var screen = Screen(two_jumps)
+  var screen = Screen(town.jumps_and_diesel)
   screen.receive("Flour,Bay,1,1,kg\n")
   screen.press("ax")
   expect not screen.text.contains("✗ Rice, Bay")
@@ -432,21 +429,21 @@ test "a new jump is selected if none was waiting" {
 }
 
 test "a decision that can't be saved doesn't count" {
-  var screen = Screen(two_jumps)
+  var screen = Screen(town.jumps_and_diesel)
   Fs.free_bytes = 0
   screen.press("a")
   expect screen.text.contains("Couldn't save") and screen.text.contains("2 waiting")
 }
 
 test "a damaged decisions file isn't overwritten" {
-  var screen = Screen(two_jumps)
+  var screen = Screen(town.jumps_and_diesel)
   Fs.files["decisions.json"] = concat(["oops"])
   screen.press("a")
   expect screen.text.contains("Couldn't save") and Fs.files["decisions.json"] == "oops"
 }
 
 test "verdicts stand while their file is missing, and no other file takes its place" {
-  var screen = Screen(two_jumps)
+  var screen = Screen(town.jumps_and_diesel)
   screen.press("a")
   _ = Fs.files.swap_remove("decisions.json")
   screen.wait(notice_time)
@@ -533,7 +530,7 @@ test "no trouble with the decisions file loses a verdict, or goes unreported" (
   rounds: List<(Outage, review.Verdict)>,
 ) {
   set_time_limit(120s)
-  var screen = Screen(two_jumps)
+  var screen = Screen(town.jumps_and_diesel)
   screen.press("a")
   for (outage, verdict) in rounds.first_items(4) {
     key = if verdict is :accepted { "a" } else { "x" }
@@ -731,8 +728,11 @@ test "the figures on the screen add up, and each promise is kept, whatever happe
   steps: List<Step>,
 ) {
   set_time_limit(120s)
-  var screen =
-    Screen(if starts_with_jumps { two_jumps } else { "" }, (columns, 40), decimals: each(1, 2))
+  var screen = Screen(
+    if starts_with_jumps { town.jumps_and_diesel } else { "" },
+    (columns, 40),
+    decimals: each(1, 2),
+  )
   for step in steps.first_items(25) {
     screen.take_step(step)
     screen.expect_sums()
@@ -752,7 +752,7 @@ test "the opened tree adds up at every width, however wide its figures are" {
 }
 
 test "the headline and what it rests on are there at every height" {
-  var screen = Screen("{two_jumps}nonsense\n", decimals: each(1, 2))
+  var screen = Screen("{town.jumps_and_diesel}nonsense\n", decimals: each(1, 2))
   screen.take_step(:report(1, 200, :usual))
   screen.take_step(:report(0, 300, each(Package.all)))
   screen.take_step(:decide(:accepted, true))
@@ -775,7 +775,7 @@ test "a tree that's scrolled shows each line's own figures" {
 
 test "a screen of any size can be quit, and only a large one takes verdicts" {
   size = (each(1, 12, 35, 200), each(1, 4, 9, 60))
-  var screen = Screen("{two_jumps}nonsense\n", size)
+  var screen = Screen("{town.jumps_and_diesel}nonsense\n", size)
   screen.receive("Tuna,Bay,8000000,1,kg\n")
   screen.wait(1s)
   screen.press_slowly(["a", "a", "a"])
@@ -785,7 +785,7 @@ test "a screen of any size can be quit, and only a large one takes verdicts" {
 }
 
 test "keys do nothing in a window that's too small, so it comes back as it was" {
-  var screen = Screen("{two_jumps}nonsense\n", (80, 24))
+  var screen = Screen("{town.jumps_and_diesel}nonsense\n", (80, 24))
   screen.press("{down}{right}{down}{right}{each("", "\t{down}", "\t\t{down}", "r")}")
   drawn = screen.drawn
   screen.resize(each((59, 24), (80, 14)))
@@ -805,14 +805,14 @@ test "a key that comes with a resize is judged by the new size" {
 }
 
 test "a jump can't be decided while the rejected lines cover it" {
-  var screen = Screen("{two_jumps}nonsense\n", (80, 24))
+  var screen = Screen("{town.jumps_and_diesel}nonsense\n", (80, 24))
   screen.press("rax")
   expect not Fs.files.has("decisions.json")
 }
 
-const list_has_changed = "The list has just changed. Check it, and press again."
-
-fn tuna_and_a_faulty_line() -> Screen { closable("{mild_prices}Tuna,Dock,10.00,1,kg\noops\n") }
+fn tuna_and_a_faulty_line() -> Screen {
+  closable("{village.mild_prices}Tuna,Dock,10.00,1,kg\noops\n")
+}
 
 test "nor just after they're closed, if the list changed behind them" {
   (news, before, after): (Str, Percent, Percent) = each(
@@ -1010,22 +1010,22 @@ test "from 80 by 24 up, names of 60 letters fit" (
 }
 
 test "a jump marks last month's price if that was an estimate" {
-  screen = Screen(dear_tuna, each((80, 24), (60, 18)), second_basket)
+  screen = Screen(village.next_prices, each((80, 24), (60, 18)), village.next_basket_file)
   expect screen.shows("Suspicious", ["Tuna, Dock +25.00%", "~8.80 for 1 kg → 11.00 for 1 kg"])
 
-  collected = Screen("Bus,Depot,2,1,trip\n", (80, 24), second_basket)
+  collected = Screen("Bus,Depot,2,1,trip\n", (80, 24), village.next_basket_file)
   expect collected.text.contains("│1.05 for 1 trip → 2.00 for 1 trip")
 }
 
 test "the selected missing price says for how many months, unless this is the first" {
-  var screen = Screen(dear_tuna, each((80, 24), (60, 18)), second_basket)
+  var screen = Screen(village.next_prices, each((80, 24), (60, 18)), village.next_basket_file)
   expect screen.shows("Missing", ["Bus, Depot"]) and not screen.text.contains("months")
   screen.press("\t\t{down}")
   expect screen.shows("Missing", ["Rice, Hill", "Missing for 2 months"])
 }
 
 test "an excluded price counts as missing for one more month" {
-  var screen = Screen(dear_tuna, (80, 24), second_basket)
+  var screen = Screen(village.next_prices, (80, 24), village.next_basket_file)
   screen.press("x\t\t{down}")
   expect screen.shows("Missing", ["✗ Tuna, Dock", "Missing for 2 months", "+5.00% from Food"])
 }
@@ -1049,8 +1049,8 @@ test "months_filled changes no figure, and pushes nothing out at 80 by 24" {
 const escape = "\x1b"
 
 fn closable(
-  prices: Str = first_prices,
-  basket: Str = first_basket,
+  prices: Str = village.steep_prices,
+  basket: Str = village.basket_file,
   size: (Int, Int) = (80, 24),
 ) -> Screen {
   Screen(prices, size, basket, close_to: "may")
@@ -1077,7 +1077,8 @@ test "c shows the month, and y saves it, whichever lines are open" {
 
   expect screen.text.contains("y save escape cancel") and not Fs.is_folder("may")
   screen.press("y")
-  expect closed_file("basket.csv") == second_basket and closed_file("figures.csv") == first_figures
+  expect closed_file("basket.csv") == village.next_basket_file
+    and closed_file("figures.csv") == village.steep_figures
   expect not screen.has_box()
   expect screen.status().contains("Closed at +8.00%. The figures and the basket are saved.")
 
@@ -1091,7 +1092,7 @@ test "c shows the month, and y saves it, whichever lines are open" {
 test "a jump has to be decided before closing" {
   (key, headline, filled, tuna) =
     each(("x", "+5.00%", 3, "23.1,9.24,1,kg,2"), ("a", "+11.67%", 2, "27.5,11.00,1,kg,0"))
-  var screen = closable(dear_tuna, second_basket)
+  var screen = closable(village.next_prices, village.next_basket_file)
   screen.press("c")
   screen.expect_unsaved("a jump is waiting")
 
@@ -1103,7 +1104,7 @@ test "a jump has to be decided before closing" {
 }
 
 test "no verdict can be given while the box is open" {
-  var screen = closable(dear_tuna, second_basket)
+  var screen = closable(village.next_prices, village.next_basket_file)
   screen.press("xc")
   saved = Fs.files["decisions.json"]
   screen.press("a\ta")
@@ -1111,7 +1112,7 @@ test "no verdict can be given while the box is open" {
 }
 
 test "nor just after it's canceled, if it opened before the jump could be read" {
-  var screen = closable("{mild_prices}Tuna,Dock,10.00,1,kg\n", size: (80, 15))
+  var screen = closable("{village.mild_prices}Tuna,Dock,10.00,1,kg\n", size: (80, 15))
   screen.press("a")
   screen.receive("Tuna,Dock,8.00,1,kg\n")
   screen.receive("Tuna,Dock,10.00,1,kg\n")
@@ -1144,7 +1145,7 @@ test "Escape cancels, and so does a new price" {
 }
 
 test "a change closes the box, even if it comes just before y" {
-  var screen = closable("{first_prices}Tuna,Dock,11,1,kg\n")
+  var screen = closable("{village.steep_prices}Tuna,Dock,11,1,kg\n")
   screen.press("xc")
   prices = Fs.files["prices.csv"].utf8_lossy()
   verdicts = Fs.files["decisions.json"].utf8_lossy()
@@ -1167,11 +1168,11 @@ test "a line that changes nothing leaves the box open" {
   screen.press("c")
   screen.receive("\nBus,Depot,1.05,1,trip\n")
   screen.press("y")
-  expect closed_file("basket.csv") == second_basket
+  expect closed_file("basket.csv") == village.next_basket_file
 }
 
 test "without the option, c isn't offered, and says why" {
-  var screen = Screen(first_prices, (60, 15), first_basket)
+  var screen = Screen(village.steep_prices, (60, 15), village.basket_file)
   expect not screen.text.contains("the month")
   screen.press("c")
   screen.expect_unsaved("the option --close-to wasn't given")
@@ -1180,8 +1181,8 @@ test "without the option, c isn't offered, and says why" {
 test "a month that isn't ready is refused" {
   (huge, tiny) = ("9000000000000,1.00,1,kg\n", "0.000001,1.00,1,kg\n")
   (prices, basket, reason): (Text, Text, Str) = each(
-    ("", first_basket, "there's no estimate"),
-    ("{first_prices}Tuna,Dock,8", first_basket, "the last price line is unfinished"),
+    ("", village.basket_file, "there's no estimate"),
+    ("{village.steep_prices}Tuna,Dock,8", village.basket_file, "the last price line is unfinished"),
     ("Rice,Bay,1.10,1,kg\n", "{basket_header}Food,Rice,Bay,{huge}", "a weight would be too large"),
     ("Rice,Bay,0.40,1,kg\n", "{basket_header}Food,Rice,Bay,{tiny}", "a weight would round to 0"),
   )
@@ -1213,14 +1214,14 @@ test "a file that's in the folder stays, whether it came before c or before y" {
 test "a full disk leaves neither file, and closing works once there's room" {
   var screen = closable()
   before = copy Fs.files
-  Fs.free_bytes = each(0, first_figures.size + 10)
+  Fs.free_bytes = each(0, village.steep_figures.size + 10)
   screen.press("cy")
   screen.expect_unsaved("the disk is full")
   expect Fs.files == before
 
   Fs.free_bytes = 10_000
   screen.press("cy")
-  expect closed_file("basket.csv") == second_basket
+  expect closed_file("basket.csv") == village.next_basket_file
 }
 
 test "y saves nothing while the window is too small for the box" {
@@ -1232,12 +1233,16 @@ test "y saves nothing while the window is too small for the box" {
 }
 
 test "the offer to close pushes nothing out at 80 by 24" {
-  prices = "{two_jumps}nonsense\n{each("", "Tuna,Bay,8")}"
-  (plain, offered) = (Screen(prices, (80, 24)), closable(prices, basket_file))
+  prices = "{town.jumps_and_diesel}nonsense\n{each("", "Tuna,Bay,8")}"
+  (plain, offered) = (Screen(prices, (80, 24)), closable(prices, town.basket_file))
   expect offered.text.replace("c close the month ", "") == plain.text
 }
 
-fn to_one_decimal(prices: Str, basket: Str = first_basket, size: (Int, Int) = (80, 24)) -> Screen {
+fn to_one_decimal(
+  prices: Str,
+  basket: Str = village.basket_file,
+  size: (Int, Int) = (80, 24),
+) -> Screen {
   Screen(prices, size, basket, close_to: "may", decimals: 1)
 }
 
@@ -1246,7 +1251,7 @@ const one_kilo = "{basket_header}Food,Rice,Bay,1,1000,1,kg\n"
 fn kilo_for(cost: Str) -> Text { "Rice,Bay,{cost},1,kg\n" }
 
 test "with one decimal, the weights and the collected shares keep two" {
-  var screen = to_one_decimal(mild_prices)
+  var screen = to_one_decimal(village.mild_prices)
   for text in [
     "│ ╻ ╺━┓ ╺━┓ │",
     "│ ╺╋╸┏━┛ ┏━┛ │",
@@ -1267,23 +1272,24 @@ test "with one decimal, the weights and the collected shares keep two" {
 }
 
 test "the box, the message and the saved figures have one decimal, and the basket is as ever" {
-  var screen = to_one_decimal(mild_prices)
+  var screen = to_one_decimal(village.mild_prices)
   screen.press("c")
   expect screen.text.contains("Headline +2.2%") and screen.text.contains("70.00% collected")
   screen.press("y")
-  expect screen.status().contains("Closed at +2.2%.") and closed_file("figures.csv") == mild_figures
+  expect screen.status().contains("Closed at +2.2%.")
+    and closed_file("figures.csv") == village.mild_figures
 
   saved = closed_file("basket.csv") else ""
   expect saved.contains("\nFood > Grains,Rice,Hill,10.3,2.575,1,kg,1\n")
   Fs.files.clear()
-  var usual = closable(mild_prices)
+  var usual = closable(village.mild_prices)
   usual.press("cy")
   expect closed_file("basket.csv") == saved
 }
 
 test "a jump keeps two decimals, and its verdict holds with either" {
   (tuna, dearer) = ("Tuna,Dock,10.00,1,kg\n", "? Tuna, Dock +25.00%")
-  var screen = to_one_decimal(mild_prices)
+  var screen = to_one_decimal(village.mild_prices)
   screen.receive(tuna)
   expect screen.shows("Suspicious", [dearer, "If accepted: headline +6.6%"])
 
@@ -1293,7 +1299,7 @@ test "a jump keeps two decimals, and its verdict holds with either" {
   expect screen.text.contains("▸ Food 83.33 +10.3 +6.2 │")
   expect screen.shows("Suspicious", ["If excluded: headline +2.2%"])
 
-  restarted = closable("{mild_prices}{tuna}")
+  restarted = closable("{village.mild_prices}{tuna}")
   expect restarted.text.contains("✓ Tuna, Dock") and restarted.text.contains("+6.60 +6.60")
 }
 
