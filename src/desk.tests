@@ -8,29 +8,47 @@ import ./village
 // How often the screen is looked at.
 const tick = 50ms
 
+pub const usual_files = "basket.csv prices.csv decisions.json"
+
 pub type Desk {
-  program: HostProcess,
+  pub readonly program: HostProcess,
   pane: tui.Pane,
   bytes_drawn: Size = 0,
-  // With single spaces.
+  // The screen when it was last looked at, with single spaces.
   pub readonly text: Text = "",
   now: Duration = 0s,
   // The two prices of the jump that's on the screen, and since when they've been there.
   showing: (Text, Duration)? = none,
   // Those of the last jump that was shown, if it has been there for a second on end.
   pub readonly has_read: Text? = none,
-  prices: Text,
   // About how long it takes to read the files, or none if that takes no time.
   delay: Duration?,
 }
 
-// Leaves a few seconds to read the screen.
-pub fn Desk.new(prices: Str, delay: Duration? = none, basket: Str = village.basket_file) -> Desk {
+pub fn write_files(basket: Str, prices: Str) {
   write_file("basket.csv", basket)
   write_file("prices.csv", "{prices_header}{prices}")
+}
+
+// Returns before anything is drawn.
+pub fn Desk.start(arguments: Str = usual_files, delay: Duration? = none) -> Desk {
+  program = start_command(arguments, has_terminal: true)
+  Desk { program, pane: tui.Pane.new(80, 24, 0), delay }
+}
+
+// Returns once there's been time to read the screen, since keys are refused until then.
+pub fn Desk.open(options: Str = "") -> Desk {
+  var desk = Desk.start("{usual_files} {options}".trim())
+  desk.wait_for("All items")
+  desk.wait(1350ms)  // This ends shortly before the files are next read.
+  desk
+}
+
+// Writes the files too, and leaves a few seconds to read the screen, however slow the disk is.
+pub fn Desk.new(prices: Str, delay: Duration? = none, basket: Str = village.basket_file) -> Desk {
+  write_files(basket, prices)
   write_file("decisions.json", "")
-  program = start_command("basket.csv prices.csv decisions.json --close-to may", has_terminal: true)
-  var desk = Desk { program, pane: tui.Pane.new(80, 24, 0), prices, delay }
+  var desk = Desk.start("{usual_files} --close-to may", delay)
   desk.wait(5s)
   desk
 }
@@ -50,16 +68,16 @@ pub fn Desk.wait(edit self, time: Duration) {
 // which lets one reading through each time round.
 fn Desk.hold_up_disk(self) {
   delay = @delay else return
-  file = if @now.ms() % delay.ms() < delay.ms() / 2 { "decisions.json" } else { "prices.csv" }
-  scenarios.main_host().edit_disk(disk => { _ = disk.stall(Text(file)) })
+  stall(if @now.ms() % delay.ms() < delay.ms() / 2 { "decisions.json" } else { "prices.csv" })
 }
 
 pub fn Desk.speed_up(edit self) {
   @delay = none
-  scenarios.main_host().edit_disk(disk => { _ = disk.stall(none) })
+  free_disk()
 }
 
-fn Desk.look(edit self) {
+// Waiting does this too, but only for the Desk that waits.
+pub fn Desk.look(edit self) {
   output = @program.terminal_output()
   if output.size == @bytes_drawn { return }
   _ = @pane.push(output.bytes[@bytes_drawn..])
@@ -86,8 +104,9 @@ fn Desk.shown_prices(self) -> Text? {
   Text(cell.trim())
 }
 
-pub fn Desk.wait_for(edit self, text: Str) {
-  deadline = @now + 15s
+pub fn Desk.wait_for(edit self, text: Str, time_limit: Duration = 2s) {
+  @look()
+  deadline = @now + time_limit
   while not @text.contains(text) and @now < deadline { @wait(tick) }
   expect @text.contains(text)
 }
@@ -96,13 +115,24 @@ pub fn Desk.press(self, keys: Str) { @program.type_text(keys) }
 
 pub fn Desk.resize(self, columns: Int, rows: Int) { @program.resize(columns, rows) }
 
-pub fn Desk.append(edit self, lines: Str) {
-  @prices.add(lines)
-  write_file("prices.csv", "{prices_header}{@prices}")
-}
-
 pub fn Desk.has_headline(self, figure: Str) -> Bool { @text.contains("{figure} {figure} │") }
 
-pub fn decisions() -> Decisions { Decisions.decode(read_file("decisions.json") else "") }
+pub fn append_prices(lines: Str) {
+  earlier = read_file("prices.csv") else panic("there's a price file")
+  write_file("prices.csv", "{earlier}{lines}")
+}
+
+// Holds up every use of the file, until the disk is freed or another file stalls.
+pub fn stall(file: Str) { set_stalled(Text(file)) }
+
+pub fn free_disk() { set_stalled(none) }
+
+fn set_stalled(file: Text?) {
+  scenarios.main_host().edit_disk(disk => { _ = disk.stall(file) })
+}
+
+pub fn decisions(file: Str = "decisions.json") -> Decisions {
+  Decisions.decode(read_file(file) else "")
+}
 
 pub fn is_closed() -> Bool { read_file("may/figures.csv") is not none }

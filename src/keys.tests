@@ -1,7 +1,7 @@
 // A person reacts to the screen as it was a moment ago. These tests run the real main, with the
 // files changing just before the keys are pressed.
-import server/scenarios { HostProcess, read_file, start_command, write_file }
-import ./desk { Desk, decisions, is_closed }
+import server/scenarios { write_file }
+import ./desk { Desk, append_prices, decisions, free_disk, is_closed, stall }
 import ./fixtures { list_has_changed, prices_header }
 import ./main
 import ./price { Price }
@@ -51,46 +51,44 @@ fn write_prices(reports: [Report]) {
 }
 
 // Leaves the focus on the jumps, with time to read them.
-fn open_screen(reports: [Report], decisions: Str) -> HostProcess {
+fn look_at_jumps(reports: [Report], decisions_file: Str) -> Desk {
   write_prices(reports)
-  program = start_command("basket.csv prices.csv {decisions}", has_terminal: true)
-  scenarios.wait(2s)
-  program.type_text("\t")
-  program
+  var screen = Desk.start("basket.csv prices.csv {decisions_file}")
+  screen.wait(2s)
+  screen.press("\t")
+  screen
 }
-
-fn saved(file: Str) -> Decisions { Decisions.decode(read_file(file) else "") }
 
 // What's saved after none of the keys, after the first, after the first two, and so on.
 fn outcomes_in_peace(reports: [Report], keys: Keys) -> List<Decisions> {
-  program = open_screen(reports, "peace.json")
+  var screen = look_at_jumps(reports, "peace.json")
   var outcomes = [Decisions()].list()
   for key in keys {
-    program.type_text(key.bytes)
-    scenarios.wait(1500ms)  // A save takes time, and so does reading the next jump.
-    outcomes.push(saved("peace.json"))
+    screen.press(key.bytes)
+    screen.wait(1500ms)  // A save takes time, and so does reading the next jump.
+    outcomes.push(decisions("peace.json"))
     expect key is :up | :down or outcomes.last() != Decisions()
   }
 
-  program.type_text("q")
-  expect program.wait_for_exit(1s) == 0
+  screen.press("q")
+  expect screen.program.wait_for_exit(1s) == 0
   outcomes
 }
 
-fn press_in_a_hurry(program: HostProcess, keys: Keys, timing: Timing) {
+fn press_in_a_hurry(edit screen: Desk, keys: Keys, timing: Timing) {
   match timing {
     :at_once => {}
-    :after_a_refresh => scenarios.wait(600ms)
-    :nearly_a_second => scenarios.wait(950ms)
+    :after_a_refresh => screen.wait(600ms)
+    :nearly_a_second => screen.wait(950ms)
     :slow_disk => {
-      scenarios.main_host().edit_disk(disk => { _ = disk.stall("prices.csv") })
-      scenarios.wait(3s)
+      stall("prices.csv")
+      screen.wait(3s)
     }
   }
 
-  for key in keys { program.type_text(key.bytes) }
-  scenarios.main_host().edit_disk(disk => { _ = disk.stall(none) })
-  scenarios.wait(2s)
+  for key in keys { screen.press(key.bytes) }
+  free_disk()
+  screen.wait(2s)
 }
 
 test "keys save what they would have saved a second earlier, or stop short of it" (
@@ -107,7 +105,7 @@ test "keys save what they would have saved a second earlier, or stop short of it
     })
 
     outcomes = outcomes_in_peace(reports, keys)
-    program = open_screen(reports, "hurry.json")
+    var screen = look_at_jumps(reports, "hurry.json")
     var others = Decisions()
     match news {
       :report(report) => write_prices(reports + [report])
@@ -117,11 +115,11 @@ test "keys save what they would have saved a second earlier, or stop short of it
       }
     }
 
-    press_in_a_hurry(program, keys, timing)
+    press_in_a_hurry(edit screen, keys, timing)
     expect outcomes.any(outcome => {
       var both = copy others
       for case, verdict in outcome.verdicts { both.set(case, verdict) }
-      saved("hurry.json") == both
+      decisions("hurry.json") == both
     })
   })
 }
@@ -131,8 +129,8 @@ fn tuna_for(cost: Str) -> Text { "Tuna,Dock,{cost},1,kg\n" }
 test "on a slow disk, a is refused just after a correction, and works later" with scenarios {
   scenarios.run(main.main, autostart: false, () => {
     var screen = Desk("{village.mild_prices}{tuna_for("10.00")}", delay: 700ms)
-    screen.append(tuna_for("100.00"))
-    screen.wait_for("→ 100.00")
+    append_prices(tuna_for("100.00"))
+    screen.wait_for("→ 100.00", 15s)
     screen.wait(each(200ms, 600ms, 900ms))
     screen.press("a")
     screen.wait(3s)
@@ -141,22 +139,22 @@ test "on a slow disk, a is refused just after a correction, and works later" wit
 
     screen.wait(2s)
     screen.press("a")
-    screen.wait_for("+231.60 +231.60")
+    screen.wait_for("+231.60 +231.60", 15s)
   })
 }
 
 test "so are c and y together, and the box stays open for a later y" with scenarios {
   scenarios.run(main.main, autostart: false, () => {
     var screen = Desk(village.mild_prices, delay: 1200ms)
-    screen.append(tuna_for("9.50"))
-    screen.wait_for("+5.35 +5.35")
+    append_prices(tuna_for("9.50"))
+    screen.wait_for("+5.35 +5.35", 15s)
     screen.wait(500ms)
     screen.press("cy")
     screen.wait(5s)
     expect not is_closed() and screen.text.contains("Close the month?")
 
     screen.press("y")
-    screen.wait_for("Closed at +5.35%")
+    screen.wait_for("Closed at +5.35%", 15s)
     expect is_closed()
   })
 }
@@ -182,8 +180,8 @@ test "however slow the disk, keys save nothing within a second of a change, and 
   set_time_limit(120s)
   scenarios.run(main.main, autostart: false, () => {
     var screen = Desk("{village.mild_prices}{tuna_for("10.00")}", delay: 1ms * delay)
-    screen.append(tuna_for(deed.cost))
-    screen.wait_for(deed.shown)
+    append_prices(tuna_for(deed.cost))
+    screen.wait_for(deed.shown, 15s)
     screen.wait(1ms * haste)
     screen.press(deed.keys)
     screen.wait(1s)
@@ -201,8 +199,8 @@ test "nor do they close a month that has never been drawn" with scenarios {
   scenarios.run(main.main, autostart: false, () => {
     var screen = Desk(village.mild_prices, delay: each(none, 1200ms))
     screen.press("c")
-    screen.wait_for("Headline +2.20%")
-    screen.append(tuna_for("9.50"))
+    screen.wait_for("Headline +2.20%", 15s)
+    append_prices(tuna_for("9.50"))
     screen.press("ycy")
     screen.wait(10s)
     expect not is_closed() and screen.text.contains("Headline +5.35%")
@@ -238,7 +236,7 @@ test "a verdict is saved only if its jump had been on the screen for a second be
     // No two entries had the same price last month, so the two prices tell the jumps apart.
     var earned = Set<(Text, Verdict)>()
     for round in rounds {
-      screen.append(round.news.line())
+      append_prices(round.news.line())
       if round.hidden_after is some(ms) { screen.wait(1ms * ms) }
       set_hidden(screen, round.cover, true)
       screen.wait(1ms * round.hidden_for)
@@ -268,8 +266,8 @@ test "c and y are still hasty if they wait for a slow save, and then a slow read
   set_time_limit(120s)
   scenarios.run(main.main, autostart: false, () => {
     var screen = Desk("{village.mild_prices}{tuna_for("10.00")}", delay: 1ms * delay)
-    screen.append("Rice,Hill,2.90,1,kg\n")
-    screen.wait_for("Every price has come in")
+    append_prices("Rice,Hill,2.90,1,kg\n")
+    screen.wait_for("Every price has come in", 15s)
     screen.wait(1ms * min(first, second))
     screen.press("a")
     screen.wait(1ms * (first - second).abs())
