@@ -4,17 +4,11 @@
 It does so with the usual two decimals, and then with one.
 """
 import csv
-import fcntl
-import os
-import pty
 import random
-import re
-import select
-import struct
-import subprocess
-import termios
 import time
 from decimal import Decimal
+
+from terminal import Terminal
 
 ITEMS, SHOPS = 5_000, 20
 
@@ -34,41 +28,28 @@ with open("basket.csv", "w") as file:
     file.write("\n".join(basket))
 
 
-def wait_for(keyboard, text):
-    output, start = b"", time.monotonic()
-    while text.encode() not in re.sub(rb"\x1b\[[0-9;?]*[A-Za-z]", b"", output):
-        assert select.select([keyboard], [], [], 60)[0], f"it didn't show {text}: {output}"
-        output += os.read(keyboard, 65536)
-    print(f"{time.monotonic() - start:.2f} s until it showed {text}")
-
-
 def run_month(decimals, options):
     headline = f"{100 * (spending_now / spending - 1):+.{decimals}f}"
     folder = f"next{decimals}"
     with open("prices.csv", "w") as file:
         file.write("item,shop,price,size,unit\ni0,s0,999999,1,kg\n")
 
-    keyboard, terminal = pty.openpty()
-    fcntl.ioctl(terminal, termios.TIOCSWINSZ, struct.pack("4H", 24, 80, 0, 0))
     files = ["basket.csv", "prices.csv", f"decisions{decimals}.json", "--close-to", folder]
-    command = [os.environ["PROGRAM"], *files, *options]
-    program = subprocess.Popen(command, stdin=terminal, stdout=terminal)
-
-    try:
-        wait_for(keyboard, "1 waiting")
+    with Terminal([*files, *options]) as terminal:
+        terminal.wait_for("1 waiting")
         time.sleep(1.5)  # A jump that has only just appeared can't be decided.
-        os.write(keyboard, b"x")
-        wait_for(keyboard, "0 waiting")
+        terminal.press("x")
+        terminal.wait_for("0 waiting")
 
         with open("prices.csv", "a") as file:
             file.write("\n".join(prices) + "\n")
-        wait_for(keyboard, f"100.00 {headline:>8} {headline:>8}")
+        terminal.wait_for(f"100.00 {headline:>8} {headline:>8}")
 
         time.sleep(1.5)  # Nor can figures that have only just changed be closed unseen.
-        os.write(keyboard, b"c")
-        wait_for(keyboard, "Headline")
-        os.write(keyboard, b"y")
-        wait_for(keyboard, "Closed")
+        terminal.press("c")
+        terminal.wait_for("Headline")
+        terminal.press("y")
+        terminal.wait_for("Closed")
         with open(f"{folder}/figures.csv") as file:
             figures = list(csv.DictReader(file))
         shops = [Decimal(line["points"]) for line in figures if line["kind"] == "shop"]
@@ -79,14 +60,11 @@ def run_month(decimals, options):
 
         with open("prices.csv", "a") as file:
             file.write("item,shop,size,cost,unit\n" + "\n".join(prices) + "\n")
-        wait_for(keyboard, "rejected")
-        os.write(keyboard, b"r")
-        wait_for(keyboard, "broken")  # The dialog moves the cursor in place of spaces.
+        terminal.wait_for("rejected")
+        terminal.press("r")
+        terminal.wait_for("broken")  # The dialog moves the cursor in place of spaces.
 
-        os.write(keyboard, b"q")
-        assert program.wait(60) == 0
-    finally:
-        program.kill()
+        assert terminal.quit() == 0
 
 
 run_month(2, [])
