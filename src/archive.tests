@@ -19,7 +19,7 @@ fn is_saved(contents: Contents) -> Bool {
   true
 }
 
-test "it makes the folder, and saves both files for good" {
+test "closing makes the folder, and saves both files for good" {
   save("year/may", may)
   Disk.restart(each(0..10))
   expect has_both(may) and Fs.files.size == 2
@@ -104,13 +104,13 @@ test "a file that another program has just made isn't taken back" {
   expect saved("figures.csv") is none and saved("basket.csv") == text
 }
 
-test "the faults above reach every call and change of a save" {
+test "the tests' faults reach every call and change of a save" {
   Fs.failing_calls = [120]
   save("year/may", may)
   expect not Fs.failing_calls.is_empty() and Disk.changes_tried < 25
 }
 
-test "it works on a shared disk that has no locks or links" {
+test "a month can be saved on a shared disk that has no locks or links" {
   (Fs.has_flock, Fs.supports_links, Fs.supports_new_renames) = (false, false, false)
   save("year/may", may)
   expect has_both(may)

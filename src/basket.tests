@@ -72,7 +72,7 @@ test "months_filled is a whole number, and is 0 if it's blank or absent" {
   expect read(["Food,Rice,Bay,1,2,1,kg"]).entries[0].months_filled == 0
 }
 
-test "anything else in months_filled makes the line faulty" {
+test "a months_filled that isn't a whole number from 0 up makes the line faulty" {
   cell = each("-1", "1.5", "two", "-0.5", "0.0000001", "9223372036854775807")
   expect months_in("{header_with_months}\nFood,Rice,Bay,1,2,1,kg,{cell}") fails Fault {
     line: 2,

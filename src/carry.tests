@@ -87,7 +87,7 @@ test "a number that would leave the basket's limits is refused" {
     == reason
 }
 
-test "so are too many months, and a line that would grow too long to read" {
+test "too many months are refused, as is a line that would grow too long to read" {
   hill = each("Hill,1,1,1,kg,9223372036854", "{"a".repeat((1 << 20) - 24)},1,1,1,kg,")
   file = "{carried_header}Food,Rice,Bay,1,3,1,kg,0\nFood,Rice,{hill}\n"
   expect carried(file, "Rice,Bay,3.1,1,kg\n") fails OutOfLimits { .. }

@@ -143,7 +143,7 @@ test "on a slow disk, a is refused just after a correction, and works later" wit
   })
 }
 
-test "so are c and y together, and the box stays open for a later y" with scenarios {
+test "on a slow disk, c and y are refused just after a change, and a later y works" with scenarios {
   scenarios.run(main.main, autostart: false, () => {
     var screen = Desk(village.mild_prices, delay: 1200ms)
     append_prices(tuna_for("9.50"))
@@ -195,7 +195,7 @@ test "however slow the disk, keys save nothing within a second of a change, and 
   })
 }
 
-test "nor do they close a month that has never been drawn" with scenarios {
+test "y, c and y together don't close a month that has never been drawn" with scenarios {
   scenarios.run(main.main, autostart: false, () => {
     var screen = Desk(village.mild_prices, delay: each(none, 1200ms))
     screen.press("c")

@@ -36,7 +36,7 @@ test "--decimals 1 shows one decimal, and --decimals 2 is as without it" with sc
   })
 }
 
-test "any other number of decimals stops it, and the help has the option" with scenarios {
+test "--decimals takes only 1 or 2, and the help has the option" with scenarios {
   scenarios.run(main, autostart: false, () => {
     write_files(town.basket_file, "")
     for value in ["0", "3", "1.5", "one"] {
@@ -48,7 +48,7 @@ test "any other number of decimals stops it, and the help has the option" with s
   })
 }
 
-test "it says why it can't start" with scenarios {
+test "the program says why it can't start" with scenarios {
   scenarios.run(main, autostart: false, () => {
     expect run_command(usual_files).stderr.contains("can't read the basket")
 
@@ -62,7 +62,7 @@ test "it says why it can't start" with scenarios {
   })
 }
 
-test "a faulty months_filled stops it, and a blank one doesn't" with scenarios {
+test "a faulty months_filled stops the program, and a blank one doesn't" with scenarios {
   file = "category,item,shop,weight,price,size,unit,months_filled\nFood,Rice,Bay,1,2,1,kg,"
   months = each("-1", "1.5", "two")
   scenarios.run(main, autostart: false, () => {
@@ -75,7 +75,7 @@ test "a faulty months_filled stops it, and a blank one doesn't" with scenarios {
   })
 }
 
-test "it won't start without the decisions that were saved" with scenarios {
+test "the program won't start without the decisions that were saved" with scenarios {
   scenarios.run(main, autostart: false, () => {
     write_files(town.basket_file, "")
     write_file("decisions.json", "shopping list")
@@ -124,7 +124,7 @@ test "what's typed before the screen opens decides nothing" with scenarios {
   })
 }
 
-test "nor does a key that's pressed while a slow disk holds up a correction" with scenarios {
+test "a key that's pressed while a slow disk holds up a correction decides nothing" with scenarios {
   scenarios.run(main, autostart: false, () => {
     write_files(town.basket_file, town.two_jumps)
     var screen = Desk.open()
@@ -140,7 +140,7 @@ test "nor does a key that's pressed while a slow disk holds up a correction" wit
   })
 }
 
-test "nor one that's pressed in a small window, and held up until that's enlarged" with scenarios {
+test "a key that's held up until a small window is enlarged decides nothing" with scenarios {
   (columns, rows) = each((59, 24), (60, 15))
   scenarios.run(main, autostart: false, () => {
     write_files(town.basket_file, town.two_jumps)
@@ -169,7 +169,7 @@ test "the decisions can't be saved over the price file" with scenarios {
   })
 }
 
-test "nor in the place of one that isn't there yet" with scenarios {
+test "the decisions can't take the place of a price file that isn't there yet" with scenarios {
   scenarios.run(main, autostart: false, () => {
     write_file("basket.csv", town.basket_file)
     result = run_command("basket.csv prices.csv ./prices.csv")
@@ -177,7 +177,7 @@ test "nor in the place of one that isn't there yet" with scenarios {
   })
 }
 
-test "nor over one that appears later behind a link, and is being rewritten" with scenarios {
+test "a verdict isn't saved through a link to a price file that appears later" with scenarios {
   scenarios.run(main, autostart: false, () => {
     write_file("basket.csv", town.basket_file)
     scenarios.main_host().edit_disk(disk => with Fs, Disk, FileInfo, FileControl = edit disk {
@@ -197,7 +197,7 @@ test "nor over one that appears later behind a link, and is being rewritten" wit
   })
 }
 
-test "it may be started before the price file's folder exists" with scenarios {
+test "the program may be started before the price file's folder exists" with scenarios {
   scenarios.run(main, autostart: false, () => {
     write_file("basket.csv", town.basket_file)
     var screen = Desk.start("basket.csv may/prices.csv decisions.json")
@@ -264,7 +264,7 @@ test "what's typed before the screen opens closes nothing" with scenarios {
   })
 }
 
-test "nor do keys that are typed ahead of a new price, until y is pressed again" with scenarios {
+test "c and y typed ahead of a new price close nothing, until y is pressed again" with scenarios {
   is_slow = each(true, false)
   scenarios.run(main, autostart: false, () => {
     write_files(village.basket_file, village.steep_prices)

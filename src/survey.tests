@@ -57,7 +57,7 @@ test "a byte-order mark is no letter of the header in force" {
   expect Survey.read(file, town.read_basket()).changes() == [(rice_bay, 0)]
 }
 
-test "neither a joined header nor one with a name twice ends the gap" {
+test "a joined header, or one with a name twice, doesn't end the gap below a broken one" {
   line = each("Rice,Hill,2{prices_header}", "price,{prices_header}")
   survey = read("item,shop,size\n{line}Rice,Bay,2,1,kg\n")
   expect survey.changes() == [] and survey.rejected.size == 3

@@ -86,7 +86,7 @@ test "the tree shows each category's weight, coverage, change and contribution" 
   expect screen.text.contains("▸ Transport 40.00 62.50 -2.00 -0.80")
 }
 
-test "with no prices, it doesn't claim that nothing has changed" {
+test "with no prices, the screen doesn't claim that nothing has changed" {
   expect Screen("").text.contains("All items 100.00 0.00 - -")
   expect Screen("").text.contains("There's no estimate")
 }
@@ -107,7 +107,7 @@ test "a narrow screen leaves out the weights" {
   expect Screen("Rice,Bay,2.1,1,kg\n", (80, 24)).text.contains("▸ Food 50.00 +5.00 +3.00")
 }
 
-test "a narrower screen leaves out more, and keeps the points" {
+test "the narrowest screens leave out more columns, and keep the points" {
   expect Screen("Rice,Bay,2.1,1,kg\n", (64, 24)).text.contains("▸ Food +5.00 +3.00")
   var screen = Screen("Rice,Bay,2.00,1,g\n", (60, 24))
   screen.press("a")
@@ -194,7 +194,7 @@ test "a misspelled header leaves a gap, until the batch comes under a good one" 
   expect screen.rejected_lines() == [3, 4]
 }
 
-test "so does a header that's joined to a line, until the line break is put in" {
+test "a header that's joined to a line leaves a gap, until the line break is put in" {
   (beans, rice) = ("Beans,Bay,2.00,1,kg", "item,shop,size,price,unit\nRice,Bay,1,1.10,kg\n")
   var screen = Screen("{beans}{rice}", basket: rice_and_beans)
   expect screen.headline() == none
@@ -397,7 +397,7 @@ test "a key doesn't decide a price that changed just before it" {
   expect screen.text.contains(": accepted")
 }
 
-test "nor does the next key decide a jump that has only just joined the list" {
+test "a second key doesn't decide a jump that has only just joined the list" {
   var screen = Screen(town.jumps_and_diesel)
   screen.receive("Tuna,Bay,800,1,kg\n")
   screen.press("aa")
@@ -471,7 +471,7 @@ test "the selected jump is named in full" {
   expect screen.headline() == 25
 }
 
-test "so is the selected missing price" {
+test "the selected missing price is named in full" {
   var screen = five_shops()
   expect screen.shows("Missing", ["{long_item}, Village Store"])
   screen.press("\t\t{down}")
@@ -814,7 +814,7 @@ fn tuna_and_a_faulty_line() -> Screen {
   closable("{village.mild_prices}Tuna,Dock,10.00,1,kg\noops\n")
 }
 
-test "nor just after they're closed, if the list changed behind them" {
+test "a jump that changed behind the rejected lines can't be decided just after they're closed" {
   (news, before, after): (Str, Percent, Percent) = each(
     ("Tuna,Dock,100.00,1,kg\n", 2.2, 231.6),
     ("Tuna,Dock,8.10,1,kg\nBus,Depot,10.10,1,trip\n", 2.42, 365.45),
@@ -838,7 +838,7 @@ test "nor just after they're closed, if the list changed behind them" {
   expect screen.headline() == after
 }
 
-test "a jump that was read before they covered it can be decided at once" {
+test "a jump that was read before the rejected lines covered it can be decided at once" {
   var screen = tuna_and_a_faulty_line()
   screen.press("r")
   screen.receive("Rice,Hill,2.575,1,kg\n")
@@ -1111,7 +1111,7 @@ test "no verdict can be given while the box is open" {
   expect screen.has_box() and Fs.files["decisions.json"] == saved
 }
 
-test "nor just after it's canceled, if it opened before the jump could be read" {
+test "a jump that the box covered unread can't be decided just after the box is canceled" {
   var screen = closable("{village.mild_prices}Tuna,Dock,10.00,1,kg\n", size: (80, 15))
   screen.press("a")
   screen.receive("Tuna,Dock,8.00,1,kg\n")
@@ -1132,7 +1132,7 @@ test "figures that changed behind the rejected lines aren't closed unseen" {
   expect screen.has_box() and not Fs.is_folder("may")
 }
 
-test "Escape cancels, and so does a new price" {
+test "Escape cancels closing, and so does a new price" {
   var screen = closable()
   for key in ["c", escape, "y"] { screen.press(key) }
   expect not screen.has_box() and not Fs.is_folder("may")
@@ -1171,7 +1171,7 @@ test "a line that changes nothing leaves the box open" {
   expect closed_file("basket.csv") == village.next_basket_file
 }
 
-test "without the option, c isn't offered, and says why" {
+test "without --close-to, c isn't offered, and says why" {
   var screen = Screen(village.steep_prices, (60, 15), village.basket_file)
   expect not screen.text.contains("the month")
   screen.press("c")
@@ -1191,7 +1191,7 @@ test "a month that isn't ready is refused" {
   screen.expect_unsaved(reason)
 }
 
-test "so is one whose files can't be read" {
+test "a month whose files can't be read is refused" {
   var screen = closable(size: (60, 15))
   is_prices = each(true, false)
   if is_prices { _ = Fs.files.swap_remove("prices.csv") } else { Fs.denied = ["decisions.json"] }
