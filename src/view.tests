@@ -1,83 +1,17 @@
 // A Session runs the view with no terminal, on a fake disk.
 import system { FakeDisk }
-import tasks
-import ./figures { Decimals, Percent }
+import ./figures { Percent }
 import ./fixtures { basket_header, carried_header, list_has_changed, prices_header }
 import ./price
 import ./review
 import ./town
 import ./village
+import ./screen/goods { Good, Name, Package, five_shops, long_item, long_prices, screen_with }
+import ./screen/screen {
+  Screen, closable, closed_file, down, escape, home, left, percent, right, up,
+}
 
 with Fs, Disk, FileInfo, FileControl = FakeDisk.new()
-
-const up = "\x1b[A"
-const down = "\x1b[B"
-const right = "\x1b[C"
-const left = "\x1b[D"
-const home = "\x1b[H"
-
-type Screen { state: App, session: ui.Session, text: Text = "", drawn: Text = "" }
-
-fn Screen.new(
-  prices: Str,
-  size: (Int, Int) = (110, 30),
-  basket: Str = town.basket_file,
-  close_to: Path? = none,
-  decimals: Decimals = 2,
-) -> Screen {
-  Fs.files["basket.csv"] = copy basket.bytes
-  Fs.files["prices.csv"] = concat([prices_header, prices])
-  files = app.Files {
-    basket: "basket.csv",
-    prices: "prices.csv",
-    decisions: "decisions.json",
-    close_to,
-  }
-
-  var screen = Screen { state: App.open(files, 20, decimals), session: ui.Session.new(size) }
-  screen.press("")
-  screen.wait(1s)  // Keys are refused until there's been time to read the screen.
-  screen
-}
-
-// Keeps the screen's text with single spaces, so that tests don't depend on the columns' widths.
-fn Screen.press(edit self, keys: Str) {
-  @session.send_keys(keys)
-  frame = @session.render((edit provider) => with ui.View = edit provider { show(edit @state) })
-  @drawn = frame.text()
-  @text = @drawn.words().list().join(" ")
-}
-
-// Fires each timer when it's due, and goes on until the pauses that follow them are over.
-fn Screen.wait(edit self, time: Duration) {
-  var remaining = time + 2 * sight.pause
-  while remaining > 0s {
-    step = min(@session.next_timeout() else remaining, remaining)
-    _ = tasks.sleep(step)
-    @session.advance(step)
-    @press("")
-    remaining -= step
-  }
-}
-
-// Leaves time to read the screen after each.
-fn Screen.press_slowly(edit self, keys: [Str]) {
-  for key in keys {
-    @press(key)
-    @wait(1s)
-  }
-}
-
-fn Screen.resize(edit self, size: (Int, Int)) {
-  @session.resize(size)
-  @press("")
-}
-
-// Adds to the price file, and waits until the screen has looked at it.
-fn Screen.receive(edit self, text: Str) {
-  Fs.files["prices.csv"] = concat([Fs.files.get("prices.csv") else [], text])
-  @wait(refresh_interval)
-}
 
 test "the tree shows each category's weight, coverage, change and contribution" {
   screen = Screen("Rice,Bay,2.1,1,kg\nDiesel,Depot,1.568,1,l\n")
@@ -174,8 +108,6 @@ test "r lists the rejected lines" {
 }
 
 const rice_and_beans = "{basket_header}Food,Rice,Bay,1,1.00,1,kg\nFood,Beans,Bay,1,2.00,1,kg\n"
-
-fn Screen.rejected_lines(self) -> List<Size> { @state.survey.rejected.map(fault => fault.line) }
 
 test "a misspelled header leaves a gap, until the batch comes under a good one" {
   var screen = Screen(
@@ -453,16 +385,6 @@ test "verdicts stand while their file is missing, and no other file takes its pl
   expect screen.text.contains("Couldn't save") and not Fs.files.has("decisions.json")
 }
 
-const long_item = "Long grain white rice imported"
-
-fn five_shops() -> Screen {
-  shops = ["Harbour Market", "North Co-op", "Village Store", "Ring Road", "Bay"]
-  entries = shops.map(shop => "Food,{long_item},{shop},1,1.00,1,kg\n")
-  reports = ["Bay,1.00", "Harbour Market,1.50", "North Co-op,1.40"]
-  prices = reports.map(report => "{long_item},{report},1,kg\n")
-  Screen(prices.join(""), (80, 24), "{basket_header}{entries.join("")}")
-}
-
 test "the selected jump is named in full" {
   var screen = five_shops()
   expect screen.shows("Suspicious", [long_item, "Harbour Market", "+50.00%"])
@@ -476,10 +398,6 @@ test "the selected missing price is named in full" {
   expect screen.shows("Missing", ["{long_item}, Village Store"])
   screen.press("\t\t{down}")
   expect screen.shows("Missing", ["{long_item}, Ring Road"])
-}
-
-fn long_prices(size: (Int, Int)) -> Screen {
-  Screen("Rice,Bay,187500.50,1000,ml\n", size, "{basket_header}Food,Rice,Bay,1,125000.50,1000,ml")
 }
 
 test "a jump with long prices is shown in full, and can be accepted" {
@@ -555,138 +473,11 @@ test "no trouble with the decisions file loses a verdict, or goes unreported" (
   }
 }
 
-// One line of the tree, as it's drawn. `numbers` ends with the points.
-data TreeLine { depth: Int, numbers: List<Text> }
-
-fn percent(text: Str) -> Percent {
-  Percent.read(text.trim_prefix("~").trim_suffix("%")) else panic("{text} isn't a whole figure")
-}
-
-fn TreeLine.points(self) -> Percent { percent(@numbers.last() else "") }
-
-// The rows inside the panel that has this title.
-fn Screen.panel(self, title: Str) -> List<Text> {
-  rows = @drawn.lines()
-  top = rows.find_where(row => row.contains("╭ {title}")) else panic("{title} isn't on the screen")
-  height = rows[top..].find_where(row => row.starts_with("╰")) else panic("a panel has a bottom")
-  side = if rows[top].starts_with("╭ {title}") { 1 } else { 3 }
-  rows[top + 1..top + height].map(row => Text(row.split_text("│").get(side) else ""))
-}
-
-// Whether each of the texts is in that panel in full, wherever it wraps.
-fn Screen.shows(self, title: Str, texts: [Text]) -> Bool {
-  inside = @panel(title).join("").replace(" ", "")
-  texts.all(text => inside.contains(text.replace(" ", "")))
-}
-
-fn Screen.status(self) -> Text {
-  rows = @drawn.lines()
-  bottom = rows.find_last_where(row => row.starts_with("╰")) else panic("there are panels")
-  rows[bottom + 1]
-}
-
-fn Screen.is_only_a_request(self) -> Bool {
-  @text == "Please use a larger window: at least 60 columns and 15 rows."
-}
-
-// No name in the basket has a digit, or starts with a sign.
-fn Screen.tree(self) -> List<TreeLine> {
-  @panel("Contributions")[1..].filter(row => not row.is_blank()).map(row => {
-    indent = row.char_list().find_where(char => char is not ' ' | '▸' | '▾') else 0
-    numbers = row.words().filter(word => word[0] is '0'..='9' | '+' | '-' | '~')
-    TreeLine { depth: indent.ceil_div(2), numbers: numbers.map(number => Text(number)) }
-  })
-}
-
-// The rest of the line that starts with `label` in the headline's panel.
-fn Screen.source(self, label: Str) -> (Percent, Percent) {
-  (_, some(rest)) = @text.cut_text("│ {label} ") else panic("{label} isn't on the screen")
-  [weight, points, ..] = rest.words().list() else panic("it has two figures")
-  (percent(weight), percent(points))
-}
-
-const large_digits = [
-  "┏━┓╺┓ ╺━┓╺━┓╻ ╻┏━╸┏━╸╺━┓┏━┓┏━┓ ╻    ",
-  "┃ ┃ ┃ ┏━┛ ━┫┗━┫┗━┓┣━┓  ┃┣━┫┗━┫╺╋╸╺━╸",
-  "┗━┛╺┻╸┗━╸╺━┛  ╹╺━┛┗━┛  ╹┗━┛╺━┛ ╹    ",
-]
-
-// The headline is in plain text if it's too wide for the large digits.
-fn Screen.has_headline(self, value: Percent) -> Bool {
-  (drawn, text) = (@panel("Inflation"), signed(value, @state.decimals))
-  drawn[0].trim() == "{text}%" or [0, 1, 2].all(row => {
-    strokes = large_digits[row].chars.map(char => "{char}")
-    wanted = text.bytes.map(char => match "0123456789+-".find(char) {
-      some(at) => strokes[3 * at..3 * at + 3].join("")
-      none => if row == 2 { "•" } else { " " }
-    })
-
-    drawn[row].replace("%", "").trim() == wanted.join("").trim()
-  })
-}
-
-fn Screen.headline(self) -> Percent? {
-  if @text.contains("There's no estimate") { return none }
-  total = @tree()[0].points()
-  expect @has_headline(total)
-  total
-}
-
-fn Screen.expect_sums(self) {
-  figures = @state.index.figures
-  expect @headline() == if figures.has_prices { figures.headline() } else { none }
-  total = @headline() else return
-
-  lines = @tree()
-  expect lines.size == @state.outline.size()
-  for row, line in lines {
-    figure = @state.outline.figure(figures.root, row)
-    expect line.numbers.map(number => percent(number))
-      == [figure.weight, figure.collected, figure.change, figure.contribution].last_items(
-        line.numbers.size
-      )
-
-    below = lines[row + 1..]
-    inside = below[..below.find_where(other => other.depth <= line.depth) else below.size]
-    parts = inside.filter(other => other.depth == line.depth + 1)
-    expect parts.is_empty() or parts.sum(part => part.points().units) == line.points().units
-  }
-
-  @expect_split(total)
-}
-
-fn Screen.expect_split(self, total: Percent) {
-  figures = @state.index.figures
-  (real_weight, real_points) = @source("Collected")
-  (filled_weight, filled_points) = @source("Filled in")
-  expect real_weight == figures.root.collected and real_weight + filled_weight == 100
-  expect real_points == figures.from_collected and real_points + filled_points == total
-}
-
-// The headline that the screen says a verdict would lead to. If it's silent, nothing should move.
-fn Screen.promise(self, verdict: review.Verdict) -> Percent? {
-  details = @panel("Suspicious").join(" ")
-  (_, some(rest)) = details.cut_text("If {verdict.name}:") else return @headline()
-  match rest.words().list() {
-    ["headline", figure] => percent(figure)
-    ["no", "estimate"] => none
-    else => panic("the promise can't be read: {rest}")
-  }
-}
-
 type Cents = Int where 1 <= it <= 400
 type Columns = Int where 60 <= it <= 130
 
 // The fewest rows have room for the whole tree.
 type Rows = Int where 36 <= it <= 44
-
-table Package | size: Str {
-  usual       | "1"
-  smaller     | "0.75"
-  double      | "2"
-  slip        | "0.001"
-  tiny        | "0.000002"
-}
 
 type Step =
   | report(entry: u8, cents: Cents, package: Package)
@@ -696,29 +487,29 @@ type Step =
   | resize(Columns, Rows)
   | pause
 
-fn Screen.take_step(edit self, step: Step) {
+fn take_step(edit screen: Screen, step: Step) {
   keys = [up, down, down, left, right, right, "\t"]
   match step {
     :report(number, cents, package) => {
-      entry = @state.basket.entries[number % 6]
+      entry = screen.state.basket.entries[number % 6]
       cost = price.Number.units(entry.last_month.cost.units * (cents + 300) / 487)
-      @receive("{entry.item},{entry.shop},{cost},{package.size},{entry.last_month.unit}\n")
+      screen.receive("{entry.item},{entry.shop},{cost},{package.size},{entry.last_month.unit}\n")
     }
-    :key(number) => @press(keys[number % keys.size])
+    :key(number) => screen.press(keys[number % keys.size])
     :decide(verdict, after_a_pause) => {
-      if after_a_pause { @wait(1s) }
-      (before, promised) = (@headline(), @promise(verdict))
-      @press(if verdict is :accepted { "a" } else { "x" })
-      was_refused = not after_a_pause and @text.contains("has just changed")
-      expect @headline() == if was_refused { before } else { promised }
+      if after_a_pause { screen.wait(1s) }
+      (before, promised) = (screen.headline(), screen.promise(verdict))
+      screen.press(if verdict is :accepted { "a" } else { "x" })
+      was_refused = not after_a_pause and screen.text.contains("has just changed")
+      expect screen.headline() == if was_refused { before } else { promised }
     }
     :open_everything => {
-      while @session.focused_name() != "tree" { @press("\t") }
-      @press("{home}{"{down}{right}".repeat(14)}")
-      expect @tree().size == 16
+      while screen.session.focused_name() != "tree" { screen.press("\t") }
+      screen.press("{home}{"{down}{right}".repeat(14)}")
+      expect screen.tree().size == 16
     }
-    :resize(columns, rows) => @resize((columns, rows))
-    :pause => @wait(1s)
+    :resize(columns, rows) => screen.resize((columns, rows))
+    :pause => screen.wait(1s)
   }
 }
 
@@ -734,7 +525,7 @@ test "the figures on the screen add up, and each promise is kept, whatever happe
     decimals: each(1, 2),
   )
   for step in steps.first_items(25) {
-    screen.take_step(step)
+    take_step(edit screen, step)
     screen.expect_sums()
   }
 }
@@ -742,20 +533,20 @@ test "the figures on the screen add up, and each promise is kept, whatever happe
 test "the opened tree adds up at every width, however wide its figures are" {
   var screen =
     Screen("Diesel,Depot,1.57,1,l\nFlour,Bay,1.03,1,kg\n", (80, 36), decimals: each(1, 2))
-  screen.take_step(:report(0, 300, each(Package.all)))
-  screen.take_step(:decide(:accepted, true))
-  screen.take_step(:open_everything)
+  take_step(edit screen, :report(0, 300, each(Package.all)))
+  take_step(edit screen, :decide(:accepted, true))
+  take_step(edit screen, :open_everything)
   for columns in 60..=130 {
-    screen.take_step(:resize(columns, 36))
+    take_step(edit screen, :resize(columns, 36))
     screen.expect_sums()
   }
 }
 
 test "the headline and what it rests on are there at every height" {
   var screen = Screen("{town.jumps_and_diesel}nonsense\n", decimals: each(1, 2))
-  screen.take_step(:report(1, 200, :usual))
-  screen.take_step(:report(0, 300, each(Package.all)))
-  screen.take_step(:decide(:accepted, true))
+  take_step(edit screen, :report(1, 200, :usual))
+  take_step(edit screen, :report(0, 300, each(Package.all)))
+  take_step(edit screen, :decide(:accepted, true))
   for columns in [60, 80, 130] {
     for rows in 15..=44 {
       screen.resize((columns, rows))
@@ -855,70 +646,8 @@ test "a missing price is named in full at every length around its column's" {
   expect screen.shows_whole_gap()
 }
 
-table Alphabet | letters: Str {
-  latin        | "abcdefg"
-  accented     | "éüñ-øçå"
-  wide         | "米油糖塩茶"
-}
-
-type NameLength = Int where 1 <= it <= 120
-type WordLength = Int where 1 <= it <= 45
-type Digits = Int where 1 <= it <= 12
 type AnyColumns = Int where 55 <= it <= 130
 type AnyRows = Int where 13 <= it <= 30
-
-data Name { length: NameLength, word_length: WordLength, alphabet: Alphabet }
-
-// One item in one shop. `package` is this month's, which makes it a rise or a fall of any size.
-data Good { item: Name, shop: Name, digits: Digits, package: Package }
-
-fn Name.text(self, initial: Str) -> Text {
-  letters = @alphabet.letters.char_list()
-  var text = Text(initial)
-  for at in 1..@length {
-    is_space = at % (@word_length + 1) == @word_length and at + 1 < @length
-    text.push_char(if is_space { ' ' } else { letters[at % letters.size] })
-  }
-
-  text
-}
-
-// Each of the goods is a jump at one shop, and is missing at another.
-fn screen_with(
-  goods: [Good],
-  size: (Int, Int),
-  months_filled: Size = 0,
-  decimals: Decimals = 2,
-) -> Screen {
-  var basket = Text(carried_header), prices = ""
-  for number, good in goods {
-    (item, cost) = (good.item.text("{number}"), "1".repeat(good.digits - 1))
-    for initial in ["A", "B"] {
-      basket.add("Food,{item},{good.shop.text(initial)},1,5{cost}.50,1000,ml,{months_filled}\n")
-    }
-
-    prices.add("{item},{good.shop.text("A")},7{cost}.50,{good.package.size},l\n")
-  }
-
-  Screen(prices, size, basket, decimals: decimals)
-}
-
-fn Screen.shows_whole_jump(self) -> Bool {
-  jump = @state.jump() else panic("there's a jump")
-  entry = @state.basket.entries[jump.entry]
-  promise = @state.headline_otherwise.map(other => "headline {signed(other, @state.decimals)}%")
-    else "no estimate"
-  not @is_only_a_request() and @shows("Suspicious", [
-    "{entry.label()} {signed(figures.percent_change(jump.quote.change, 1, 2), 2)}%",
-    "{if entry.months_filled > 0 { "~" } else { "" }}{entry.last_month.label()} → {jump.quote.price.label()}",
-    "If {if jump.standing.counts() { "excluded" } else { "accepted" }}: {promise}",
-  ])
-}
-
-fn Screen.shows_whole_gap(self) -> Bool {
-  gap = @state.index.gaps[@state.selected_gap]
-  @shows("Missing", [@state.basket.entries[gap.entry].label()])
-}
 
 test "a key saves a verdict exactly when the whole jump is on the screen" (
   goods: [Good; 3],
@@ -944,14 +673,14 @@ test "a key saves a verdict exactly when the whole jump is on the screen" (
 }
 
 // The name may be shortened, but it starts with a digit of its own.
-fn Screen.expect_gap_listed(self) {
-  gap = @state.index.gaps[@state.selected_gap]
-  initial = @state.basket.entries[gap.entry].item[..1]
-  expect @panel("Missing").any(row => {
+fn expect_gap_listed(screen: Screen) {
+  gap = screen.state.index.gaps[screen.state.selected_gap]
+  initial = screen.state.basket.entries[gap.entry].item[..1]
+  expect screen.panel("Missing").any(row => {
     row.trim_prefix("✗ ").starts_with(initial) and row.contains(" {gap.figure.weight}")
   })
 
-  if @headline() is some(total) { @expect_split(total) }
+  if screen.headline() is some(total) { screen.expect_split(total) }
 }
 
 table Extra | lines: Str {
@@ -978,7 +707,7 @@ test "every window that shows the figures lists the selected missing price, with
   for columns in [60, 73, 74, 60 + Int(more_columns)] {
     for rows in 15..=24 {
       screen.resize((columns, rows))
-      screen.expect_gap_listed()
+      expect_gap_listed(screen)
     }
   }
 }
@@ -1044,27 +773,6 @@ test "months_filled changes no figure, and pushes nothing out at 80 by 24" {
   expect marked.shows_whole_gap() == plain.shows_whole_gap()
   expect marked.shows_whole_jump() == plain.shows_whole_jump()
   expect marked.shows("Missing", ["Missing for 12 months", "nothing to fill it from"])
-}
-
-const escape = "\x1b"
-
-fn closable(
-  prices: Str = village.steep_prices,
-  basket: Str = village.basket_file,
-  size: (Int, Int) = (80, 24),
-) -> Screen {
-  Screen(prices, size, basket, close_to: "may")
-}
-
-fn closed_file(name: Str) -> Text? { Fs.files.get("may/{name}").map(bytes => bytes.utf8_lossy()) }
-
-fn Screen.has_box(self) -> Bool { @text.contains("Close the month?") }
-
-fn Screen.expect_unsaved(edit self, reason: Str) {
-  expect not @has_box() and @status().contains("Not closed: {reason}")
-  before = copy Fs.files
-  @press("y")
-  expect Fs.files == before
 }
 
 test "c shows the month, and y saves it, whichever lines are open" {
