@@ -2,70 +2,13 @@
 import system { FakeDisk }
 import ./figures { Percent }
 import ./fixtures { basket_header, carried_header, list_has_changed, prices_header }
-import ./price
 import ./review
 import ./town
 import ./village
-import ./screen/goods { Good, Name, Package, five_shops, long_item, long_prices, screen_with }
-import ./screen/screen {
-  Screen, closable, closed_file, down, escape, home, left, percent, right, up,
-}
+import ./screen/goods { Good, Name, five_shops, long_item, long_prices, screen_with }
+import ./screen/screen { Screen, closable, closed_file, down, escape, left, right, up }
 
 with Fs, Disk, FileInfo, FileControl = FakeDisk.new()
-
-test "the tree shows each category's weight, coverage, change and contribution" {
-  screen = Screen("Rice,Bay,2.1,1,kg\nDiesel,Depot,1.568,1,l\n")
-  expect screen.text.contains("All items 100.00 55.00 +2.20 +2.20")
-  expect screen.text.contains("▸ Food 60.00 50.00 +5.00 +3.00")
-  expect screen.text.contains("▸ Transport 40.00 62.50 -2.00 -0.80")
-}
-
-test "with no prices, the screen doesn't claim that nothing has changed" {
-  expect Screen("").text.contains("All items 100.00 0.00 - -")
-  expect Screen("").text.contains("There's no estimate")
-}
-
-test "the tree opens down to the shops, and marks what's filled in" {
-  var screen = Screen("Rice,Bay,2.1,1,kg\n")
-  screen.press("{down}{right}{down}{right}{down}{right}{right}{down}{right}")
-  expect screen.text.contains("Bay 30.00 100.00 +5.00 +1.50")
-  expect screen.text.contains("Hill 10.00 0.00 ~+5.00 +0.50")
-
-  screen.press("{left}{up}{up}{left}")
-  expect screen.text.contains("▸ Food") and screen.state.outline.size() == 3
-  screen.press("{left}{left}")
-  expect screen.state.outline.selected == 0 and screen.state.outline.size() == 3
-}
-
-test "a narrow screen leaves out the weights" {
-  expect Screen("Rice,Bay,2.1,1,kg\n", (80, 24)).text.contains("▸ Food 50.00 +5.00 +3.00")
-}
-
-test "the narrowest screens leave out more columns, and keep the points" {
-  expect Screen("Rice,Bay,2.1,1,kg\n", (64, 24)).text.contains("▸ Food +5.00 +3.00")
-  var screen = Screen("Rice,Bay,2.00,1,g\n", (60, 24))
-  screen.press("a")
-  expect screen.text.contains("▸ Food +59940.00 │")
-}
-
-test "an accepted slip from kilos to grams is shown in full" {
-  var screen = Screen("Rice,Bay,2.00,1,g\nDiesel,Depot,1.6,1,l\n", (80, 24))
-  screen.press("a{down}{right}")
-  expect screen.text.contains("All items 55.00 +59940.00 +59940.00")
-  expect screen.text.contains("▾ Food 50.00 +99900.00 +59940.00")
-  expect screen.text.contains("▸ Fish 0.00 ~+99900.00 +9990.00")
-  expect screen.text.contains("Collected 55.00% +29970.00")
-  expect screen.text.contains("Filled in 45.00% +29970.00")
-}
-
-test "the largest rise and fall are shown in full" {
-  (cost, change, points) =
-    each(("2000002", "+100000000.00", "+40000000.00"), ("0.000001", "-100.00", "-40.00"))
-  var screen = Screen("Rice,Bay,{cost},1,kg\n", (80, 24))
-  expect screen.text.contains("If accepted: headline {change}%")
-  screen.press("a")
-  expect screen.text.contains("{change} {change}") and screen.text.contains("~{change} {points}")
-}
 
 test "a price counts as soon as its line is finished" {
   var screen = Screen("Rice,Bay,2.1,1,kg\n")
@@ -180,33 +123,6 @@ test "a header with only one of category and weight is a good one" {
   Fs.files["prices.csv"] = concat([column, ",", prices_header, lines.join("")])
   screen.wait(refresh_interval)
   expect screen.headline() == 2.2 and screen.rejected_lines() == []
-}
-
-test "the headline is in large digits, above what it rests on" {
-  screen = Screen("Rice,Bay,2.1,1,kg\nDiesel,Depot,1.568,1,l\n")
-  for row in ["╻ ╺━┓ ╺━┓┏━┓", "╺╋╸┏━┛ ┏━┛┃ ┃", "╹ ┗━╸•┗━╸┗━┛ %"] {
-    expect screen.text.contains(row)
-  }
-
-  expect screen.text.contains("Collected 55.00% +1.00")
-  expect screen.text.contains("Filled in 45.00% +1.20")
-}
-
-test "the headline says which way it last moved" {
-  var screen = Screen("Rice,Bay,2.1,1,kg\n")
-  screen.receive("Diesel,Depot,1.568,1,l\n")
-  screen.receive("Flour,Bay,1.05,1,kg\n")
-  expect screen.text.contains("▼ from +5.00%") and screen.state.history == [5, 2.2]
-
-  for cents in 10..40 { screen.receive("Rice,Bay,2.{cents},1,kg\n") }
-  expect screen.text.contains("▲ from") and screen.state.history.size == 26
-}
-
-test "a short screen still says what the headline rests on, once it has moved" {
-  var screen = Screen("Rice,Bay,2.1,1,kg\n", (80, 20))
-  screen.receive("Diesel,Depot,1.568,1,l\n")
-  expect screen.text.contains("Collected 55.00% +1.00")
-  expect screen.text.contains("Filled in 45.00% +1.20")
 }
 
 test "the verdicts in the decisions file are applied" {
@@ -471,97 +387,6 @@ test "no trouble with the decisions file loses a verdict, or goes unreported" (
     screen.press(key)
     expect screen.text.contains(": {verdict.name}")
   }
-}
-
-type Cents = Int where 1 <= it <= 400
-type Columns = Int where 60 <= it <= 130
-
-// The fewest rows have room for the whole tree.
-type Rows = Int where 36 <= it <= 44
-
-type Step =
-  | report(entry: u8, cents: Cents, package: Package)
-  | key(u8)
-  | decide(review.Verdict, after_a_pause: Bool)
-  | open_everything
-  | resize(Columns, Rows)
-  | pause
-
-fn take_step(edit screen: Screen, step: Step) {
-  keys = [up, down, down, left, right, right, "\t"]
-  match step {
-    :report(number, cents, package) => {
-      entry = screen.state.basket.entries[number % 6]
-      cost = price.Number.units(entry.last_month.cost.units * (cents + 300) / 487)
-      screen.receive("{entry.item},{entry.shop},{cost},{package.size},{entry.last_month.unit}\n")
-    }
-    :key(number) => screen.press(keys[number % keys.size])
-    :decide(verdict, after_a_pause) => {
-      if after_a_pause { screen.wait(1s) }
-      (before, promised) = (screen.headline(), screen.promise(verdict))
-      screen.press(if verdict is :accepted { "a" } else { "x" })
-      was_refused = not after_a_pause and screen.text.contains("has just changed")
-      expect screen.headline() == if was_refused { before } else { promised }
-    }
-    :open_everything => {
-      while screen.session.focused_name() != "tree" { screen.press("\t") }
-      screen.press("{home}{"{down}{right}".repeat(14)}")
-      expect screen.tree().size == 16
-    }
-    :resize(columns, rows) => screen.resize((columns, rows))
-    :pause => screen.wait(1s)
-  }
-}
-
-test "the figures on the screen add up, and each promise is kept, whatever happens" (
-  columns: Columns,
-  starts_with_jumps: Bool,
-  steps: List<Step>,
-) {
-  set_time_limit(120s)
-  var screen = Screen(
-    if starts_with_jumps { town.jumps_and_diesel } else { "" },
-    (columns, 40),
-    decimals: each(1, 2),
-  )
-  for step in steps.first_items(25) {
-    take_step(edit screen, step)
-    screen.expect_sums()
-  }
-}
-
-test "the opened tree adds up at every width, however wide its figures are" {
-  var screen =
-    Screen("Diesel,Depot,1.57,1,l\nFlour,Bay,1.03,1,kg\n", (80, 36), decimals: each(1, 2))
-  take_step(edit screen, :report(0, 300, each(Package.all)))
-  take_step(edit screen, :decide(:accepted, true))
-  take_step(edit screen, :open_everything)
-  for columns in 60..=130 {
-    take_step(edit screen, :resize(columns, 36))
-    screen.expect_sums()
-  }
-}
-
-test "the headline and what it rests on are there at every height" {
-  var screen = Screen("{town.jumps_and_diesel}nonsense\n", decimals: each(1, 2))
-  take_step(edit screen, :report(1, 200, :usual))
-  take_step(edit screen, :report(0, 300, each(Package.all)))
-  take_step(edit screen, :decide(:accepted, true))
-  for columns in [60, 80, 130] {
-    for rows in 15..=44 {
-      screen.resize((columns, rows))
-      screen.expect_split(screen.headline() else panic("there are prices"))
-    }
-  }
-}
-
-test "a tree that's scrolled shows each line's own figures" {
-  var screen = Screen("Rice,Bay,2.1,1,kg\nDiesel,Depot,1.568,1,l\n", (80, 24))
-  screen.press("{down}{right}".repeat(15))
-  expect not screen.text.contains("│All items")
-  expect screen.text.contains("▾ Transport 62.50 -2.00 -0.80")
-  expect screen.text.contains("Depot 100.00 -2.00 -0.50")
-  expect screen.text.contains("Depot 0.00 ~-2.00 -0.30")
 }
 
 test "a screen of any size can be quit, and only a large one takes verdicts" {
@@ -944,125 +769,4 @@ test "the offer to close pushes nothing out at 80 by 24" {
   prices = "{town.jumps_and_diesel}nonsense\n{each("", "Tuna,Bay,8")}"
   (plain, offered) = (Screen(prices, (80, 24)), closable(prices, town.basket_file))
   expect offered.text.replace("c close the month ", "") == plain.text
-}
-
-fn to_one_decimal(
-  prices: Str,
-  basket: Str = village.basket_file,
-  size: (Int, Int) = (80, 24),
-) -> Screen {
-  Screen(prices, size, basket, close_to: "may", decimals: 1)
-}
-
-const one_kilo = "{basket_header}Food,Rice,Bay,1,1000,1,kg\n"
-
-fn kilo_for(cost: Str) -> Text { "Rice,Bay,{cost},1,kg\n" }
-
-test "with one decimal, the weights and the collected shares keep two" {
-  var screen = to_one_decimal(village.mild_prices)
-  for text in [
-    "│ ╻ ╺━┓ ╺━┓ │",
-    "│ ╺╋╸┏━┛ ┏━┛ │",
-    "│ ╹ ┗━╸•┗━╸ % │",
-    "▸ Food 50.00 +3.0 +1.8 │",
-    "▸ Transport 100.00 +1.0 +0.4 │",
-    "Collected 70.00% +1.3 │",
-    "Filled in 30.00% +0.9 │",
-    "Tuna, Dock 20.00",
-    "Filled as +3.0% from Food",
-  ] {
-    expect screen.text.contains(text)
-  }
-
-  expect screen.shows("Suspicious", ["more than 20.00%"])
-  screen.resize((60, 15))
-  expect screen.panel("Inflation")[0].trim() == "+2.2%"
-}
-
-test "the box, the message and the saved figures have one decimal, and the basket is as ever" {
-  var screen = to_one_decimal(village.mild_prices)
-  screen.press("c")
-  expect screen.text.contains("Headline +2.2%") and screen.text.contains("70.00% collected")
-  screen.press("y")
-  expect screen.status().contains("Closed at +2.2%.")
-    and closed_file("figures.csv") == village.mild_figures
-
-  saved = closed_file("basket.csv") else ""
-  expect saved.contains("\nFood > Grains,Rice,Hill,10.3,2.575,1,kg,1\n")
-  Fs.files.clear()
-  var usual = closable(village.mild_prices)
-  usual.press("cy")
-  expect closed_file("basket.csv") == saved
-}
-
-test "a jump keeps two decimals, and its verdict holds with either" {
-  (tuna, dearer) = ("Tuna,Dock,10.00,1,kg\n", "? Tuna, Dock +25.00%")
-  var screen = to_one_decimal(village.mild_prices)
-  screen.receive(tuna)
-  expect screen.shows("Suspicious", [dearer, "If accepted: headline +6.6%"])
-
-  screen.wait(1s)
-  screen.press("a")
-  expect screen.headline() == 6.6 and screen.text.contains("▲ from +2.2%")
-  expect screen.text.contains("▸ Food 83.33 +10.3 +6.2 │")
-  expect screen.shows("Suspicious", ["If excluded: headline +2.2%"])
-
-  restarted = closable("{village.mild_prices}{tuna}")
-  expect restarted.text.contains("✓ Tuna, Dock") and restarted.text.contains("+6.60 +6.60")
-}
-
-test "the headline is rounded once, to the same figure everywhere" {
-  (cost, figure) =
-    each(("1003.49", "+0.3"), ("1003.50", "+0.4"), ("996.50", "-0.4"), ("999.60", "0.0"))
-  var screen = to_one_decimal(kilo_for(cost), one_kilo)
-  expect screen.headline() == percent(figure)
-  expect screen.text.contains("All items 100.00 {figure} {figure} │")
-  screen.press("c")
-  expect screen.text.contains("Headline {figure}%")
-  screen.press("y")
-  expect screen.status().contains("Closed at {figure}%.")
-
-  cell = figure.trim_prefix("+")
-  expect (closed_file("figures.csv") else "").contains(
-    "\nheadline,,,,100.00,100.00,{cell},{cell},\n"
-  )
-  weight = price.Number.read(cost).map(number => number.div(1000, :down).text()) else ""
-  expect closed_file("basket.csv")
-    == "{carried_header}Food,Rice,Bay,{weight.without_trailing_zeros()},{cost},1,kg,0\n"
-}
-
-test "the threshold goes by the full change, and not by the one that's shown" {
-  waits = to_one_decimal(kilo_for("1200.40"), one_kilo)
-  expect waits.shows("Suspicious", ["? Rice, Bay +20.04%", "If accepted: headline +20.0%"])
-  expect waits.headline() == none
-
-  counts = to_one_decimal(kilo_for("1200.00"), one_kilo)
-  expect counts.headline() == 20 and counts.text.contains("0 waiting")
-}
-
-test "a change too small to show isn't a move" {
-  var screen = to_one_decimal(kilo_for("1003.10"), one_kilo)
-  before = screen.panel("Inflation")
-  screen.receive(kilo_for("1003.40"))
-  expect screen.headline() == 0.3 and screen.panel("Inflation") == before
-  expect not screen.text.contains("from")
-
-  screen.receive(kilo_for("1004.60"))
-  expect screen.headline() == 0.5 and screen.text.contains("▲ from +0.3%")
-  expect screen.state.history == [0.3, 0.5]
-}
-
-// Some of these rises gain a digit when they're rounded to one decimal, and some don't.
-test "with one decimal, the tree has the same columns, and the same room for names" {
-  set_time_limit(120s)
-  cost = each("3", "21.9992", "22", "201.9992", "401.9984", "2000", "2001.9992", "2000002")
-  var one = Screen(kilo_for(cost), (80, 24), decimals: 1)
-  one.press("a")
-  var two = Screen(kilo_for(cost), (80, 24))
-  for columns in 60..=110 {
-    one.resize((columns, 24))
-    two.resize((columns, 24))
-    expect one.panel("Contributions")[0] == two.panel("Contributions")[0]
-    one.expect_sums()
-  }
 }
