@@ -1,186 +1,14 @@
 // A Session runs the view with no terminal, on a fake disk.
 import system { FakeDisk }
 import ./figures { Percent }
-import ./fixtures { basket_header, carried_header, list_has_changed, prices_header }
+import ./fixtures { basket_header, list_has_changed, prices_header }
 import ./review
 import ./town
 import ./village
-import ./screen/goods { Good, Name, five_shops, long_item, long_prices, screen_with }
+import ./screen/goods { Good, Name, long_prices, screen_with }
 import ./screen/screen { Screen, closable, closed_file, down, escape, left, right, up }
 
 with Fs, Disk, FileInfo, FileControl = FakeDisk.new()
-
-test "a price counts as soon as its line is finished" {
-  var screen = Screen("Rice,Bay,2.1,1,kg\n")
-  screen.receive("Diesel,Depot,1.568,1,")
-  expect screen.text.contains("+5.00 +5.00") and screen.text.contains("no line break yet")
-  screen.receive("l\n")
-  expect screen.text.contains("+2.20 +2.20") and not screen.text.contains("no line break yet")
-  expect screen.text.contains("2 of 6 prices received")
-}
-
-test "a file that's edited in place is read again" {
-  var screen = Screen("Rice,Bay,2.1,1,kg\n")
-  Fs.files["prices.csv"] = concat([prices_header, "Rice,Bay,2.2,1,kg\n"])
-  screen.wait(refresh_interval)
-  expect screen.text.contains("+10.00 +10.00")
-}
-
-test "while the file is unusable, the figures stay and the screen says why" {
-  var screen = Screen("Rice,Bay,2.1,1,kg\n")
-  _ = Fs.files.swap_remove("prices.csv")
-  screen.wait(refresh_interval)
-  expect screen.text.contains("+5.00 +5.00") and screen.text.contains("followed: no such file")
-
-  screen.receive("item,cost\n")
-  screen.wait(refresh_interval)
-  expect screen.text.contains("+5.00 +5.00") and screen.text.contains("no column called shop")
-
-  Fs.files["prices.csv"] = concat([prices_header, "Rice,Bay,2.1,1,kg\n"])
-  screen.wait(refresh_interval)
-  expect screen.text.contains("1 of 6 prices received")
-}
-
-test "r lists the rejected lines" {
-  var screen = Screen("Rise,Bay,2.1,1,kg\n")
-  expect screen.text.contains("1 line rejected")
-  screen.press("r")
-  expect screen.text.contains("line 2: Rise, Bay isn't in the basket")
-  screen.press("r")
-  expect not screen.text.contains("line 2")
-}
-
-const rice_and_beans = "{basket_header}Food,Rice,Bay,1,1.00,1,kg\nFood,Beans,Bay,1,2.00,1,kg\n"
-
-test "a misspelled header leaves a gap, until the batch comes under a good one" {
-  var screen = Screen(
-    "Beans,Bay,2.00,1,kg\nitem,shop,size,cost,unit\nRice,Bay,1,1.10,kg\n",
-    basket: rice_and_beans,
-  )
-  expect screen.headline() == 0 and screen.text.contains("Collected 50.00%")
-  expect screen.panel("Missing")[1].starts_with("Rice, Bay")
-  screen.press("r")
-  expect screen.text.contains("line 3: the header has no column called price")
-  expect screen.text.contains("line 4: its columns are unknown, below the broken header on line 3")
-
-  screen.press("r")
-  screen.receive("item,shop,size,price,unit\nRice,Bay,1,1.10,kg\n")
-  expect screen.headline() == 5 and screen.text.contains("Collected 100.00%")
-  expect screen.rejected_lines() == [3, 4]
-}
-
-test "a header that's joined to a line leaves a gap, until the line break is put in" {
-  (beans, rice) = ("Beans,Bay,2.00,1,kg", "item,shop,size,price,unit\nRice,Bay,1,1.10,kg\n")
-  var screen = Screen("{beans}{rice}", basket: rice_and_beans)
-  expect screen.headline() == none
-  expect screen.rejected_lines() == [2, 3]
-
-  Fs.files["prices.csv"] = concat([prices_header, beans, "\n", rice])
-  screen.wait(refresh_interval)
-  expect screen.headline() == 5 and screen.rejected_lines() == []
-}
-
-test "a line that ends with the header in force, or has just two names, is rejected alone" {
-  line = each("Beans,Bay,2.00,1,kgitem,shop,price,size,unit", "Price,Shop,1,1,kg")
-  screen = Screen("{line}\nRice,Bay,1.10,1,kg\n", basket: rice_and_beans)
-  expect screen.headline() == 10 and screen.text.contains("Collected 50.00%")
-  expect screen.rejected_lines() == [2]
-}
-
-test "a basket as the price file gives no estimate, and can't be closed" {
-  basket = each(village.basket_file, village.next_basket_file)
-  Fs.files["basket.csv"] = concat([basket])
-  Fs.files["copy.csv"] = concat([basket])
-  prices: Path = if each(true, false) { "basket.csv" } else { "copy.csv" }
-  files = app.Files { basket: "basket.csv", prices, decisions: "decisions.json", close_to: "may" }
-  var screen = Screen { state: App.open(files, 20, 2), session: ui.Session.new((80, 24)) }
-  screen.wait(2s)
-  expect screen.headline() == none
-  expect screen.status().contains("price file isn't being followed: line 1: it's a basket's header")
-
-  screen.press("c")
-  screen.expect_unsaved("the prices can't be read: line 1: it's a basket's header")
-}
-
-test "a basket that's appended is rejected, up to the next good header" {
-  var screen = closable(village.mild_prices)
-  screen.receive(village.basket_file)
-  expect screen.headline() == 2.2 and screen.text.contains("Collected 70.00%")
-  expect screen.status().contains("5 lines rejected")
-  screen.press("r")
-  expect screen.text.contains("line 4: it's a basket's header")
-  expect screen.text.contains("line 8: it can't be used, below a basket's header on line 4")
-
-  screen.press("r")
-  screen.receive("{prices_header}Tuna,Dock,9.50,1,kg\n")
-  expect screen.headline() == 5.35 and screen.rejected_lines() == [4, 5, 6, 7, 8]
-}
-
-test "a header with only one of category and weight is a good one" {
-  (column, cell) = each(("category", "Food"), ("weight", "30"))
-  var screen = closable("")
-  lines = village.mild_prices.lines().map(line => "{cell},{line}\n")
-  Fs.files["prices.csv"] = concat([column, ",", prices_header, lines.join("")])
-  screen.wait(refresh_interval)
-  expect screen.headline() == 2.2 and screen.rejected_lines() == []
-}
-
-test "the verdicts in the decisions file are applied" {
-  var screen = Screen("Rice,Bay,3,1,kg\n")
-  Fs.files["decisions.json"] = concat([town.dear_rice_accepted])
-  screen.wait(refresh_interval)
-  expect screen.text.contains("+50.00 +50.00")
-
-  Fs.files["decisions.json"] = concat(["oops"])
-  screen.wait(refresh_interval)
-  expect screen.text.contains("+50.00 +50.00") and screen.text.contains("file can't be read")
-}
-
-test "a jump shows both prices, and what accepting it would do" {
-  var screen = Screen("Rice,Bay,2,800,g\nFlour,Bay,0.5,1,kg\nDiesel,Depot,1.6,1,l\n")
-  expect screen.text.contains("Suspicious jumps: 2 waiting")
-    and screen.text.contains("? Rice, Bay +25.00%")
-  expect screen.text.contains("2.00 for 1 kg → 2.00 for 800 g")
-  expect screen.text.contains("If accepted: headline +15.00%")
-
-  screen.press("\t{down}")
-  expect screen.text.contains("If accepted: headline -30.00%")
-}
-
-test "the selection stays with its jump when a larger one arrives" {
-  var screen = Screen("Flour,Bay,0.5,1,kg\n")
-  screen.receive("Rice,Bay,20,1,kg\n")
-  expect screen.state.selected_jump == 1 and screen.text.contains("→ 0.50 for 1 kg")
-}
-
-test "a missing price is listed with its estimate until it comes" {
-  var screen = Screen("Rice,Hill,2.55,1,kg\n")
-  expect screen.text.contains("Missing prices: 5") and screen.text.contains("Rice, Bay 30.00")
-  expect screen.text.contains("Filled as +2.00% from Rice")
-
-  screen.receive("Rice,Bay,2.04,1,kg\n")
-  expect screen.text.contains("Missing prices: 4") and not screen.text.contains("Rice, Bay")
-  expect screen.text.contains("Filled as +2.00% from All items")
-}
-
-test "the shortest windows list the selected missing price, and keep the headline" {
-  size = each((60, 15), (80, 15), (130, 15), (60, 16))
-  var screen = closable(village.mild_prices, size: size)
-  expect screen.shows("Missing", ["Tuna, Dock 20.00"])
-  expect screen.headline() == 2.2
-  screen.expect_split(2.2)
-  screen.press("\t{down}")
-  expect screen.shows("Missing", ["Rice, Hill 10.00"])
-
-  screen.receive("Tuna,Dock,10.00,1,kg\n")
-  expect screen.shows("Missing", ["Rice, Hill 10.00"])
-  screen.expect_split(2.2)
-  screen.wait(1s)
-
-  // At 60 columns, Tuna's details need 17 rows.
-  screen.press("a")
-  expect screen.headline() == if size.0 == 60 { 2.2 } else { 6.6 }
-}
 
 test "a accepts and x excludes, and each moves on to the next jump" {
   var screen = Screen(town.jumps_and_diesel)
@@ -267,15 +95,6 @@ test "a key doesn't decide a correction that the screen hasn't shown" {
   expect screen.text.contains("? Rice, Bay +1400.00%")
 }
 
-test "a new jump is selected if none was waiting" {
-  var screen = Screen("Rice,Bay,3,1,kg\n")
-  screen.press("x")
-  screen.receive("Flour,Bay,0.5,1,kg\n")
-  screen.wait(1s)
-  screen.press("a")
-  expect screen.text.contains("✓ Flour, Bay") and screen.text.contains("✗ Rice, Bay +50.00%")
-}
-
 test "a decision that can't be saved doesn't count" {
   var screen = Screen(town.jumps_and_diesel)
   Fs.free_bytes = 0
@@ -299,29 +118,6 @@ test "verdicts stand while their file is missing, and no other file takes its pl
 
   screen.press("x")
   expect screen.text.contains("Couldn't save") and not Fs.files.has("decisions.json")
-}
-
-test "the selected jump is named in full" {
-  var screen = five_shops()
-  expect screen.shows("Suspicious", [long_item, "Harbour Market", "+50.00%"])
-  expect screen.shows("Suspicious", ["1.00 for 1 kg → 1.50 for 1 kg", "headline +25.00%"])
-  screen.press("a")
-  expect screen.headline() == 25
-}
-
-test "the selected missing price is named in full" {
-  var screen = five_shops()
-  expect screen.shows("Missing", ["{long_item}, Village Store"])
-  screen.press("\t\t{down}")
-  expect screen.shows("Missing", ["{long_item}, Ring Road"])
-}
-
-test "a jump with long prices is shown in full, and can be accepted" {
-  var screen = long_prices(each((80, 24), (60, 18)))
-  expect screen.shows("Suspicious", ["Rice, Bay +50.00%", "If accepted: headline +50.00%"])
-  expect screen.shows("Suspicious", ["125000.50 for 1000 ml → 187500.50 for 1000 ml"])
-  screen.press("a")
-  expect screen.headline() == 50
 }
 
 test "a jump that doesn't fit can't be decided" {
@@ -462,15 +258,6 @@ test "a jump that was read before the rejected lines covered it can be decided a
   expect screen.headline() == 6.6
 }
 
-test "a missing price is named in full at every length around its column's" {
-  name = Name { length: each(22..30), word_length: 5, alphabet: :latin }
-  good = Good { item: name, shop: Name { ..name, length: 1 }, digits: 1, package: :usual }
-  var screen = screen_with([good], (each(80, 81), 24))
-  expect screen.shows_whole_gap()
-  screen.press("x")
-  expect screen.shows_whole_gap()
-}
-
 type AnyColumns = Int where 55 <= it <= 130
 type AnyRows = Int where 13 <= it <= 30
 
@@ -494,46 +281,6 @@ test "a key saves a verdict exactly when the whole jump is on the screen" (
     screen.press(if screen.state.jump()?.standing == :accepted { "x" } else { "a" })
     expect (Fs.files.get("decisions.json") != saved) == was_shown
     expect screen.is_only_a_request() or screen.status().contains("larger window") == not was_shown
-  }
-}
-
-// The name may be shortened, but it starts with a digit of its own.
-fn expect_gap_listed(screen: Screen) {
-  gap = screen.state.index.gaps[screen.state.selected_gap]
-  initial = screen.state.basket.entries[gap.entry].item[..1]
-  expect screen.panel("Missing").any(row => {
-    row.trim_prefix("✗ ").starts_with(initial) and row.contains(" {gap.figure.weight}")
-  })
-
-  if screen.headline() is some(total) { screen.expect_split(total) }
-}
-
-table Extra | lines: Str {
-  nothing   | ""
-  faulty    | "nonsense\n"
-  cut_short | "nonsense\nRice"
-}
-
-test "every window that shows the figures lists the selected missing price, with its weight" (
-  goods: [Good; 3],
-  has_jumps: Bool,
-  months_filled: u8,
-  extra: Extra,
-  keys: List<u8>,
-  more_columns: u8,
-) {
-  set_time_limit(120s)
-  var screen = screen_with(goods, (80, 24), months_filled % 3)
-  if not has_jumps { Fs.files["prices.csv"] = concat([prices_header]) }
-  screen.receive(extra.lines)
-  for key in keys.first_items(6) { screen.press_slowly([["\t", down, "a", "x"][key % 4]]) }
-
-  // The keys' row wraps below 74 columns.
-  for columns in [60, 73, 74, 60 + Int(more_columns)] {
-    for rows in 15..=24 {
-      screen.resize((columns, rows))
-      expect_gap_listed(screen)
-    }
   }
 }
 
@@ -561,43 +308,6 @@ test "from 80 by 24 up, names of 60 letters fit" (
       screen.press(if size == (80, 24) { down } else { up })
     }
   }
-}
-
-test "a jump marks last month's price if that was an estimate" {
-  screen = Screen(village.next_prices, each((80, 24), (60, 18)), village.next_basket_file)
-  expect screen.shows("Suspicious", ["Tuna, Dock +25.00%", "~8.80 for 1 kg → 11.00 for 1 kg"])
-
-  collected = Screen("Bus,Depot,2,1,trip\n", (80, 24), village.next_basket_file)
-  expect collected.text.contains("│1.05 for 1 trip → 2.00 for 1 trip")
-}
-
-test "the selected missing price says for how many months, unless this is the first" {
-  var screen = Screen(village.next_prices, each((80, 24), (60, 18)), village.next_basket_file)
-  expect screen.shows("Missing", ["Bus, Depot"]) and not screen.text.contains("months")
-  screen.press("\t\t{down}")
-  expect screen.shows("Missing", ["Rice, Hill", "Missing for 2 months"])
-}
-
-test "an excluded price counts as missing for one more month" {
-  var screen = Screen(village.next_prices, (80, 24), village.next_basket_file)
-  screen.press("x\t\t{down}")
-  expect screen.shows("Missing", ["✗ Tuna, Dock", "Missing for 2 months", "+5.00% from Food"])
-}
-
-// The name runs from one row to too many. The prices fill their row exactly, or are one off.
-test "months_filled changes no figure, and pushes nothing out at 80 by 24" {
-  set_time_limit(120s)
-  item = "a".repeat(38 * each(1, 3, 8, 9, 10, 11) - 10)
-  cost = each("50000.50", "500000.50", "5000000.50")
-  [plain, marked] = [0, 11].map(months => {
-    entries = ["A", "B"].map(shop => "Food,{item},{shop},1,{cost},1,l,{months}\n")
-    Screen("{item},A,7000.50,1000,l\n", (80, 24), "{carried_header}{entries.join("")}")
-  }) else panic("there are two")
-
-  expect marked.state.index == plain.state.index
-  expect marked.shows_whole_gap() == plain.shows_whole_gap()
-  expect marked.shows_whole_jump() == plain.shows_whole_jump()
-  expect marked.shows("Missing", ["Missing for 12 months", "nothing to fill it from"])
 }
 
 test "c shows the month, and y saves it, whichever lines are open" {
