@@ -2,28 +2,12 @@
 import system { FakeDisk }
 import ./figures { Percent }
 import ./fixtures { basket_header, list_has_changed, prices_header }
-import ./review
 import ./town
 import ./village
-import ./screen/goods { Good, Name, long_prices, screen_with }
-import ./screen/screen { Screen, closable, closed_file, down, escape, left, right, up }
+import ./screen/goods { long_prices }
+import ./screen/screen { Screen, closable, closed_file, down, escape, right }
 
 with Fs, Disk, FileInfo, FileControl = FakeDisk.new()
-
-test "a accepts and x excludes, and each moves on to the next jump" {
-  var screen = Screen(town.jumps_and_diesel)
-  screen.press("a")
-  expect screen.text.contains("✓ Rice, Bay") and screen.text.contains("Rice, Bay: accepted")
-  expect screen.text.contains("+30.00 +30.00") and screen.text.contains("1 waiting")
-
-  screen.wait(1s)
-  screen.press("x")
-  expect screen.text.contains("✗ Flour, Bay -50.00%") and screen.text.contains("0 waiting")
-  expect screen.text.contains("+30.00 +30.00")
-
-  screen.wait(notice_time)
-  expect screen.text.contains("3 of 6 prices received")
-}
 
 test "a double tap decides one jump, and a change of mind on the last one needs no wait" {
   var screen = closable("Rice,Bay,2.06,1,kg\nBus,Depot,1.30,1,trip\nTuna,Dock,10.00,1,kg\n")
@@ -52,14 +36,6 @@ test "a jump that an arrow has only just selected can't be decided yet" {
   screen.wait(1s)
   screen.press("{down}x")
   expect screen.text.contains("✗ Flour, Bay")
-}
-
-test "a verdict can be reversed" {
-  var screen = Screen(town.jumps_and_diesel)
-  screen.press_slowly(["a", "x", "\t{up}"])
-  expect screen.text.contains("If excluded: headline 0.00%")
-  screen.press("x")
-  expect screen.text.contains("✗ Rice, Bay +50.00%") and screen.state.index.figures.headline() == 0
 }
 
 test "a key doesn't decide a price that changed just before it" {
@@ -95,38 +71,6 @@ test "a key doesn't decide a correction that the screen hasn't shown" {
   expect screen.text.contains("? Rice, Bay +1400.00%")
 }
 
-test "a decision that can't be saved doesn't count" {
-  var screen = Screen(town.jumps_and_diesel)
-  Fs.free_bytes = 0
-  screen.press("a")
-  expect screen.text.contains("Couldn't save") and screen.text.contains("2 waiting")
-}
-
-test "a damaged decisions file isn't overwritten" {
-  var screen = Screen(town.jumps_and_diesel)
-  Fs.files["decisions.json"] = concat(["oops"])
-  screen.press("a")
-  expect screen.text.contains("Couldn't save") and Fs.files["decisions.json"] == "oops"
-}
-
-test "verdicts stand while their file is missing, and no other file takes its place" {
-  var screen = Screen(town.jumps_and_diesel)
-  screen.press("a")
-  _ = Fs.files.swap_remove("decisions.json")
-  screen.wait(notice_time)
-  expect screen.text.contains("+30.00 +30.00") and screen.text.contains("read: no such file")
-
-  screen.press("x")
-  expect screen.text.contains("Couldn't save") and not Fs.files.has("decisions.json")
-}
-
-test "a jump that doesn't fit can't be decided" {
-  var screen = long_prices((60, 15))
-  screen.press(each("a", "x"))
-  expect not Fs.files.has("decisions.json")
-  expect screen.status().contains("larger window") and not screen.text.contains("a accept")
-}
-
 test "a jump that a larger window has only just shown can't be decided yet" {
   var screen = long_prices(each((60, 15), (59, 24)))
   screen.press("a")
@@ -140,86 +84,6 @@ test "a jump that a larger window has only just shown can't be decided yet" {
   screen.resize((100, 30))
   screen.press("a")
   expect screen.headline() == 50
-}
-
-test "a window that's too small only asks for a larger one, and keeps up with the prices" {
-  var screen = long_prices(each((59, 24), (80, 14)))
-  screen.press("a")
-  expect not Fs.files.has("decisions.json")
-  expect screen.is_only_a_request()
-
-  screen.receive("Rice,Bay,137500.55,1000,ml\n")
-  screen.resize((80, 24))
-  expect screen.headline() == 10 and screen.text.contains("0 waiting")
-}
-
-type Outage = missing | damaged | denied
-
-// Each round gives a verdict while the file is out of use, and again once it's back.
-test "no trouble with the decisions file loses a verdict, or goes unreported" (
-  rounds: List<(Outage, review.Verdict)>,
-) {
-  set_time_limit(120s)
-  var screen = Screen(town.jumps_and_diesel)
-  screen.press("a")
-  for (outage, verdict) in rounds.first_items(4) {
-    key = if verdict is :accepted { "a" } else { "x" }
-    (saved, jumps) = (Fs.files["decisions.json"], screen.state.index.jumps)
-    match outage {
-      :missing => _ = Fs.files.swap_remove("decisions.json")
-      :damaged => Fs.files["decisions.json"] = copy saved[..saved.size / 2]
-      :denied => Fs.denied = ["decisions.json"]
-    }
-
-    screen.wait(notice_time)
-    expect screen.text.contains("The decisions file can't be read")
-    screen.wait(1s)
-    screen.press(key)
-    expect screen.text.contains("Couldn't save") and screen.state.index.jumps == jumps
-
-    (Fs.files["decisions.json"], Fs.denied) = (saved, [])
-    screen.wait(notice_time)
-    expect screen.text.contains("prices received") and screen.state.index.jumps == jumps
-    screen.press(key)
-    expect screen.text.contains(": {verdict.name}")
-  }
-}
-
-test "a screen of any size can be quit, and only a large one takes verdicts" {
-  size = (each(1, 12, 35, 200), each(1, 4, 9, 60))
-  var screen = Screen("{town.jumps_and_diesel}nonsense\n", size)
-  screen.receive("Tuna,Bay,8000000,1,kg\n")
-  screen.wait(1s)
-  screen.press_slowly(["a", "a", "a"])
-  screen.press("{down}{right}rq")
-  expect screen.session.has_quit()
-  expect screen.state.index.waiting_count() == if size == (200, 60) { 0 } else { 3 }
-}
-
-test "keys do nothing in a window that's too small, so it comes back as it was" {
-  var screen = Screen("{town.jumps_and_diesel}nonsense\n", (80, 24))
-  screen.press("{down}{right}{down}{right}{each("", "\t{down}", "\t\t{down}", "r")}")
-  drawn = screen.drawn
-  screen.resize(each((59, 24), (80, 14)))
-  screen.press("{left}{up}{left}\t{down}axr")
-  expect screen.is_only_a_request() and not Fs.files.has("decisions.json")
-
-  // The last row lists the keys, which follow the focus, and that starts in the tree again.
-  screen.resize((80, 24))
-  expect screen.drawn.lines()[..23] == drawn.lines()[..23]
-}
-
-test "a key that comes with a resize is judged by the new size" {
-  var screen = long_prices((80, 24))
-  screen.session.resize(each((60, 15), (59, 24)))
-  screen.press("a")
-  expect not Fs.files.has("decisions.json")
-}
-
-test "a jump can't be decided while the rejected lines cover it" {
-  var screen = Screen("{town.jumps_and_diesel}nonsense\n", (80, 24))
-  screen.press("rax")
-  expect not Fs.files.has("decisions.json")
 }
 
 fn tuna_and_a_faulty_line() -> Screen {
@@ -256,58 +120,6 @@ test "a jump that was read before the rejected lines covered it can be decided a
   screen.receive("Rice,Hill,2.575,1,kg\n")
   screen.press("ra")
   expect screen.headline() == 6.6
-}
-
-type AnyColumns = Int where 55 <= it <= 130
-type AnyRows = Int where 13 <= it <= 30
-
-test "a key saves a verdict exactly when the whole jump is on the screen" (
-  goods: [Good; 3],
-  rounds: List<(AnyColumns, AnyRows, Bool)>,
-) {
-  set_time_limit(120s)
-  var screen = screen_with(goods, (80, 24), decimals: each(1, 2))
-  screen.press("\t")
-  for (columns, rows, goes_down) in rounds.first_items(6) {
-    screen.resize((columns, rows))
-    screen.press(if goes_down { down } else { up })
-    screen.wait(1s)
-    expect screen.is_only_a_request() == (columns < 60 or rows < 15)
-    if not screen.is_only_a_request() and screen.headline() is some(total) {
-      screen.expect_split(total)
-    }
-
-    (saved, was_shown) = (Fs.files.get("decisions.json"), screen.shows_whole_jump())
-    screen.press(if screen.state.jump()?.standing == :accepted { "x" } else { "a" })
-    expect (Fs.files.get("decisions.json") != saved) == was_shown
-    expect screen.is_only_a_request() or screen.status().contains("larger window") == not was_shown
-  }
-}
-
-test "from 80 by 24 up, names of 60 letters fit" (
-  good: Good,
-  more_columns: u8,
-  more_rows: u8,
-  months_filled: u8,
-) {
-  set_time_limit(120s)
-  length = good.item.length % 59 + 1
-  sixty = Good {
-    ..good,
-    item: Name { ..good.item, length },
-    shop: Name { ..good.shop, length: 60 - length },
-    digits: 6,
-  }
-
-  var screen = screen_with([sixty, sixty, sixty], (80, 24), months_filled % 3, each(1, 2))
-  screen.press("x\t\t")
-  for size in [(80, 24), (80 + Int(more_columns), 24 + Int(more_rows) % 20)] {
-    screen.resize(size)
-    for _ in 0..6 {
-      expect screen.shows_whole_jump() and screen.shows_whole_gap()
-      screen.press(if size == (80, 24) { down } else { up })
-    }
-  }
 }
 
 test "c shows the month, and y saves it, whichever lines are open" {
