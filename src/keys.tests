@@ -1,7 +1,9 @@
 // A person reacts to the screen as it was a moment ago. These tests run the real main, with the
 // files changing just before the keys are pressed.
 import server/scenarios { write_file }
-import ./desk { Desk, append_prices, decisions, free_disk, is_closed, stall }
+import ./desk {
+  Desk, append_prices, decisions, free_disk, is_closed, stall, usual_files, write_files,
+}
 import ./fixtures { list_has_changed, prices_header }
 import ./main
 import ./price { Price }
@@ -274,5 +276,80 @@ test "c and y are still hasty if they wait for a slow save, and then a slow read
     screen.press("cy")
     screen.wait(15s)
     expect not is_closed() and screen.text.contains("Close the month?")
+  })
+}
+
+test "what's typed before the screen opens decides nothing" with scenarios {
+  scenarios.run(main.main, autostart: false, () => {
+    write_files(town.basket_file, town.two_jumps)
+    var screen = Desk.start()
+    screen.press("tail")
+    screen.wait(2s)
+    expect screen.text.contains("2 waiting")
+  })
+}
+
+test "what's typed before the screen opens closes nothing" with scenarios {
+  scenarios.run(main.main, autostart: false, () => {
+    write_files(village.basket_file, village.steep_prices)
+    var screen = Desk.start("{usual_files} --close-to may")
+    screen.press("policy")
+    screen.wait(2s)
+    expect not is_closed()
+  })
+}
+
+test "a key that's pressed while a slow disk holds up a correction decides nothing" with scenarios {
+  scenarios.run(main.main, autostart: false, () => {
+    write_files(town.basket_file, town.two_jumps)
+    var screen = Desk.open()
+
+    append_prices("Rice,Bay,300,1,kg\n")
+    stall("prices.csv")
+    screen.wait(3s)
+    expect screen.text.contains("? Rice, Bay +50.00%")
+    screen.press("a")
+    free_disk()
+    screen.wait(2s)
+    expect screen.text.contains("? Rice, Bay +14900.00%")
+  })
+}
+
+test "a key that's held up until a small window is enlarged decides nothing" with scenarios {
+  (columns, rows) = each((59, 24), (60, 15))
+  scenarios.run(main.main, autostart: false, () => {
+    write_files(town.basket_file, town.two_jumps)
+    var screen = Desk.open()
+    screen.resize(columns, rows)
+    stall("prices.csv")
+    screen.wait(3s)
+
+    screen.press("a")
+    screen.resize(80, 24)
+    screen.press("a")
+    free_disk()
+    screen.wait(2s)
+    expect screen.text.contains("2 waiting")
+    screen.press("a")
+    screen.wait_for("1 waiting")
+  })
+}
+
+test "c and y typed ahead of a new price close nothing, until y is pressed again" with scenarios {
+  is_slow = each(true, false)
+  scenarios.run(main.main, autostart: false, () => {
+    write_files(village.basket_file, village.steep_prices)
+    var screen = Desk.open("--close-to may")
+    append_prices("Tuna,Dock,8.00,1,kg\n")
+    if is_slow { stall("prices.csv") }
+    screen.wait(if is_slow { 3s } else { 600ms })
+    screen.press("cy")
+    free_disk()
+    screen.wait(2s)
+    expect not is_closed()
+    expect screen.text.contains("Headline +6.00%") and screen.text.contains("just changed")
+
+    screen.press("y")
+    screen.wait_for("Closed at +6.00%")
   })
 }

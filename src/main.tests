@@ -1,7 +1,8 @@
-// These tests run the real main on a simulated machine, where waiting takes no time.
+// These tests run the real main on a simulated machine, where waiting takes no time. They
+// cover starting, stopping and saving. Those of hasty keys are in keys.tests.
 import file_details
 import server/scenarios { read_file, run_command, write_file }
-import ./desk { Desk, append_prices, free_disk, is_closed, stall, usual_files, write_files }
+import ./desk { Desk, usual_files, write_files }
 import ./fixtures { prices_header }
 import ./town
 import ./village
@@ -114,52 +115,6 @@ test "two screens that decide at once keep both decisions" with scenarios {
   })
 }
 
-test "what's typed before the screen opens decides nothing" with scenarios {
-  scenarios.run(main, autostart: false, () => {
-    write_files(town.basket_file, town.two_jumps)
-    var screen = Desk.start()
-    screen.press("tail")
-    screen.wait(2s)
-    expect screen.text.contains("2 waiting")
-  })
-}
-
-test "a key that's pressed while a slow disk holds up a correction decides nothing" with scenarios {
-  scenarios.run(main, autostart: false, () => {
-    write_files(town.basket_file, town.two_jumps)
-    var screen = Desk.open()
-
-    append_prices("Rice,Bay,300,1,kg\n")
-    stall("prices.csv")
-    screen.wait(3s)
-    expect screen.text.contains("? Rice, Bay +50.00%")
-    screen.press("a")
-    free_disk()
-    screen.wait(2s)
-    expect screen.text.contains("? Rice, Bay +14900.00%")
-  })
-}
-
-test "a key that's held up until a small window is enlarged decides nothing" with scenarios {
-  (columns, rows) = each((59, 24), (60, 15))
-  scenarios.run(main, autostart: false, () => {
-    write_files(town.basket_file, town.two_jumps)
-    var screen = Desk.open()
-    screen.resize(columns, rows)
-    stall("prices.csv")
-    screen.wait(3s)
-
-    screen.press("a")
-    screen.resize(80, 24)
-    screen.press("a")
-    free_disk()
-    screen.wait(2s)
-    expect screen.text.contains("2 waiting")
-    screen.press("a")
-    screen.wait_for("1 waiting")
-  })
-}
-
 test "the decisions can't be saved over the price file" with scenarios {
   scenarios.run(main, autostart: false, () => {
     write_file("basket.csv", town.basket_file)
@@ -251,35 +206,6 @@ test "a signal in the middle of a save leaves both files or neither" with scenar
     saved = (read_file("may/figures.csv"), read_file("may/basket.csv"))
     expect saved is (none, none)
       or (saved.0 == village.steep_figures and saved.1 == village.next_basket_file)
-  })
-}
-
-test "what's typed before the screen opens closes nothing" with scenarios {
-  scenarios.run(main, autostart: false, () => {
-    write_files(village.basket_file, village.steep_prices)
-    var screen = Desk.start("{usual_files} --close-to may")
-    screen.press("policy")
-    screen.wait(2s)
-    expect not is_closed()
-  })
-}
-
-test "c and y typed ahead of a new price close nothing, until y is pressed again" with scenarios {
-  is_slow = each(true, false)
-  scenarios.run(main, autostart: false, () => {
-    write_files(village.basket_file, village.steep_prices)
-    var screen = Desk.open("--close-to may")
-    append_prices("Tuna,Dock,8.00,1,kg\n")
-    if is_slow { stall("prices.csv") }
-    screen.wait(if is_slow { 3s } else { 600ms })
-    screen.press("cy")
-    free_disk()
-    screen.wait(2s)
-    expect not is_closed()
-    expect screen.text.contains("Headline +6.00%") and screen.text.contains("just changed")
-
-    screen.press("y")
-    screen.wait_for("Closed at +6.00%")
   })
 }
 
