@@ -156,3 +156,15 @@ test "the offer to close pushes nothing out at 80 by 24" {
   (plain, offered) = (Screen(prices, (80, 24)), closable(prices, town.basket_file))
   expect offered.text.replace("c close the month ", "") == plain.text
 }
+
+test "emptying the decisions file closes the box, and the jump waits again" {
+  var screen = closable("{village.mild_prices}Tuna,Dock,10.00,1,kg\n")
+  screen.press_slowly(["a", "c"])
+  expect screen.text.contains("Headline +6.60%")
+
+  Fs.files["decisions.json"] = []
+  screen.wait(refresh_interval)
+  expect screen.text.contains("? Tuna, Dock") and screen.headline() == 2.2
+  screen.expect_unsaved("a verdict has changed")
+  expect not Fs.is_folder("may")
+}

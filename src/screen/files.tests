@@ -2,7 +2,8 @@
 import system { FakeDisk }
 import /src/fixtures { prices_header }
 import /src/town
-import ./screen { Screen, refresh_interval }
+import /src/village
+import ./screen { Screen, closable, escape, refresh_interval }
 
 with Fs, Disk, FileInfo, FileControl = FakeDisk.new()
 
@@ -55,4 +56,22 @@ test "the verdicts in the decisions file are applied" {
   Fs.files["decisions.json"] = concat(["oops"])
   screen.wait(refresh_interval)
   expect screen.text.contains("+50.00 +50.00") and screen.text.contains("file can't be read")
+}
+
+test "the rejected lines stay open once the last is mended, and then r does nothing" {
+  var screen = closable("{village.mild_prices}Tuna,Dock,9.50,1,l\n")
+  screen.press("r")
+  expect screen.listed_faults()
+    == ["line 4: Tuna, Dock: the unit can't be converted to last month's"]
+
+  Fs.files["prices.csv"] = concat([prices_header, village.mild_prices, "Tuna,Dock,9.50,1,kg\n"])
+  screen.wait(refresh_interval)
+  expect screen.text.contains("Rejected lines") and screen.listed_faults().is_empty()
+  expect screen.state.index.figures.headline() == 5.35
+
+  screen.press(escape)
+  expect screen.headline() == 5.35 and not screen.text.contains("Rejected lines")
+  drawn = screen.drawn
+  screen.press("r")
+  expect screen.drawn == drawn
 }

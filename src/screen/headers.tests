@@ -82,3 +82,41 @@ test "a header with only one of category and weight is a good one" {
   screen.wait(refresh_interval)
   expect screen.headline() == 2.2 and screen.rejected_lines() == []
 }
+
+test "below a header with a name twice, each line is rejected until the next good header" {
+  lines = """
+    item,shop,price,price,size,unit
+    Tuna,Dock,9.50,9.50,1,kg
+    Tuna,Dock,9.50,1,kg
+    item,shop,price,size,unit
+    Rice,Hill,2.575,1,kg
+    """
+  var screen = closable("{village.mild_prices}{lines}\n", size: (130, 30))
+  expect screen.headline() == 2.2 and screen.text.contains("Collected 80.00%")
+  screen.press("r")
+  expect screen.listed_faults() == [
+    "line 4: the header has two columns called price",
+    "line 5: the header above it is faulty",
+    "line 6: it has 5 cells, and the header has 6",
+  ]
+}
+
+test "below a broken header and then a basket's, each line's reason names the nearest" {
+  lines = """
+    item,shop,size,cost,unit
+    Tuna,Dock,1,9.50,kg
+    category,item,shop,weight,price,size,unit
+    Food > Fish,Tuna,Dock,20,8.00,1,kg
+    "Tuna
+    """
+  var screen = closable("{village.mild_prices}{lines}\n", size: (130, 30))
+  expect screen.headline() == 2.2 and screen.text.contains("Collected 70.00%")
+  screen.press("r")
+  expect screen.listed_faults() == [
+    "line 4: the header has no column called price",
+    "line 5: its columns are unknown, below the broken header on line 4",
+    "line 6: it's a basket's header, below the broken header on line 4",
+    "line 7: it can't be used, below a basket's header on line 6",
+    "line 8: a quote isn't closed, below a basket's header on line 6",
+  ]
+}

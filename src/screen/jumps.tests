@@ -55,3 +55,14 @@ test "a new jump is selected if none was waiting" {
   screen.press("a")
   expect screen.text.contains("✓ Flour, Bay") and screen.text.contains("✗ Rice, Bay +50.00%")
 }
+
+test "a price waits if it's over the threshold that was given, and not if it's exactly on it" {
+  waits = Screen(village.mild_prices, (80, 24), village.basket_file, threshold: 2.5)
+  expect waits.shows("Suspicious", ["? Rice, Bay +3.00%", "If accepted: headline +2.20%"])
+  expect waits.headline() == 1 and waits.text.contains("Collected 40.00%")
+  expect waits.shows("Missing", ["Tuna, Dock", "Filled as +1.00% from All items"])
+
+  counts = Screen(village.mild_prices, (80, 24), village.basket_file, threshold: 3)
+  expect counts.headline() == 2.2
+  expect counts.shows("Suspicious", ["No price has moved by more than 3.00%."])
+}

@@ -50,6 +50,7 @@ pub fn Screen.new(
   basket: Str = town.basket_file,
   close_to: Path? = none,
   decimals: Decimals = 2,
+  threshold: review.Threshold = 20,
 ) -> Screen {
   Fs.files["basket.csv"] = copy basket.bytes
   Fs.files["prices.csv"] = concat([prices_header, prices])
@@ -60,7 +61,7 @@ pub fn Screen.new(
     close_to,
   }
 
-  var screen = Screen { state: App.open(files, 20, decimals), session: ui.Session.new(size) }
+  var screen = Screen { state: App.open(files, threshold, decimals), session: ui.Session.new(size) }
   screen.press("")
   screen.wait(1s)  // Keys are refused until there's been time to read the screen.
   screen
@@ -210,6 +211,12 @@ pub fn Screen.shows_whole_gap(self) -> Bool {
 }
 
 pub fn Screen.rejected_lines(self) -> List<Size> { @state.survey.rejected.map(fault => fault.line) }
+
+// The rows of the dialog that lists them.
+pub fn Screen.listed_faults(self) -> List<Text> {
+  cells = @drawn.split_text("│").map(cell => Text(cell.trim()))
+  cells.filter(cell => cell.starts_with("line "))
+}
 
 pub fn closed_file(name: Str) -> Text? {
   Fs.files.get("may/{name}").map(bytes => bytes.utf8_lossy())

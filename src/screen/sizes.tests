@@ -1,8 +1,9 @@
 // What fits in a window, and what the keys do when it doesn't.
 import system { FakeDisk }
 import /src/town
+import /src/village
 import ./goods { Good, Name, long_prices, screen_with }
-import ./screen { Screen, down, left, right, up }
+import ./screen { Screen, closable, down, left, right, up }
 
 with Fs, Disk, FileInfo, FileControl = FakeDisk.new()
 
@@ -105,4 +106,16 @@ test "keys do nothing in a window that's too small, so it comes back as it was" 
   // The last row lists the keys, which follow the focus, and that starts in the tree again.
   screen.resize((80, 24))
   expect screen.drawn.lines()[..23] == drawn.lines()[..23]
+}
+
+test "a jump needs a row more below 74 columns, and another if its details wrap" {
+  (size, fits) =
+    each(((74, 15), true), ((73, 16), true), ((60, 17), true), ((73, 15), false), ((60, 16), false))
+  var screen = closable("{village.mild_prices}Tuna,Dock,10.00,1,kg\n", size: size)
+  expect screen.shows("Missing", ["Rice, Hill 10.00"])
+  screen.press("a")
+  expect screen.shows("Missing", ["Rice, Hill 10.00"])
+  expect screen.headline() == if fits { 6.6 } else { 2.2 }
+  expect Fs.files.has("decisions.json") == fits
+  expect screen.status().contains("Please use a larger window to decide this jump.") == not fits
 }
