@@ -1,15 +1,15 @@
 // This month's prices, as far as the surveyors have sent them.
 import ./basket { Basket, EntryKey }
 import ./price { Change, Price, is_change }
-import ./sheet { Fault, Lookalike, Row, Sheet }
+import ./sheet { Fault, HeaderRules, Lookalike, Row, Sheet }
 
 const columns: [Str] = ["item", "shop", "price", "size", "unit"]
 
-// A line with this many of those names was meant as a header.
-const least_names = 3
-
-// A basket has all of those columns too, but its prices are last month's, and some are estimates.
-const a_basket = Lookalike { name: "a basket", columns: basket.columns }
+const header_rules = HeaderRules {
+  least_names: 3,
+  // A basket has all of the columns too, but its prices are last month's, and some are estimates.
+  lookalike: Lookalike { name: "a basket", columns: basket.columns },
+}
 
 pub data Quote { price: Price, change: Change }
 
@@ -42,14 +42,14 @@ fn usable_quote(row: Row, basket: Basket) -> (Size, Quote)? {
 // A later line for the same item and shop is a correction. Fails only if the header is unusable.
 pub fn Survey.read(bytes: [u8], basket: Basket) -> Survey {
   claim if succeeds { result.is_against(basket) }
-  claim if sheet.read(finished_lines(bytes), columns, least_names, a_basket) returns lines {
+  claim if sheet.read(finished_lines(bytes), columns, header_rules) returns lines {
     succeeds and every entry: Size {
       result.quotes.get(entry) == latest_quote(lines.rows, basket, entry)
     }
   }
 
   finished = finished_lines(bytes)
-  Sheet { rows, faults } = sheet.read(finished, columns, least_names, a_basket)
+  Sheet { rows, faults } = sheet.read(finished, columns, header_rules)
   var survey = Survey {
     rejected: faults,
     has_unfinished_line: not bytes[finished.size..].trim().is_empty(),
