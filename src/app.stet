@@ -2,13 +2,13 @@
 import error
 import io
 import system
+import ./attention { Attention }
 import ./basket { Basket }
 import ./closing { Closing }
 import ./figures { Decimals, Percent }
 import ./index { Index, Jump }
 import ./outline { Outline }
 import ./review { Case, Decisions, Threshold, Verdict }
-import ./sight { Sight }
 import ./survey { Quote, Survey }
 import ./watched { Watched }
 import ./window { Window }
@@ -18,12 +18,6 @@ import ./sheet
 
 // As many as the chart has columns for.
 const history_size = 26
-
-// A key that's pressed this soon after the screen changed was meant for what it showed before.
-const time_to_notice = 1s
-
-// The box for closing only has to be drawn.
-const time_to_glance = 1ms
 
 // Another screen may be saving a decision of its own.
 const time_to_wait_for_turn = 2s
@@ -53,16 +47,11 @@ pub type App {
   pub readonly close_to: Path?,
   // The month that waits to be confirmed, while its box is open.
   pub readonly closing: Frozen<Closing>? = none,
-  // This restarts when the box opens on figures that were too new to read, or a change closes it.
-  closing_sight: Sight = Sight(time_to_glance),
-  // This restarts when the figures come into view, or change by anything but a key.
-  figures_sight: Sight = Sight(time_to_notice),
   pub outline: Outline,
   pub readonly selected_jump: Size = 0,
   // What the headline would be if the selected jump were decided the other way.
   pub readonly headline_otherwise: Percent? = none,
-  // This restarts when another jump comes into view, or the list changes by anything but a key.
-  jump_sight: Sight = Sight(time_to_notice),
+  attention: Attention = Attention(),
   pub readonly window: Window = Window { columns: 0, rows: 0 },
   pub notice: Notice? = none,
   pub selected_gap: Size = 0,
@@ -82,7 +71,7 @@ pub type App {
   }
   // However another jump or another price comes to be selected, it hasn't been read yet.
   claim every method {
-    if @jump_sight.is_noticed() {
+    if @attention.allows_verdict() {
       price_at(@index.value, @selected_jump) == price_at((old @index).value, old @selected_jump)
     }
   }
@@ -134,7 +123,7 @@ pub fn App.refresh(edit self) {
 
   (shown, decided, was_closing) = (@index, @decisions, @closing is not none)
   @reload()
-  if @index.jumps != shown.jumps { @jump_sight.restart() }
+  if @index.jumps != shown.jumps { @attention.note(:jumps_changed) }
 
   if not was_closing { return }
   if @unreadable_file() is some(problem) { return @refuse_to_close(problem) }
@@ -155,7 +144,7 @@ pub fn App.begin_closing(edit self) {
   }
 
   (@closing, @notice) = (Frozen.of(month), none)
-  if not @figures_sight.is_noticed() { @closing_sight.restart() }
+  @attention.note(:box_opened)
 }
 
 pub fn App.cancel_closing(edit self) { @closing = none }
@@ -174,10 +163,10 @@ pub fn App.confirm_closing(edit self) {
       and identical(@decisions, old @decisions)
   }
 
-  claim if not (old @closing_sight).is_noticed() { archive.save never called }
+  claim if not (old @attention).allows_closing() { archive.save never called }
   claim never uses files except [files.read, archive.save]
 
-  if not @closing_sight.is_noticed() {
+  if not @attention.allows_closing() {
     @notice =
       Notice("The figures have just changed. Check them, and press again.", is_warning: true)
 
@@ -222,7 +211,7 @@ pub fn App.decide(edit self, verdict: Verdict) {
   claim if old @window.columns < 60 or old @window.rows < 15 { save_verdict never called }
 
   claim if old @closing is not none { save_verdict never called }
-  claim if not (old @jump_sight).is_noticed() { save_verdict never called }
+  claim if not (old @attention).allows_verdict() { save_verdict never called }
 
   claim never uses files except [files.read, save_verdict]
   claim identical(@survey, old @survey)
@@ -235,7 +224,7 @@ pub fn App.decide(edit self, verdict: Verdict) {
     return
   }
 
-  if not @jump_sight.is_noticed() {
+  if not @attention.allows_verdict() {
     @notice = Notice("The list has just changed. Check it, and press again.", is_warning: true)
 
     return
@@ -254,10 +243,7 @@ pub fn App.decide(edit self, verdict: Verdict) {
   var expected = copy @decisions.value
   expected.set(selected, verdict)
   if @read_decisions() is some(decisions) { @recompute(@survey, decisions) }
-  if @decisions.value != expected {
-    @jump_sight.restart()
-    @figures_sight.restart()
-  }
+  if @decisions.value != expected { @attention.note(:another_screen_decided) }
 
   if @index.waiting_count() > 0 { @select_jump(0) }
 }
@@ -294,9 +280,7 @@ fn App.reload(edit self) {
   was_closing = @closing is not none
   if was_closing and new_survey == @survey and new_decisions == @decisions { return }
   @recompute(new_survey, new_decisions)
-
-  // A change that closes the box is announced, so once that's drawn, c is an answer to it.
-  if was_closing { @closing_sight.restart() } else { @figures_sight.restart() }
+  @attention.note(if was_closing { :change_announced } else { :files_changed })
 }
 
 // Returns none unless the file has changed and can be used.
@@ -334,7 +318,7 @@ fn App.recompute(edit self, take survey: Frozen<Survey>, take decisions: Frozen<
   (selected, was_waiting) = (price_at(@index.value, @selected_jump), @index.waiting_count() > 0)
   same = index.jumps.find_where(jump => jump.entry == selected?.0)
   @selected_jump = if not was_waiting and index.waiting_count() > 0 { 0 } else { same else 0 }
-  if price_at(index, @selected_jump) != selected { @jump_sight.restart() }
+  if price_at(index, @selected_jump) != selected { @attention.note(:jump_came_into_view) }
   @headline_otherwise = otherwise(index, @basket.value, @selected_jump)
   (@survey, @decisions, @index, @closing) = (survey, decisions, Frozen.of(index), none)
 }
@@ -349,13 +333,13 @@ pub fn App.jump_details(self) -> List<Text>? {
 
 pub fn App.resize(edit self, size: Window) {
   if size == @window { return }
-  if @window.is_too_small() { @figures_sight.restart() }
+  if @window.is_too_small() { @attention.note(:figures_came_into_view) }
   was_hidden = @jump_details() is none
   @window = size
 
   // A jump that comes into view takes time to read, and any request for room has been met.
   if was_hidden and @jump_details() is not none {
-    @jump_sight.restart()
+    @attention.note(:jump_came_into_view)
     @notice = none
   }
 }
@@ -364,15 +348,13 @@ pub fn App.resize(edit self, size: Window) {
 pub fn App.keep_time(edit self) {
   shows_figures = not @window.is_too_small() and not @shows_rejected
   shows_jump = shows_figures and @closing is none and @jump_details() is not none
-  @jump_sight.keep_time("jump", shows_jump)
-  @figures_sight.keep_time("figures", shows_figures)
-  @closing_sight.keep_time("closing", shows_figures)
+  @attention.keep_time(shows_figures, shows_jump)
 }
 
 pub fn App.select_jump(edit self, position: Size) {
   if position == @selected_jump { return }
   @selected_jump = position
-  @jump_sight.restart()
+  @attention.note(:jump_came_into_view)
   @headline_otherwise = otherwise(@index.value, @basket.value, position)
 }
 

@@ -8,6 +8,9 @@ import extra/term_ui as ui
 // nothing to do for this long, so it pauses before it reads the files.
 pub const pause = 10ms
 
+// The shortest timer that waits for the screen to be drawn. One of 0s would fire before that.
+const time_until_drawn = 1us
+
 // While it's `catching_up`, the time is over, but a key that was pressed within it may be waiting.
 type Stage = undrawn | drawn | catching_up | noticed
 
@@ -41,7 +44,7 @@ pub fn Sight.keep_time(edit self, name: Str, is_in_view: Bool) {
   }
 
   (time, next): (Duration, Stage) = match @stage {
-    :undrawn => (1us, :drawn)
+    :undrawn => (time_until_drawn, :drawn)
     :drawn => (@time_to_notice, :catching_up)
     :catching_up => (pause, :noticed)
     :noticed => return
