@@ -1,5 +1,4 @@
 // The state of the screen, and the files behind it.
-import error
 import io
 import system
 import ./attention { Attention }
@@ -7,10 +6,10 @@ import ./basket { Basket }
 import ./closing { Closing }
 import ./figures { Decimals, Percent }
 import ./index { Index, Jump }
+import ./inputs { Inputs }
 import ./outline { Outline }
 import ./review { Case, Decisions, Threshold, Verdict }
 import ./survey { Quote, Survey }
-import ./watched { Watched }
 import ./window { Window }
 import ./archive
 import ./details
@@ -18,9 +17,6 @@ import ./sheet
 
 // As many as the chart has columns for.
 const history_size = 26
-
-// Another screen may be saving a decision of its own.
-const time_to_wait_for_turn = 2s
 
 pub data Files { basket: Path, prices: Path, decisions: Path, close_to: Path? = none }
 
@@ -42,8 +38,7 @@ pub type App {
   pub readonly index: Frozen<Index>,
   // The headline's latest values, as they were shown. No two in a row are the same.
   pub readonly history: List<Percent> = [],
-  pub readonly prices_file: Watched,
-  pub readonly decisions_file: Watched,
+  pub readonly inputs: Inputs,
   pub readonly close_to: Path?,
   // The month that waits to be confirmed, while its box is open.
   pub readonly closing: Frozen<Closing>? = none,
@@ -78,7 +73,7 @@ pub type App {
 
 pub fn App.open(files: Files, threshold: Threshold, decimals: Decimals) -> App {
   // Any other mix-up fails below, since only an empty file could pass for both.
-  is_shared = is_one_file(files.decisions, files.prices) catch e {
+  is_shared = inputs.is_one_file(files.decisions, files.prices) catch e {
     fail CantStart { message: "can't look at a file: {e}" }
   }
 
@@ -104,13 +99,12 @@ pub fn App.open(files: Files, threshold: Threshold, decimals: Decimals) -> App {
     survey: Frozen.of(Survey {}),
     index: Frozen.of(index),
     decisions: Frozen.of(Decisions()),
-    prices_file: Watched(files.prices),
-    decisions_file: Watched(files.decisions, missing_is_empty: true),
+    inputs: Inputs(files.prices, files.decisions),
     close_to: files.close_to,
   }
 
   app.refresh()
-  if app.decisions_file.problem is some(problem) {
+  if app.inputs.decisions.problem is some(problem) {
     fail CantStart { message: "can't read the decisions: {system.unquoted_line(problem)}" }
   }
 
@@ -126,7 +120,7 @@ pub fn App.refresh(edit self) {
   if @index.jumps != shown.jumps { @attention.note(:jumps_changed) }
 
   if not was_closing { return }
-  if @unreadable_file() is some(problem) { return @refuse_to_close(problem) }
+  if @inputs.problem() is some(problem) { return @refuse_to_close(problem) }
   if @closing is none {
     @refuse_to_close(
       if @decisions != decided { "a verdict has changed" } else { "the prices have changed" }
@@ -137,7 +131,7 @@ pub fn App.refresh(edit self) {
 // This doesn't read the files again, so the box has the month that the screen was showing.
 pub fn App.begin_closing(edit self) {
   folder = @close_to else return @refuse_to_close("the option --close-to wasn't given")
-  if @unreadable_file() is some(problem) { return @refuse_to_close(problem) }
+  if @inputs.problem() is some(problem) { return @refuse_to_close(problem) }
   archive.check_is_free(folder) catch e { return @refuse_to_close(e.reason) }
   month = Closing(@basket.value, @survey.value, @index.value) catch e {
     return @refuse_to_close(e.reason)
@@ -157,8 +151,8 @@ pub fn App.confirm_closing(edit self) {
 
   // It's saved only if the files could be read just now, and still have that month.
   claim if archive.save called {
-    @prices_file.problem is none
-      and @decisions_file.problem is none
+    @inputs.prices.problem is none
+      and @inputs.decisions.problem is none
       and identical(@survey, old @survey)
       and identical(@decisions, old @decisions)
   }
@@ -191,15 +185,10 @@ fn App.refuse_to_close(edit self, reason: Str) {
   (@closing, @notice) = (none, Notice("Not closed: {reason}", is_warning: true))
 }
 
-fn App.unreadable_file(self) -> Text? {
-  if @prices_file.problem is some(problem) { return "the prices can't be read: {problem}" }
-  "the decisions can't be read: {try @decisions_file.problem}"
-}
-
 // The figures only follow the decisions file, so a verdict that shows has been saved.
 pub fn App.decide(edit self, verdict: Verdict) {
   // A key only ever decides the selected jump, at the prices that the screen had.
-  claim before save_verdict(_, _, case, given) {
+  claim before Inputs.save_verdict(_, case, given) {
     (old @index).jumps.get(old @selected_jump) is some(shown)
       and (old @basket).entries.get(shown.entry) is some(listed)
       and case == Case(listed, shown.quote.price)
@@ -207,15 +196,15 @@ pub fn App.decide(edit self, verdict: Verdict) {
   }
 
   // And only while the window has room for all of it.
-  claim if (old self).jump_details() is none { save_verdict never called }
-  claim if old @window.columns < 60 or old @window.rows < 15 { save_verdict never called }
+  claim if (old self).jump_details() is none { Inputs.save_verdict never called }
+  claim if old @window.columns < 60 or old @window.rows < 15 { Inputs.save_verdict never called }
 
-  claim if old @closing is not none { save_verdict never called }
-  claim if not (old @attention).allows_verdict() { save_verdict never called }
+  claim if old @closing is not none { Inputs.save_verdict never called }
+  claim if not (old @attention).allows_verdict() { Inputs.save_verdict never called }
 
-  claim never uses files except [files.read, save_verdict]
+  claim never uses files except [files.read, Inputs.save_verdict]
   claim identical(@survey, old @survey)
-  claim save_verdict returned _ or identical(@index, old @index)
+  claim Inputs.save_verdict returned _ or identical(@index, old @index)
 
   if @closing is not none { return }
   jump = @jump() else return
@@ -232,7 +221,7 @@ pub fn App.decide(edit self, verdict: Verdict) {
 
   entry = @basket.entries[jump.entry]
   selected = Case(entry, jump.quote.price)
-  save_verdict(@decisions_file, @prices_file.path, selected, verdict) catch e {
+  @inputs.save_verdict(selected, verdict) catch e {
     @notice = Notice("Couldn't save the decision: {e}", is_warning: true)
     return
   }
@@ -242,37 +231,15 @@ pub fn App.decide(edit self, verdict: Verdict) {
   // The prices aren't reloaded, so only another screen's verdict can change which jump is next.
   var expected = copy @decisions.value
   expected.set(selected, verdict)
-  if @read_decisions() is some(decisions) { @recompute(@survey, decisions) }
+  if @inputs.read_decisions() is some(decisions) { @recompute(@survey, decisions) }
   if @decisions.value != expected { @attention.note(:another_screen_decided) }
 
   if @index.waiting_count() > 0 { @select_jump(0) }
 }
 
-// This adds to what the file holds now, so it keeps what another screen has just decided.
-fn save_verdict(file: Watched, prices: Path, case: Case, verdict: Verdict) {
-  claim if succeeds { io.update returned _ }
-
-  // The check at the start can't see through a link or another spelling to a missing file.
-  if io.is_same_file(file.path, prices) {
-    fail error.other("the decisions need a file of their own")
-  }
-
-  io.update(file.path, wait: time_to_wait_for_turn, saved => {
-    if saved is none and not file.missing_is_empty { fail io.error(file.path, :missing) }
-    var decisions = Decisions.decode(saved else [])
-    decisions.set(case, verdict)
-    decisions.encode().into_bytes()
-  })
-}
-
-// A missing file only has its name to go by, since the limits rule out a look at its folder.
-fn is_one_file(a: Path, b: Path) -> Bool {
-  io.is_same_file(a, b) or a.display().trim_prefix("./") == b.display().trim_prefix("./")
-}
-
 // If a file can't be used, the figures stay as they were, and the screen says so.
 fn App.reload(edit self) {
-  (survey, decisions) = (@read_prices(), @read_decisions())
+  (survey, decisions) = (@inputs.read_prices(@basket.value), @inputs.read_decisions())
   if survey is none and decisions is none { return }
   (new_survey, new_decisions) = (survey else @survey, decisions else @decisions)
 
@@ -281,28 +248,6 @@ fn App.reload(edit self) {
   if was_closing and new_survey == @survey and new_decisions == @decisions { return }
   @recompute(new_survey, new_decisions)
   @attention.note(if was_closing { :change_announced } else { :files_changed })
-}
-
-// Returns none unless the file has changed and can be used.
-fn App.read_prices(edit self) -> Frozen<Survey>? {
-  bytes = try @prices_file.read_if_changed()
-  survey = Survey.read(bytes, @basket.value) catch fault {
-    @prices_file.problem = fault.describe()
-    return none
-  }
-
-  Frozen.of(survey)
-}
-
-// Returns none unless the file has changed and can be used.
-fn App.read_decisions(edit self) -> Frozen<Decisions>? {
-  bytes = try @decisions_file.read_if_changed()
-  decisions = Decisions.decode(bytes) catch e {
-    @decisions_file.problem = "{e}"
-    return none
-  }
-
-  Frozen.of(decisions)
 }
 
 fn App.recompute(edit self, take survey: Frozen<Survey>, take decisions: Frozen<Decisions>) {

@@ -135,11 +135,11 @@ fn status_line(edit app: App) {
     return
   }
 
-  if app.prices_file.problem is some(problem) {
+  if app.inputs.prices.problem is some(problem) {
     return ui.label("The price file isn't being followed: {problem}", style: warning)
   }
 
-  if app.decisions_file.problem is some(problem) {
+  if app.inputs.decisions.problem is some(problem) {
     return ui.label("The decisions file can't be read: {problem}", style: warning)
   }
 
