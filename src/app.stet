@@ -8,15 +8,13 @@ import ./figures { Decimals, Percent }
 import ./index { Index, Jump }
 import ./inputs { Inputs }
 import ./outline { Outline }
-import ./review { Case, Decisions, Threshold, Verdict }
-import ./survey { Quote, Survey }
+import ./review { Case, Threshold, Verdict }
+import ./survey { Quote }
+import ./tally { Reading, Tally }
 import ./window { Window }
 import ./archive
 import ./details
 import ./sheet
-
-// As many as the chart has columns for.
-const history_size = 26
 
 pub data Files { basket: Path, prices: Path, decisions: Path, close_to: Path? = none }
 
@@ -30,14 +28,7 @@ pub data CantStart { message: LogLine }
 
 // This is copied for each event, so whatever is large is Frozen.
 pub type App {
-  pub readonly basket: Frozen<Basket>,
-  pub readonly threshold: Threshold,
-  pub readonly decimals: Decimals,
-  pub readonly survey: Frozen<Survey>,
-  decisions: Frozen<Decisions>,
-  pub readonly index: Frozen<Index>,
-  // The headline's latest values, as they were shown. No two in a row are the same.
-  pub readonly history: List<Percent> = [],
+  pub readonly tally: Tally,
   pub readonly inputs: Inputs,
   pub readonly close_to: Path?,
   // The month that waits to be confirmed, while its box is open.
@@ -53,21 +44,17 @@ pub type App {
   pub shows_rejected: Bool = false,
   pub is_refresh_due: Bool = false,
 }
-  claim @survey.is_against(@basket.value)
-  // What the screen draws is never out of date.
-  claim identical(
-    @index.value,
-    Index(@basket.value, @survey.value, @decisions.value, @threshold, @decimals),
-  )
-  claim @headline_otherwise == otherwise(@index.value, @basket.value, @selected_jump)
+  claim @headline_otherwise == otherwise(@tally.index.value, @tally.basket.value, @selected_jump)
   // The box is only open on the month that the screen holds.
   claim if @closing is some(shown) {
-    Closing(@basket.value, @survey.value, @index.value) returns month and shown.value == month
+    Closing(@tally.basket.value, @tally.survey.value, @tally.index.value) returns month
+      and shown.value == month
   }
   // However another jump or another price comes to be selected, it hasn't been read yet.
   claim every method {
     if @attention.allows_verdict() {
-      price_at(@index.value, @selected_jump) == price_at((old @index).value, old @selected_jump)
+      price_at(@tally.index.value, @selected_jump)
+        == price_at((old @tally.index).value, old @selected_jump)
     }
   }
 
@@ -90,15 +77,10 @@ pub fn App.open(files: Files, threshold: Threshold, decimals: Decimals) -> App {
     }
   }
 
-  index = Index(basket, Survey {}, Decisions(), threshold, decimals)
+  tally = Tally(basket, threshold, decimals)
   var app = App {
-    outline: Outline(index.figures.root),
-    basket: Frozen.of(basket),
-    threshold,
-    decimals,
-    survey: Frozen.of(Survey {}),
-    index: Frozen.of(index),
-    decisions: Frozen.of(Decisions()),
+    outline: Outline(tally.index.figures.root),
+    tally,
     inputs: Inputs(files.prices, files.decisions),
     close_to: files.close_to,
   }
@@ -115,15 +97,15 @@ pub fn App.refresh(edit self) {
   // The box may close, but another month never takes its place.
   claim @closing is none or identical(@closing, old @closing)
 
-  (shown, decided, was_closing) = (@index, @decisions, @closing is not none)
+  (shown, decided, was_closing) = (@tally.index, @tally.decisions, @closing is not none)
   @reload()
-  if @index.jumps != shown.jumps { @attention.note(:jumps_changed) }
+  if @tally.index.jumps != shown.jumps { @attention.note(:jumps_changed) }
 
   if not was_closing { return }
   if @inputs.problem() is some(problem) { return @refuse_to_close(problem) }
   if @closing is none {
     @refuse_to_close(
-      if @decisions != decided { "a verdict has changed" } else { "the prices have changed" }
+      if @tally.decisions != decided { "a verdict has changed" } else { "the prices have changed" }
     )
   }
 }
@@ -133,7 +115,7 @@ pub fn App.begin_closing(edit self) {
   folder = @close_to else return @refuse_to_close("the option --close-to wasn't given")
   if @inputs.problem() is some(problem) { return @refuse_to_close(problem) }
   archive.check_is_free(folder) catch e { return @refuse_to_close(e.reason) }
-  month = Closing(@basket.value, @survey.value, @index.value) catch e {
+  month = Closing(@tally.basket.value, @tally.survey.value, @tally.index.value) catch e {
     return @refuse_to_close(e.reason)
   }
 
@@ -153,8 +135,7 @@ pub fn App.confirm_closing(edit self) {
   claim if archive.save called {
     @inputs.prices.problem is none
       and @inputs.decisions.problem is none
-      and identical(@survey, old @survey)
-      and identical(@decisions, old @decisions)
+      and identical(@tally, old @tally)
   }
 
   claim if not (old @attention).allows_closing() { archive.save never called }
@@ -176,7 +157,7 @@ pub fn App.confirm_closing(edit self) {
     return
   }
 
-  headline = figures.signed(month.headline, @decimals)
+  headline = figures.signed(month.headline, @tally.decimals)
   @notice =
     Notice("Closed at {headline}%. The figures and the basket are saved.", is_warning: false)
 }
@@ -189,8 +170,8 @@ fn App.refuse_to_close(edit self, reason: Str) {
 pub fn App.decide(edit self, verdict: Verdict) {
   // A key only ever decides the selected jump, at the prices that the screen had.
   claim before Inputs.save_verdict(_, case, given) {
-    (old @index).jumps.get(old @selected_jump) is some(shown)
-      and (old @basket).entries.get(shown.entry) is some(listed)
+    (old @tally.index).jumps.get(old @selected_jump) is some(shown)
+      and (old @tally.basket).entries.get(shown.entry) is some(listed)
       and case == Case(listed, shown.quote.price)
       and given == verdict
   }
@@ -203,8 +184,8 @@ pub fn App.decide(edit self, verdict: Verdict) {
   claim if not (old @attention).allows_verdict() { Inputs.save_verdict never called }
 
   claim never uses files except [files.read, Inputs.save_verdict]
-  claim identical(@survey, old @survey)
-  claim Inputs.save_verdict returned _ or identical(@index, old @index)
+  claim identical(@tally.survey, old @tally.survey)
+  claim Inputs.save_verdict returned _ or identical(@tally.index, old @tally.index)
 
   if @closing is not none { return }
   jump = @jump() else return
@@ -219,7 +200,7 @@ pub fn App.decide(edit self, verdict: Verdict) {
     return
   }
 
-  entry = @basket.entries[jump.entry]
+  entry = @tally.basket.entries[jump.entry]
   selected = Case(entry, jump.quote.price)
   @inputs.save_verdict(selected, verdict) catch e {
     @notice = Notice("Couldn't save the decision: {e}", is_warning: true)
@@ -229,51 +210,58 @@ pub fn App.decide(edit self, verdict: Verdict) {
   @notice = Notice("{entry.label()}: {verdict.name}", is_warning: false)
 
   // The prices aren't reloaded, so only another screen's verdict can change which jump is next.
-  var expected = copy @decisions.value
+  var expected = copy @tally.decisions.value
   expected.set(selected, verdict)
-  if @inputs.read_decisions() is some(decisions) { @recompute(@survey, decisions) }
-  if @decisions.value != expected { @attention.note(:another_screen_decided) }
+  if @inputs.read_decisions() is some(decisions) {
+    @recompute(Reading { survey: @tally.survey, decisions })
+  }
 
-  if @index.waiting_count() > 0 { @select_jump(0) }
+  if @tally.decisions.value != expected { @attention.note(:another_screen_decided) }
+
+  if @tally.index.waiting_count() > 0 { @select_jump(0) }
 }
 
 // If a file can't be used, the figures stay as they were, and the screen says so.
 fn App.reload(edit self) {
-  (survey, decisions) = (@inputs.read_prices(@basket.value), @inputs.read_decisions())
+  (survey, decisions) = (@inputs.read_prices(@tally.basket.value), @inputs.read_decisions())
   if survey is none and decisions is none { return }
-  (new_survey, new_decisions) = (survey else @survey, decisions else @decisions)
+  (new_survey, new_decisions) = (survey else @tally.survey, decisions else @tally.decisions)
 
   // A blank or repeated line is no reason to close the box.
   was_closing = @closing is not none
-  if was_closing and new_survey == @survey and new_decisions == @decisions { return }
-  @recompute(new_survey, new_decisions)
+  if was_closing and new_survey == @tally.survey and new_decisions == @tally.decisions { return }
+  @recompute(Reading { survey: new_survey, decisions: new_decisions })
   @attention.note(if was_closing { :change_announced } else { :files_changed })
 }
 
-fn App.recompute(edit self, take survey: Frozen<Survey>, take decisions: Frozen<Decisions>) {
-  proved require survey.is_against(@basket.value)
+fn App.recompute(edit self, reading: Reading) {
+  proved require reading.survey.is_against(@tally.basket.value)
 
-  index = Index(@basket.value, survey.value, decisions.value, @threshold, @decimals)
-  if index.figures.has_prices and @history.last() != index.figures.headline() {
-    @history.push(index.figures.headline())
-    if @history.size > history_size { _ = @history.remove(0) }
-  }
+  tally = @tally.after(reading)
+  index = tally.index.value
 
   // The selection stays with its price as the list changes, unless a jump ends a quiet spell.
-  (selected, was_waiting) = (price_at(@index.value, @selected_jump), @index.waiting_count() > 0)
+  (selected, was_waiting) =
+    (price_at(@tally.index.value, @selected_jump), @tally.index.waiting_count() > 0)
   same = index.jumps.find_where(jump => jump.entry == selected?.0)
   @selected_jump = if not was_waiting and index.waiting_count() > 0 { 0 } else { same else 0 }
   if price_at(index, @selected_jump) != selected { @attention.note(:jump_came_into_view) }
-  @headline_otherwise = otherwise(index, @basket.value, @selected_jump)
-  (@survey, @decisions, @index, @closing) = (survey, decisions, Frozen.of(index), none)
+  @headline_otherwise = otherwise(index, @tally.basket.value, @selected_jump)
+  (@tally, @closing) = (tally, none)
 }
 
-pub fn App.jump(self) -> Jump? { @index.jumps.get(@selected_jump) }
+pub fn App.jump(self) -> Jump? { @tally.index.jumps.get(@selected_jump) }
 
 // The rows that show the selected jump in full, if the window has room for them.
 pub fn App.jump_details(self) -> List<Text>? {
   jump = try @jump()
-  details.of_jump(@basket.entries[jump.entry], jump, @headline_otherwise, @decimals, @window)
+  details.of_jump(
+    @tally.basket.entries[jump.entry],
+    jump,
+    @headline_otherwise,
+    @tally.decimals,
+    @window,
+  )
 }
 
 pub fn App.resize(edit self, size: Window) {
@@ -300,7 +288,7 @@ pub fn App.select_jump(edit self, position: Size) {
   if position == @selected_jump { return }
   @selected_jump = position
   @attention.note(:jump_came_into_view)
-  @headline_otherwise = otherwise(@index.value, @basket.value, position)
+  @headline_otherwise = otherwise(@tally.index.value, @tally.basket.value, position)
 }
 
 fn otherwise(index: Index, basket: Basket, position: Size) -> Percent? {

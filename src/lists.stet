@@ -28,24 +28,24 @@ table appearance(standing: Standing) -> (Str, Style) {
 pub fn height(app: App) -> Size {
   for_jump = app.jump_details().map(rows => jumps_panel_rows + rows.size) else 0
   name_rows = gap_details(app).map(rows => rows.size) else 0
-  for_gap = if app.index.gaps.is_empty() { 0 } else { gaps_panel_rows + name_rows }
+  for_gap = if app.tally.index.gaps.is_empty() { 0 } else { gaps_panel_rows + name_rows }
   app.window.lists_height(max(for_jump, for_gap))
 }
 
 pub fn jumps_panel(edit app: App) {
-  waiting = app.index.waiting_count()
+  waiting = app.tally.index.waiting_count()
   ui.panel("Suspicious jumps: {waiting} waiting", width: :fill, height: :fill, () => {
-    if app.index.jumps.is_empty() {
-      return ui.text("No price has moved by more than {app.threshold}%.", style: Style {
+    if app.tally.index.jumps.is_empty() {
+      return ui.text("No price has moved by more than {app.tally.threshold}%.", style: Style {
         dim: true,
       })
     }
 
     selected = ui.list(
       "jumps",
-      app.index.jumps.size,
+      app.tally.index.jumps.size,
       app.selected_jump,
-      i => jump_row(app, app.index.jumps[i]),
+      i => jump_row(app, app.tally.index.jumps[i]),
     )
     app.select_jump(selected)
     jump_details(app)
@@ -56,7 +56,7 @@ fn jump_row(app: App, jump: Jump) {
   (mark, style) = appearance(jump.standing)
   change = details.change(jump)
   ui.row(gap: 1, () => {
-    ui.label("{mark} {app.basket.entries[jump.entry].label()}", style: style, width: :fill)
+    ui.label("{mark} {app.tally.basket.entries[jump.entry].label()}", style: style, width: :fill)
     ui.label(change, style: style, width: :fixed(change.size))
   })
 }
@@ -70,7 +70,7 @@ fn jump_details(app: App) {
 }
 
 pub fn gaps_panel(edit app: App) {
-  count = app.index.gaps.size
+  count = app.tally.index.gaps.size
   ui.panel("Missing prices: {count}", width: :fill, height: :fill, () => {
     if count == 0 {
       return ui.text("Every price has come in.", style: Style { dim: true })
@@ -82,15 +82,15 @@ pub fn gaps_panel(edit app: App) {
       count,
       app.selected_gap,
       (row, column) => {
-        gap = app.index.gaps[row]
+        gap = app.tally.index.gaps[row]
         if column == 1 { return ui.label("{gap.figure.weight}", align: :right) }
         ui.label(gap_label(app, gap))
       },
     )
-    selected = app.index.gaps[app.selected_gap]
-    separator_with_months(app.basket.entries[selected.entry])
+    selected = app.tally.index.gaps[app.selected_gap]
+    separator_with_months(app.tally.basket.entries[selected.entry])
     for row in gap_details(app) else [] { ui.label(row) }
-    ui.label(filling(selected, app.decimals), style: filled_style)
+    ui.label(filling(selected, app.tally.decimals), style: filled_style)
   })
 }
 
@@ -105,16 +105,16 @@ fn separator_with_months(entry: Entry) {
 
 // The selected missing price is only named again if its line in the list is shortened.
 fn gap_details(app: App) -> List<Text>? {
-  gap = try app.index.gaps.get(app.selected_gap)
+  gap = try app.tally.index.gaps.get(app.selected_gap)
 
   // The names are followed by a space, the weight and the scroll bar.
   room = (try app.window.list_width()) - weight_width - 2
   if tui.display_width(gap_label(app, gap)) <= room { return none }
-  details.of_gap(app.basket.entries[gap.entry], app.window)
+  details.of_gap(app.tally.basket.entries[gap.entry], app.window)
 }
 
 fn gap_label(app: App, gap: Gap) -> Text {
-  "{if gap.was_excluded { "✗ " } else { "" }}{app.basket.entries[gap.entry].label()}"
+  "{if gap.was_excluded { "✗ " } else { "" }}{app.tally.basket.entries[gap.entry].label()}"
 }
 
 fn filling(gap: Gap, decimals: Decimals) -> Text {

@@ -49,7 +49,7 @@ fn ask_for_room() {
 
 fn whole_screen(edit app: App) {
   ui.row(height: :fill, () => {
-    headline.show(app.index.figures, app.history)
+    headline.show(app.tally.index.figures, app.tally.history)
     tree_panel(edit app)
   })
 
@@ -71,7 +71,7 @@ fn whole_screen(edit app: App) {
     if app.close_to is not none { offer_to_close() }
   })
 
-  if not app.survey.rejected.is_empty() and ui.is_pressed(:char('r'), help: "rejected") {
+  if not app.tally.survey.rejected.is_empty() and ui.is_pressed(:char('r'), help: "rejected") {
     app.shows_rejected = true
   }
 
@@ -102,7 +102,7 @@ fn offer_to_close() {
 
 fn closing_dialog(edit app: App, month: Frozen<Closing>) {
   ui.dialog("closing", "Close the month?", () => {
-    ui.label("Headline {signed(month.headline, app.decimals)}%", style: Style {
+    ui.label("Headline {signed(month.headline, app.tally.decimals)}%", style: Style {
       bold: true,
       color: :cyan,
     })
@@ -144,13 +144,13 @@ fn status_line(edit app: App) {
   }
 
   ui.row(gap: 2, () => {
-    ui.label("{app.survey.quotes.size} of {app.basket.entries.size} prices received")
-    rejected = app.survey.rejected.size
+    ui.label("{app.tally.survey.quotes.size} of {app.tally.basket.entries.size} prices received")
+    rejected = app.tally.survey.rejected.size
     if rejected > 0 {
       ui.label("{rejected.with_noun("line", "lines")} rejected", style: warning)
     }
 
-    if app.survey.has_unfinished_line {
+    if app.tally.survey.has_unfinished_line {
       ui.label("The last line has no line break yet", style: Style { color: :yellow })
     }
   })
@@ -158,7 +158,7 @@ fn status_line(edit app: App) {
 
 fn rejected_dialog(edit app: App) {
   ui.dialog("rejected", "Rejected lines", width: :percent(90), height: :percent(70), () => {
-    faults = app.survey.rejected
+    faults = app.tally.survey.rejected
     ui.scroll_list("faults", faults.size, i => ui.text(faults[i].describe()))
     if ui.is_pressed(:escape, help: "close") or ui.is_pressed(:char('r')) {
       app.shows_rejected = false
@@ -172,13 +172,13 @@ fn rejected_dialog(edit app: App) {
 fn tree_panel(edit app: App) {
   ui.panel("Contributions", width: :fill, () => {
     ui.with_size((width, _) => {
-      shown = columns_that_fit(width, app.index.figures)
+      shown = columns_that_fit(width, app.tally.index.figures)
       columns = shown.map(column => if column is :label {
         ui.TableColumn { title: column.title }
       } else {
         ui.TableColumn {
           title: column.title,
-          width: :fixed(column.width(app.index.figures)),
+          width: :fixed(column.width(app.tally.index.figures)),
           align: :right,
         }
       })
@@ -192,7 +192,7 @@ fn tree_panel(edit app: App) {
       )
     })
 
-    if ui.is_pressed(:right, help: "open") { app.outline.open(app.index.figures.root) }
+    if ui.is_pressed(:right, help: "open") { app.outline.open(app.tally.index.figures.root) }
     if ui.is_pressed(:left, help: "close") { app.outline.close() }
   })
 }
@@ -220,7 +220,7 @@ fn columns_that_fit(width: Size, shown: Figures) -> List<TreeColumn> {
 }
 
 fn tree_cell(app: App, row: Size, column: TreeColumn) {
-  figures = app.index.figures
+  figures = app.tally.index.figures
   figure = app.outline.figure(figures.root, row)
   is_filled = figure.filled_from is not none
   text = match column {

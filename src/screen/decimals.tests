@@ -110,7 +110,7 @@ test "a change too small to show isn't a move" {
 
   screen.receive(kilo_for("1004.60"))
   expect screen.headline() == 0.5 and screen.text.contains("▲ from +0.3%")
-  expect screen.state.history == [0.3, 0.5]
+  expect screen.state.tally.history == [0.3, 0.5]
 }
 
 // Some of these rises gain a digit when they're rounded to one decimal, and some don't.

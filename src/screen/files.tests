@@ -67,7 +67,7 @@ test "the rejected lines stay open once the last is mended, and then r does noth
   Fs.files["prices.csv"] = concat([prices_header, village.mild_prices, "Tuna,Dock,9.50,1,kg\n"])
   screen.wait(refresh_interval)
   expect screen.text.contains("Rejected lines") and screen.listed_faults().is_empty()
-  expect screen.state.index.figures.headline() == 5.35
+  expect screen.state.tally.index.figures.headline() == 5.35
 
   screen.press(escape)
   expect screen.headline() == 5.35 and not screen.text.contains("Rejected lines")

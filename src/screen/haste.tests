@@ -28,7 +28,8 @@ test "a double tap decides one jump, and a change of mind on the last one needs 
 
   screen.wait(2s)
   screen.press("ax")
-  expect screen.text.contains("✗ Tuna, Dock") and screen.state.history == [3, 13.8, 18.2, 13.8]
+  expect screen.text.contains("✗ Tuna, Dock")
+    and screen.state.tally.history == [3, 13.8, 18.2, 13.8]
 }
 
 test "a jump that an arrow has only just selected can't be decided yet" {

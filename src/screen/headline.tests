@@ -18,10 +18,10 @@ test "the headline says which way it last moved" {
   var screen = Screen("Rice,Bay,2.1,1,kg\n")
   screen.receive("Diesel,Depot,1.568,1,l\n")
   screen.receive("Flour,Bay,1.05,1,kg\n")
-  expect screen.text.contains("▼ from +5.00%") and screen.state.history == [5, 2.2]
+  expect screen.text.contains("▼ from +5.00%") and screen.state.tally.history == [5, 2.2]
 
   for cents in 10..40 { screen.receive("Rice,Bay,2.{cents},1,kg\n") }
-  expect screen.text.contains("▲ from") and screen.state.history.size == 26
+  expect screen.text.contains("▲ from") and screen.state.tally.history.size == 26
 }
 
 test "a short screen still says what the headline rests on, once it has moved" {

@@ -15,8 +15,8 @@ table Extra | lines: Str {
 
 // The name may be shortened, but it starts with a digit of its own.
 fn expect_gap_listed(screen: Screen) {
-  gap = screen.state.index.gaps[screen.state.selected_gap]
-  initial = screen.state.basket.entries[gap.entry].item[..1]
+  gap = screen.state.tally.index.gaps[screen.state.selected_gap]
+  initial = screen.state.tally.basket.entries[gap.entry].item[..1]
   expect screen.panel("Missing").any(row => {
     row.trim_prefix("✗ ").starts_with(initial) and row.contains(" {gap.figure.weight}")
   })
@@ -115,7 +115,7 @@ test "months_filled changes no figure, and pushes nothing out at 80 by 24" {
     Screen("{item},A,7000.50,1000,l\n", (80, 24), "{carried_header}{entries.join("")}")
   }) else panic("there are two")
 
-  expect marked.state.index == plain.state.index
+  expect marked.state.tally.index == plain.state.tally.index
   expect marked.shows_whole_gap() == plain.shows_whole_gap()
   expect marked.shows_whole_jump() == plain.shows_whole_jump()
   expect marked.shows("Missing", ["Missing for 12 months", "nothing to fill it from"])

@@ -163,7 +163,7 @@ fn Screen.source(self, label: Str) -> (Percent, Percent) {
 
 // The headline is in plain text if it's too wide for the large digits.
 pub fn Screen.has_headline(self, value: Percent) -> Bool {
-  (drawn, text) = (@panel("Inflation"), signed(value, @state.decimals))
+  (drawn, text) = (@panel("Inflation"), signed(value, @state.tally.decimals))
   drawn[0].trim() == "{text}%" or [0, 1, 2].all(row => {
     strokes = large_digits[row].chars.map(char => "{char}")
     wanted = text.bytes.map(char => match "0123456789+-".find(char) {
@@ -195,9 +195,10 @@ pub fn Screen.promise(self, verdict: review.Verdict) -> Percent? {
 
 pub fn Screen.shows_whole_jump(self) -> Bool {
   jump = @state.jump() else panic("there's a jump")
-  entry = @state.basket.entries[jump.entry]
-  promise = @state.headline_otherwise.map(other => "headline {signed(other, @state.decimals)}%")
-    else "no estimate"
+  entry = @state.tally.basket.entries[jump.entry]
+  promise = @state.headline_otherwise.map(
+    other => "headline {signed(other, @state.tally.decimals)}%"
+  ) else "no estimate"
   not @is_only_a_request() and @shows("Suspicious", [
     "{entry.label()} {signed(figures.percent_change(jump.quote.change, 1, 2), 2)}%",
     "{if entry.months_filled > 0 { "~" } else { "" }}{entry.last_month.label()} → {jump.quote.price.label()}",
@@ -206,11 +207,13 @@ pub fn Screen.shows_whole_jump(self) -> Bool {
 }
 
 pub fn Screen.shows_whole_gap(self) -> Bool {
-  gap = @state.index.gaps[@state.selected_gap]
-  @shows("Missing", [@state.basket.entries[gap.entry].label()])
+  gap = @state.tally.index.gaps[@state.selected_gap]
+  @shows("Missing", [@state.tally.basket.entries[gap.entry].label()])
 }
 
-pub fn Screen.rejected_lines(self) -> List<Size> { @state.survey.rejected.map(fault => fault.line) }
+pub fn Screen.rejected_lines(self) -> List<Size> {
+  @state.tally.survey.rejected.map(fault => fault.line)
+}
 
 // The rows of the dialog that lists them.
 pub fn Screen.listed_faults(self) -> List<Text> {
@@ -225,7 +228,7 @@ pub fn closed_file(name: Str) -> Text? {
 // Checks that several subjects share.
 
 pub fn Screen.expect_split(self, total: Percent) {
-  figures = @state.index.figures
+  figures = @state.tally.index.figures
   (real_weight, real_points) = @source("Collected")
   (filled_weight, filled_points) = @source("Filled in")
   expect real_weight == figures.root.collected and real_weight + filled_weight == 100
@@ -233,7 +236,7 @@ pub fn Screen.expect_split(self, total: Percent) {
 }
 
 pub fn Screen.expect_sums(self) {
-  figures = @state.index.figures
+  figures = @state.tally.index.figures
   expect @headline() == if figures.has_prices { figures.headline() } else { none }
   total = @headline() else return
 

@@ -92,7 +92,7 @@ test "a screen of any size can be quit, and only a large one takes verdicts" {
   screen.press_slowly(["a", "a", "a"])
   screen.press("{down}{right}rq")
   expect screen.session.has_quit()
-  expect screen.state.index.waiting_count() == if size == (200, 60) { 0 } else { 3 }
+  expect screen.state.tally.index.waiting_count() == if size == (200, 60) { 0 } else { 3 }
 }
 
 test "keys do nothing in a window that's too small, so it comes back as it was" {

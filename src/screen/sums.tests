@@ -26,7 +26,7 @@ fn take_step(edit screen: Screen, step: Step) {
   keys = [up, down, down, left, right, right, "\t"]
   match step {
     :report(number, cents, package) => {
-      entry = screen.state.basket.entries[number % 6]
+      entry = screen.state.tally.basket.entries[number % 6]
       cost = price.Number.units(entry.last_month.cost.units * (cents + 300) / 487)
       screen.receive("{entry.item},{entry.shop},{cost},{package.size},{entry.last_month.unit}\n")
     }

@@ -28,7 +28,8 @@ test "a verdict can be reversed" {
   screen.press_slowly(["a", "x", "\t{up}"])
   expect screen.text.contains("If excluded: headline 0.00%")
   screen.press("x")
-  expect screen.text.contains("✗ Rice, Bay +50.00%") and screen.state.index.figures.headline() == 0
+  expect screen.text.contains("✗ Rice, Bay +50.00%")
+    and screen.state.tally.index.figures.headline() == 0
 }
 
 test "a jump can't be decided while the rejected lines cover it" {
@@ -71,7 +72,7 @@ test "no trouble with the decisions file loses a verdict, or goes unreported" (
   screen.press("a")
   for (outage, verdict) in rounds.first_items(4) {
     key = if verdict is :accepted { "a" } else { "x" }
-    (saved, jumps) = (Fs.files["decisions.json"], screen.state.index.jumps)
+    (saved, jumps) = (Fs.files["decisions.json"], screen.state.tally.index.jumps)
     match outage {
       :missing => _ = Fs.files.swap_remove("decisions.json")
       :damaged => Fs.files["decisions.json"] = copy saved[..saved.size / 2]
@@ -82,11 +83,11 @@ test "no trouble with the decisions file loses a verdict, or goes unreported" (
     expect screen.text.contains("The decisions file can't be read")
     screen.wait(1s)
     screen.press(key)
-    expect screen.text.contains("Couldn't save") and screen.state.index.jumps == jumps
+    expect screen.text.contains("Couldn't save") and screen.state.tally.index.jumps == jumps
 
     (Fs.files["decisions.json"], Fs.denied) = (saved, [])
     screen.wait(notice_time)
-    expect screen.text.contains("prices received") and screen.state.index.jumps == jumps
+    expect screen.text.contains("prices received") and screen.state.tally.index.jumps == jumps
     screen.press(key)
     expect screen.text.contains(": {verdict.name}")
   }
