@@ -4,12 +4,12 @@ import system
 import ./attention { Attention }
 import ./basket { Basket }
 import ./closing { Closing }
-import ./figures { Decimals, Percent }
-import ./index { Index, Jump }
+import ./figures { Decimals }
+import ./index { Jump }
 import ./inputs { Inputs }
 import ./outline { Outline }
 import ./review { Case, Threshold, Verdict }
-import ./survey { Quote }
+import ./selection { Selection }
 import ./tally { Reading, Tally }
 import ./window { Window }
 import ./archive
@@ -34,9 +34,7 @@ pub type App {
   // The month that waits to be confirmed, while its box is open.
   pub readonly closing: Frozen<Closing>? = none,
   pub outline: Outline,
-  pub readonly selected_jump: Size = 0,
-  // What the headline would be if the selected jump were decided the other way.
-  pub readonly headline_otherwise: Percent? = none,
+  pub readonly selection: Selection,
   attention: Attention = Attention(),
   pub readonly window: Window = Window { columns: 0, rows: 0 },
   pub notice: Notice? = none,
@@ -44,7 +42,7 @@ pub type App {
   pub shows_rejected: Bool = false,
   pub is_refresh_due: Bool = false,
 }
-  claim @headline_otherwise == otherwise(@tally.index.value, @tally.basket.value, @selected_jump)
+  claim @selection.is_up_to_date(@tally)
   // The box is only open on the month that the screen holds.
   claim if @closing is some(shown) {
     Closing(@tally.basket.value, @tally.survey.value, @tally.index.value) returns month
@@ -53,8 +51,7 @@ pub type App {
   // However another jump or another price comes to be selected, it hasn't been read yet.
   claim every method {
     if @attention.allows_verdict() {
-      price_at(@tally.index.value, @selected_jump)
-        == price_at((old @tally.index).value, old @selected_jump)
+      @selection.price(@tally) == (old @selection).price(old @tally)
     }
   }
 
@@ -80,6 +77,7 @@ pub fn App.open(files: Files, threshold: Threshold, decimals: Decimals) -> App {
   tally = Tally(basket, threshold, decimals)
   var app = App {
     outline: Outline(tally.index.figures.root),
+    selection: Selection(tally, 0),
     tally,
     inputs: Inputs(files.prices, files.decisions),
     close_to: files.close_to,
@@ -170,7 +168,7 @@ fn App.refuse_to_close(edit self, reason: Str) {
 pub fn App.decide(edit self, verdict: Verdict) {
   // A key only ever decides the selected jump, at the prices that the screen had.
   claim before Inputs.save_verdict(_, case, given) {
-    (old @tally.index).jumps.get(old @selected_jump) is some(shown)
+    (old @tally.index).jumps.get(old @selection.position) is some(shown)
       and (old @tally.basket).entries.get(shown.entry) is some(listed)
       and case == Case(listed, shown.quote.price)
       and given == verdict
@@ -238,19 +236,12 @@ fn App.recompute(edit self, reading: Reading) {
   proved require reading.survey.is_against(@tally.basket.value)
 
   tally = @tally.after(reading)
-  index = tally.index.value
-
-  // The selection stays with its price as the list changes, unless a jump ends a quiet spell.
-  (selected, was_waiting) =
-    (price_at(@tally.index.value, @selected_jump), @tally.index.waiting_count() > 0)
-  same = index.jumps.find_where(jump => jump.entry == selected?.0)
-  @selected_jump = if not was_waiting and index.waiting_count() > 0 { 0 } else { same else 0 }
-  if price_at(index, @selected_jump) != selected { @attention.note(:jump_came_into_view) }
-  @headline_otherwise = otherwise(index, @tally.basket.value, @selected_jump)
-  (@tally, @closing) = (tally, none)
+  selection = @selection.follow(@tally, tally)
+  if selection.price(tally) != @selection.price(@tally) { @attention.note(:jump_came_into_view) }
+  (@tally, @selection, @closing) = (tally, selection, none)
 }
 
-pub fn App.jump(self) -> Jump? { @tally.index.jumps.get(@selected_jump) }
+pub fn App.jump(self) -> Jump? { @selection.jump(@tally) }
 
 // The rows that show the selected jump in full, if the window has room for them.
 pub fn App.jump_details(self) -> List<Text>? {
@@ -258,7 +249,7 @@ pub fn App.jump_details(self) -> List<Text>? {
   details.of_jump(
     @tally.basket.entries[jump.entry],
     jump,
-    @headline_otherwise,
+    @selection.headline_otherwise,
     @tally.decimals,
     @window,
   )
@@ -285,17 +276,7 @@ pub fn App.keep_time(edit self) {
 }
 
 pub fn App.select_jump(edit self, position: Size) {
-  if position == @selected_jump { return }
-  @selected_jump = position
+  if position == @selection.position { return }
+  @selection = Selection(@tally, position)
   @attention.note(:jump_came_into_view)
-  @headline_otherwise = otherwise(@tally.index.value, @tally.basket.value, position)
-}
-
-fn otherwise(index: Index, basket: Basket, position: Size) -> Percent? {
-  index.headline_otherwise(basket, try index.jumps.get(position))
-}
-
-// A jump's entry and its price, whatever its standing.
-fn price_at(index: Index, position: Size) -> (Size, Quote)? {
-  index.jumps.get(position).map(jump => (jump.entry, jump.quote))
 }

@@ -44,7 +44,7 @@ pub fn jumps_panel(edit app: App) {
     selected = ui.list(
       "jumps",
       app.tally.index.jumps.size,
-      app.selected_jump,
+      app.selection.position,
       i => jump_row(app, app.tally.index.jumps[i]),
     )
     app.select_jump(selected)

@@ -44,7 +44,7 @@ test "a jump marks last month's price if that was an estimate" {
 test "the selection stays with its jump when a larger one arrives" {
   var screen = Screen("Flour,Bay,0.5,1,kg\n")
   screen.receive("Rice,Bay,20,1,kg\n")
-  expect screen.state.selected_jump == 1 and screen.text.contains("→ 0.50 for 1 kg")
+  expect screen.state.selection.position == 1 and screen.text.contains("→ 0.50 for 1 kg")
 }
 
 test "a new jump is selected if none was waiting" {

@@ -196,7 +196,7 @@ pub fn Screen.promise(self, verdict: review.Verdict) -> Percent? {
 pub fn Screen.shows_whole_jump(self) -> Bool {
   jump = @state.jump() else panic("there's a jump")
   entry = @state.tally.basket.entries[jump.entry]
-  promise = @state.headline_otherwise.map(
+  promise = @state.selection.headline_otherwise.map(
     other => "headline {signed(other, @state.tally.decimals)}%"
   ) else "no estimate"
   not @is_only_a_request() and @shows("Suspicious", [
