@@ -1,7 +1,7 @@
-// The state of the screen, and the files behind it.
+// The state of the screen, and what each key or change in the files does to it.
 import io
 import system
-import ./attention { Attention }
+import ./attention { Attention, News }
 import ./basket { Basket }
 import ./closing { Closing }
 import ./figures { Decimals }
@@ -28,15 +28,16 @@ pub data CantStart { message: LogLine }
 
 // This is copied for each event, so whatever is large is Frozen.
 pub type App {
-  pub readonly tally: Tally,
   pub readonly inputs: Inputs,
+  pub readonly tally: Tally,
+  pub readonly selection: Selection,
+  attention: Attention = Attention(),
   pub readonly close_to: Path?,
   // The month that waits to be confirmed, while its box is open.
   pub readonly closing: Frozen<Closing>? = none,
-  pub outline: Outline,
-  pub readonly selection: Selection,
-  attention: Attention = Attention(),
   pub readonly window: Window = Window { columns: 0, rows: 0 },
+  // The view changes the rest itself.
+  pub outline: Outline,
   pub notice: Notice? = none,
   pub selected_gap: Size = 0,
   pub shows_rejected: Bool = false,
@@ -95,17 +96,38 @@ pub fn App.refresh(edit self) {
   // The box may close, but another month never takes its place.
   claim @closing is none or identical(@closing, old @closing)
 
-  (shown, decided, was_closing) = (@tally.index, @tally.decisions, @closing is not none)
-  @reload()
-  if @tally.index.jumps != shown.jumps { @attention.note(:jumps_changed) }
+  if @closing is not none { return @refresh_behind_box() }
+  if @inputs.read(@tally) is some(reading) { @take_in(reading, :files_changed) }
+}
 
-  if not was_closing { return }
-  if @inputs.problem() is some(problem) { return @refuse_to_close(problem) }
-  if @closing is none {
-    @refuse_to_close(
-      if @tally.decisions != decided { "a verdict has changed" } else { "the prices have changed" }
-    )
+// The box stays open only while the files can be read, and still have its month.
+fn App.refresh_behind_box(edit self) {
+  if @inputs.read(@tally) is some(reading) and @tally.difference(reading) is some(change) {
+    @closing = none
+    @take_in(reading, :change_announced)
+    @refuse_to_close(@inputs.problem() else change)
+  } else if @inputs.problem() is some(problem) {
+    @refuse_to_close(problem)
   }
+}
+
+// This is for a change that no key of this screen has made.
+fn App.take_in(edit self, reading: Reading, news: News) {
+  proved require @closing is none and reading.survey.is_against(@tally.basket.value)
+
+  shown = @tally.index
+  @recompute(reading)
+  @attention.note(news)
+  if @tally.index.jumps != shown.jumps { @attention.note(:jumps_changed) }
+}
+
+fn App.recompute(edit self, reading: Reading) {
+  proved require @closing is none and reading.survey.is_against(@tally.basket.value)
+
+  tally = @tally.after(reading)
+  selection = @selection.follow(@tally, tally)
+  if selection.price(tally) != @selection.price(@tally) { @attention.note(:jump_came_into_view) }
+  (@tally, @selection) = (tally, selection)
 }
 
 // This doesn't read the files again, so the box has the month that the screen was showing.
@@ -217,28 +239,6 @@ pub fn App.decide(edit self, verdict: Verdict) {
   if @tally.decisions.value != expected { @attention.note(:another_screen_decided) }
 
   if @tally.index.waiting_count() > 0 { @select_jump(0) }
-}
-
-// If a file can't be used, the figures stay as they were, and the screen says so.
-fn App.reload(edit self) {
-  (survey, decisions) = (@inputs.read_prices(@tally.basket.value), @inputs.read_decisions())
-  if survey is none and decisions is none { return }
-  (new_survey, new_decisions) = (survey else @tally.survey, decisions else @tally.decisions)
-
-  // A blank or repeated line is no reason to close the box.
-  was_closing = @closing is not none
-  if was_closing and new_survey == @tally.survey and new_decisions == @tally.decisions { return }
-  @recompute(Reading { survey: new_survey, decisions: new_decisions })
-  @attention.note(if was_closing { :change_announced } else { :files_changed })
-}
-
-fn App.recompute(edit self, reading: Reading) {
-  proved require reading.survey.is_against(@tally.basket.value)
-
-  tally = @tally.after(reading)
-  selection = @selection.follow(@tally, tally)
-  if selection.price(tally) != @selection.price(@tally) { @attention.note(:jump_came_into_view) }
-  (@tally, @selection, @closing) = (tally, selection, none)
 }
 
 pub fn App.jump(self) -> Jump? { @selection.jump(@tally) }

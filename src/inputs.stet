@@ -4,6 +4,7 @@ import io
 import ./basket { Basket }
 import ./review { Case, Decisions, Verdict }
 import ./survey { Survey }
+import ./tally { Reading, Tally }
 import ./watched { Watched }
 
 // Another screen may be saving a decision of its own.
@@ -21,8 +22,16 @@ pub fn Inputs.problem(self) -> Text? {
   "the decisions can't be read: {try @decisions.problem}"
 }
 
+// Returns none unless a file has changed and can be used. For one that can't, what the tally has
+// stands, and `problem` says why.
+pub fn Inputs.read(edit self, tally: Tally) -> Reading? {
+  (survey, decisions) = (@read_prices(tally.basket.value), @read_decisions())
+  if survey is none and decisions is none { return none }
+  Reading { survey: survey else tally.survey, decisions: decisions else tally.decisions }
+}
+
 // Returns none unless the file has changed and can be used.
-pub fn Inputs.read_prices(edit self, basket: Basket) -> Frozen<Survey>? {
+fn Inputs.read_prices(edit self, basket: Basket) -> Frozen<Survey>? {
   bytes = try @prices.read_if_changed()
   survey = Survey.read(bytes, basket) catch fault {
     @prices.problem = fault.describe()

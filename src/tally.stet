@@ -42,6 +42,13 @@ pub fn Tally.new(take basket: Basket, threshold: Threshold, decimals: Decimals) 
   }
 }
 
+// Says what's new in the reading, if anything is. A blank or repeated line isn't.
+pub fn Tally.difference(self, reading: Reading) -> Text? {
+  if reading.decisions != @decisions { return "a verdict has changed" }
+  if reading.survey != @survey { return "the prices have changed" }
+  none
+}
+
 pub fn Tally.after(self, reading: Reading) -> Tally {
   proved require reading.survey.is_against(@basket.value)
 
