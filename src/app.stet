@@ -96,6 +96,13 @@ pub fn App.refresh(edit self) {
   // The box may close, but another month never takes its place.
   claim @closing is none or identical(@closing, old @closing)
 
+  // It stays open only if the files could be read, and nothing in them has changed.
+  claim if @closing is not none {
+    @inputs.prices.problem is none
+      and @inputs.decisions.problem is none
+      and identical(@tally, old @tally)
+  }
+
   if @closing is not none { return @refresh_behind_box() }
   if @inputs.read(@tally) is some(reading) { @take_in(reading, :files_changed) }
 }

@@ -66,7 +66,7 @@ pub fn read(
         sheet.reject(line, reason, section)
         if section is some(above) and barrier.replaces(above, text) { section = :barred(barrier) }
       }
-      :record(cells) => sheet.add(line, cells, section else panic("the first line is a header"))
+      :record(cells) => sheet.add(line, cells, section else never)
     }
   }
 
@@ -75,6 +75,8 @@ pub fn read(
 
 // The first line that isn't blank is taken for a header, however few names it has.
 fn Format.classify(self, text: [u8], line: Size, is_first: Bool) -> Line {
+  claim if is_first { result is not :record(_) }
+
   cells = read_cells(text) catch reason { return :unreadable("{reason.message()}") }
   if cells.all(cell => cell.is_empty()) { return :blank }
 

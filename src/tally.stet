@@ -52,6 +52,8 @@ pub fn Tally.difference(self, reading: Reading) -> Text? {
 pub fn Tally.after(self, reading: Reading) -> Tally {
   proved require reading.survey.is_against(@basket.value)
 
+  claim identical(result.survey, reading.survey) and identical(result.decisions, reading.decisions)
+
   Reading { survey, decisions } = reading
   index = Index(@basket.value, survey.value, decisions.value, @threshold, @decimals)
   var history = copy @history
