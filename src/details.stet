@@ -4,17 +4,13 @@ import extra/tui
 import ./basket { Entry }
 import ./figures { Decimals, Percent, percent_change, signed }
 import ./index { Jump }
-import ./window { Window }
-
-// Besides the details, the jumps' panel needs one line of its list.
-pub const jumps_panel_rows = 1
-
-// The other needs its heading, one line, a separator, and how that gap is filled.
-pub const gaps_panel_rows = 4
+import ./window { Window, gaps_panel_height, jumps_panel_height }
 
 // It's read against the threshold, so it always has two decimals.
 pub fn change(jump: Jump) -> Text {
-  "{signed(percent_change(jump.quote.change, 1, decimals: 2), decimals: 2)}%"
+  // An impact is a change times its weight, so at a weight of 1, it's the change itself.
+  percent = percent_change(impact: jump.quote.change, weight: 1, decimals: 2)
+  "{signed(percent, decimals: 2)}%"
 }
 
 // Returns all that a verdict rests on, as rows, or none if the window has no room for it all.
@@ -44,7 +40,7 @@ pub fn of_jump(
     rows = wrap("{entry.item},", "{entry.shop} {change(jump)}", width)
       + wrap("{mark}{entry.last_month.label()}", "{arrow}{jump.quote.price.label()}", width)
       + wrap(condition, outcome, width)
-    if window.has_room_for(jumps_panel_rows + rows.size) { return rows }
+    if window.has_room_for(jumps_panel_height(rows.size)) { return rows }
   }
 
   none
@@ -53,7 +49,7 @@ pub fn of_jump(
 // Returns a missing price's item and shop, as rows, or none if the window has no room for them.
 pub fn of_gap(entry: Entry, window: Window) -> List<Text>? {
   rows = wrap("{entry.item},", entry.shop, try window.list_width())
-  if window.has_room_for(gaps_panel_rows + rows.size) { rows } else { none }
+  if window.has_room_for(gaps_panel_height(rows.size)) { rows } else { none }
 }
 
 // If the two don't fit on one row, the second starts a new one, so that a price keeps its unit.

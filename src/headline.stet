@@ -2,15 +2,14 @@
 import extra/term_ui as ui
 import extra/tui { Style }
 import ./figures { Decimals, Figures, Percent, signed }
+import ./window { border, chart_rows, rows_for_chart, rows_for_large_digits, rows_for_movement }
 
 // The columns for "Collected 100.00% ", and the fewest for the points after that.
 const source_width = 18
 const least_points_width = 8
 
-// The headline and what it rests on take five rows. These extras need the panel to have more.
-const rows_for_movement = 6
-const rows_for_large_digits = 8
-const rows_for_chart = 10
+// The blank columns on each side, inside the frame.
+const side_padding = 1
 
 pub const collected_style = Style { color: :green }
 pub const filled_style = Style { color: :yellow }
@@ -36,7 +35,8 @@ table large(char: Char) -> [Str; 3] {
 pub fn show(shown: Figures, history: [Percent]) {
   widest = signed(shown.largest_source, decimals: 2).size
   width = source_width + max(least_points_width, widest)
-  ui.panel("Inflation this month", width: :fixed(width + 4), height: :fill, padding: (1, 0), () => {
+  outside = ui.Length.fixed(width + 2 * side_padding + border)
+  ui.panel("Inflation this month", outside, height: :fill, padding: (side_padding, 0), () => {
     if not shown.has_prices {
       return ui.text("There's no estimate until the first price counts.")
     }
@@ -71,7 +71,7 @@ fn movement(history: [Percent], decimals: Decimals, height: Size) {
   lowest = (history.min() else now).units
   margin = ((history.max() else now).units - lowest).ceil_div(7)
   bars = history.map(value => Size(value.units - lowest + margin))
-  ui.sparkline(bars, style: Style { color: :cyan }, height: :fixed(2))
+  ui.sparkline(bars, style: Style { color: :cyan }, height: :fixed(chart_rows))
 }
 
 fn coverage(shown: Figures, width: Size) {

@@ -3,12 +3,12 @@ import extra/term_ui as ui
 import extra/tui { Style }
 import ./app { App }
 import ./basket { Entry }
-import ./details { gaps_panel_rows, jumps_panel_rows }
+import ./details
 import ./figures { Decimals, signed }
 import ./headline { collected_style, filled_style }
 import ./index { Gap, Jump }
 import ./review { Standing }
-import ./window { border }
+import ./window { gaps_panel_height, jumps_panel_height }
 
 const weight_width = 8
 
@@ -24,11 +24,14 @@ table appearance(standing: Standing) -> (Str, Style) {
 }
 
 // The height that gives both panels room for their details, and a missing price room for its line.
-// Even the smallest window has that, since its keys only wrap when a jump's details fit.
+//
+// There's always room for that line, so this doesn't ask. Only a window of 15 rows with two rows of
+// keys would lack it. But the keys only take two rows when `a` and `x` are offered in a narrow
+// window, and those are only offered for a jump that fits, which there takes at least 16 rows.
 pub fn height(app: App) -> Size {
-  for_jump = app.jump_details().map(rows => jumps_panel_rows + rows.size) else 0
+  for_jump = app.jump_details().map(rows => jumps_panel_height(rows.size)) else 0
   name_rows = gap_details(app).map(rows => rows.size) else 0
-  for_gap = if app.tally.index.gaps.is_empty() { 0 } else { gaps_panel_rows + name_rows }
+  for_gap = if app.tally.index.gaps.is_empty() { 0 } else { gaps_panel_height(name_rows) }
   app.window.lists_height(max(for_jump, for_gap))
 }
 
@@ -65,7 +68,7 @@ fn jump_details(app: App) {
   rows = app.jump_details()
     else return ui.text("This jump needs a larger window.", style: Style { dim: true })
 
-  if height(app) > border + jumps_panel_rows + rows.size { ui.separator() }
+  if height(app) > jumps_panel_height(rows.size) { ui.separator() }
   for row in rows { ui.label(row) }
 }
 
