@@ -13,7 +13,7 @@ ESCAPE_SEQUENCE = re.compile(rb"\x1b\[[0-9;?]*[A-Za-z]")
 
 
 class Terminal:
-    """Use it in a `with`, which ends the program. `patience` is how many seconds a step may take."""
+    """Use it in a `with`, which ends the program. A step may take `patience` seconds."""
 
     def __init__(self, arguments, columns=80, patience=60):
         self.patience, self.output = patience, b""
